@@ -1,0 +1,3 @@
+// Decides which window gets the keyboard, and how windows stack.
+
+pub module
