@@ -1,0 +1,21 @@
+test "a window goes on top, or next to its neighbor" {
+  var stack = Stack.new()
+  stack.add_on_top(1)
+  stack.add_on_top(2)
+  stack.add_below(3, 1)
+  stack.add_above(4, 1)
+  stack.add_above(5, 2)
+  expect stack.ids == [3, 1, 4, 2, 5]
+}
+
+test "removing a window leaves the others in order" {
+  var stack = Stack { ids: [4, 1, 3, 2] }
+  stack.remove(1)
+  expect stack.ids == [4, 3, 2]
+}
+
+test "lifted windows keep their order, and so do the rest" {
+  var stack = Stack { ids: [5, 1, 4, 2, 3] }
+  stack.lift(Set.of([2, 5]))
+  expect stack.ids == [1, 4, 3, 5, 2]
+}
