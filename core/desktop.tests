@@ -1,0 +1,48 @@
+// Window 1 has the dialogs 11 and 12, and 11 has 111. Windows 2 and 3 are above them all.
+fn sample(is_modal: Bool) -> Desktop {
+  var desktop = Desktop.new()
+  for id in [u64(1), 2, 3] { desktop.add_window(id, 0, in_use: none) }
+  desktop.add_dialog(12, 1, is_modal)
+  desktop.add_dialog(11, 1, is_modal)
+  desktop.add_dialog(111, 11, is_modal)
+  desktop
+}
+
+test "a dialog is added just above its owner" {
+  expect sample(false).stack.ids == [1, 11, 111, 12, 2, 3]
+}
+
+test "a window is added below the whole family that's in use" {
+  var desktop = sample(false)
+  desktop.add_window(4, 0, in_use: 111)
+  expect desktop.stack.ids == [4, 1, 11, 111, 12, 2, 3]
+}
+
+test "raising an owner brings its dialogs, in their order" {
+  var desktop = sample(false)
+  desktop.raise(1)
+  expect desktop.stack.ids == [2, 3, 1, 11, 111, 12]
+}
+
+test "raising a dialog brings its family, and passes its sibling" {
+  var desktop = sample(false)
+  desktop.raise(11)
+  expect desktop.stack.ids == [2, 3, 1, 12, 11, 111]
+}
+
+test "input goes to the highest dialog that a window is waiting for" {
+  var desktop = sample(true)
+  expect desktop.input_target(1) == 12
+  expect desktop.input_target(11) == 111
+  expect desktop.input_target(2) == 2
+
+  desktop.raise(11)
+  expect desktop.input_target(1) == 111
+}
+
+test "a modal dialog blocks only its own owner" {
+  var desktop = sample(false)
+  desktop.add_dialog(121, 12, true)
+  expect desktop.input_target(12) == 121
+  expect desktop.input_target(1) == 1
+}
