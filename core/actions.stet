@@ -1,0 +1,35 @@
+// Remembers enough of what the user did to tell whether a launch is still their latest action.
+
+// A reading of the compositor's monotonic clock, in any unit. Times are only compared.
+pub type Time = u64
+
+// Stands for one launch. The compositor hands it back with the windows that the launch opens.
+pub data Launch { number: Int }
+
+// Only the latest action can be current, so there's no table of launches to grow or to expire.
+pub type Actions {
+  pub readonly latest_time: Time = 0,
+  pub readonly launch_count: Int = 0,
+  // The launch that the user is waiting for, if they've done nothing since.
+  pub readonly awaited: Launch? = none,
+}
+
+pub fn Actions.new() -> Actions { Actions {} }
+
+// Records an action that isn't a launch. It ends the awaited launch whatever its time says, since
+// wrongly refusing a window costs a click, and wrongly focusing one can cost a password.
+pub fn Actions.act(edit self, time: Time) {
+  @latest_time = max(@latest_time, time)
+  @awaited = none
+}
+
+// Records a launch, which may be reported late. If the user has acted since `time`, it's never
+// awaited. An action at exactly that time is taken to be the one that caused it.
+pub fn Actions.launch(edit self, time: Time) -> Launch {
+  @launch_count += 1
+  launch = Launch { number: @launch_count }
+  if time >= @latest_time { (@latest_time, @awaited) = (time, launch) }
+  launch
+}
+
+pub fn Actions.is_awaited(self, launch: Launch) -> Bool { @awaited == launch }
