@@ -1,3 +1,127 @@
-// Decides which window gets the keyboard, and how windows stack.
+// Decides which window gets the keyboard, and how windows stack. The compositor keeps the display
+// and the input, reports what happens, and carries out the instructions that it gets back.
 
 pub module
+
+import ./core/actions { Actions }
+import ./core/desktop { Desktop }
+import ./core/stack
+
+pub type WindowId = stack.WindowId
+pub type Workspace = desktop.Workspace
+pub type Time = actions.Time
+pub type Launch = actions.Launch
+
+// What to do with the keyboard: leave it, give it to a window, or let no window have it.
+pub type FocusChange = keep | give(WindowId) | clear
+
+// What the compositor has to do after an event.
+pub data Instructions {
+  focus: FocusChange,
+  // Whether the stack has changed. If so, read it again.
+  restack: Bool,
+  // A window that was refused the keyboard, and should be marked as wanting attention.
+  attention: WindowId?,
+}
+
+// Why a report was refused.
+pub type Problem = unknown_window | hidden_window | already_open
+
+// One user's windows and keyboard.
+pub type Arbiter {
+  desktop: Desktop,
+  actions: Actions,
+  // The workspace that's on the screen.
+  workspace: Workspace,
+  focused: WindowId? = none,
+}
+
+// Starts with no windows, and with `workspace` on the screen.
+export fn Arbiter.new(workspace: Workspace) -> Arbiter {
+  Arbiter { desktop: Desktop.new(), actions: Actions.new(), workspace }
+}
+
+// Returns the window that has the keyboard.
+export fn Arbiter.focus(self) -> WindowId? { @focused }
+
+// Returns the windows of all workspaces, from the bottom to the top.
+export fn Arbiter.stack(self) -> [WindowId] { @desktop.stack.ids }
+
+// Reports that the user asked for an application or a window. `time` is that of the click or the
+// key that did it, which has to be reported first.
+export fn Arbiter.launch(edit self, time: Time) -> Launch { @actions.launch(time) }
+
+// Reports a key press that went to the window with the keyboard.
+export fn Arbiter.type_key(edit self, time: Time) { @actions.act(time) }
+
+// Reports a click or a key press that went to no window, as on a panel or in the launcher.
+export fn Arbiter.act_outside(edit self, time: Time) { @actions.act(time) }
+
+// Reports a click on a window, or on its entry in a task bar. It counts as the user's latest action
+// even if it's refused.
+export fn Arbiter.click(edit self, id: WindowId, time: Time) -> Instructions fails Problem {
+  @actions.act(time)
+  if not @is_open(id) { fail :unknown_window }
+  if not @is_visible(id) { fail :hidden_window }
+
+  before = @snapshot()
+  @give_keyboard(id)
+  @changes_since(before)
+}
+
+// Reports a new main window, and the launch that it came from, if that's known. It gets the
+// keyboard if that launch is the user's latest action, and otherwise asks for attention.
+export fn Arbiter.open_window(
+  edit self,
+  id: WindowId,
+  workspace: Workspace,
+  launch: Launch?,
+) -> Instructions fails Problem {
+  if @is_open(id) { fail :already_open }
+
+  before = @snapshot()
+  @desktop.add_window(id, workspace, in_use: @focused)
+  attention = @answer_request(id, launch)
+  @changes_since(before, attention)
+}
+
+fn Arbiter.is_open(self, id: WindowId) -> Bool { @desktop.windows.has(id) }
+
+fn Arbiter.is_visible(self, id: WindowId) -> Bool {
+  @desktop.windows.get(id) is some(window) and window.workspace == @workspace
+}
+
+// Gives a window the keyboard if it has earned it. If not, returns the window that should ask for
+// attention.
+fn Arbiter.answer_request(edit self, id: WindowId, launch: Launch?) -> WindowId? {
+  if not (@is_visible(id) and @follows_latest_action(launch)) { return id }
+
+  @give_keyboard(id)
+  none
+}
+
+fn Arbiter.follows_latest_action(self, launch: Launch?) -> Bool {
+  launch is some(named) and @actions.is_awaited(named)
+}
+
+// The window is raised too, so that typing never goes to one that's covered by another family.
+fn Arbiter.give_keyboard(edit self, id: WindowId) {
+  @desktop.raise(id)
+  @focused = id
+}
+
+// What the compositor was last told.
+type Snapshot { focused: WindowId?, stack: List<WindowId> }
+
+fn Arbiter.snapshot(self) -> Snapshot { Snapshot { focused: @focused, stack: @desktop.stack.ids } }
+
+// Instructions are worked out from the state, so that no event can forget one.
+fn Arbiter.changes_since(self, before: Snapshot, attention: WindowId? = none) -> Instructions {
+  focus: FocusChange = match @focused {
+    _ if @focused == before.focused => :keep
+    some(id) => :give(id)
+    none => :clear
+  }
+
+  Instructions { focus, restack: @desktop.stack.ids != before.stack, attention }
+}
