@@ -25,7 +25,7 @@ pub data Instructions {
 }
 
 // Why a report was refused.
-pub type Problem = unknown_window | hidden_window | already_open
+pub type Problem = unknown_window | unknown_owner | hidden_window | already_open
 
 // One user's windows and keyboard.
 pub type Arbiter {
@@ -34,6 +34,8 @@ pub type Arbiter {
   // The workspace that's on the screen.
   workspace: Workspace,
   focused: WindowId? = none,
+  // Whether the user's latest action was in the family that has the keyboard, or brought it there.
+  is_engaged: Bool = false,
 }
 
 // Starts with no windows, and with `workspace` on the screen.
@@ -49,18 +51,28 @@ export fn Arbiter.stack(self) -> [WindowId] { @desktop.stack.ids }
 
 // Reports that the user asked for an application or a window. `time` is that of the click or the
 // key that did it, which has to be reported first.
-export fn Arbiter.launch(edit self, time: Time) -> Launch { @actions.launch(time) }
+export fn Arbiter.launch(edit self, time: Time) -> Launch {
+  launch = @actions.launch(time)
+  if @actions.is_awaited(launch) { @is_engaged = false }
+  launch
+}
 
 // Reports a key press that went to the window with the keyboard.
-export fn Arbiter.type_key(edit self, time: Time) { @actions.act(time) }
+export fn Arbiter.type_key(edit self, time: Time) {
+  @actions.act(time)
+  @is_engaged = true
+}
 
 // Reports a click or a key press that went to no window, as on a panel or in the launcher.
-export fn Arbiter.act_outside(edit self, time: Time) { @actions.act(time) }
-
-// Reports a click on a window, or on its entry in a task bar. It counts as the user's latest action
-// even if it's refused.
-export fn Arbiter.click(edit self, id: WindowId, time: Time) -> Instructions fails Problem {
+export fn Arbiter.act_outside(edit self, time: Time) {
   @actions.act(time)
+  @is_engaged = false
+}
+
+// Reports a click on a window, or on its entry in a task bar. If the window is blocked, its dialog
+// gets the keyboard. A click counts as the user's latest action even if it's refused.
+export fn Arbiter.click(edit self, id: WindowId, time: Time) -> Instructions fails Problem {
+  @act_outside(time)
   if not @is_open(id) { fail :unknown_window }
   if not @is_visible(id) { fail :hidden_window }
 
@@ -81,7 +93,27 @@ export fn Arbiter.open_window(
 
   before = @snapshot()
   @desktop.add_window(id, workspace, in_use: @focused)
-  attention = @answer_request(id, launch)
+  attention = @answer_request(id, launch is some(named) and @actions.is_awaited(named))
+  @changes_since(before, attention)
+}
+
+// Reports a new dialog, which opens on its owner's workspace. A modal one blocks its owner. If it
+// names no launch, it gets the keyboard only if the user's latest action was in its own family.
+export fn Arbiter.open_dialog(
+  edit self,
+  id: WindowId,
+  owner: WindowId,
+  is_modal: Bool,
+  launch: Launch?,
+) -> Instructions fails Problem {
+  if @is_open(id) { fail :already_open }
+  if not @is_open(owner) { fail :unknown_owner }
+
+  before = @snapshot()
+  is_earned = @follows_latest_action(owner, launch)
+  if is_modal and @focused == owner { @focused = none }
+  @desktop.add_dialog(id, owner, is_modal)
+  attention = @answer_request(id, is_earned)
   @changes_since(before, attention)
 }
 
@@ -93,21 +125,26 @@ fn Arbiter.is_visible(self, id: WindowId) -> Bool {
 
 // Gives a window the keyboard if it has earned it. If not, returns the window that should ask for
 // attention.
-fn Arbiter.answer_request(edit self, id: WindowId, launch: Launch?) -> WindowId? {
-  if not (@is_visible(id) and @follows_latest_action(launch)) { return id }
+fn Arbiter.answer_request(edit self, id: WindowId, is_earned: Bool) -> WindowId? {
+  if not (is_earned and @is_visible(id)) { return @desktop.input_target(id) }
 
   @give_keyboard(id)
   none
 }
 
-fn Arbiter.follows_latest_action(self, launch: Launch?) -> Bool {
-  launch is some(named) and @actions.is_awaited(named)
+// Judges a request for the keyboard that comes from the family of `id`.
+fn Arbiter.follows_latest_action(self, id: WindowId, launch: Launch?) -> Bool {
+  if launch is some(named) { return @actions.is_awaited(named) }
+  @is_engaged and @focused is some(focused) and @desktop.are_related(id, focused)
 }
 
-// The window is raised too, so that typing never goes to one that's covered by another family.
+// Gives the keyboard to a window, or to the dialog that blocks it. That's raised too, so that
+// typing never goes to a window that another family covers.
 fn Arbiter.give_keyboard(edit self, id: WindowId) {
-  @desktop.raise(id)
-  @focused = id
+  target = @desktop.input_target(id)
+  @desktop.raise(target)
+  @focused = target
+  @is_engaged = true
 }
 
 // What the compositor was last told.

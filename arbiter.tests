@@ -1,6 +1,8 @@
 const editor: WindowId = 1
 const browser: WindowId = 2
 const slow_app: WindowId = 3
+const dialog: WindowId = 10
+const other_dialog: WindowId = 11
 
 const nothing = Instructions { focus: :keep, restack: false, attention: none }
 
@@ -90,4 +92,70 @@ test "an id can't be opened twice" {
   var arbiter = working()
   expect arbiter.open_window(editor, 1, none) fails :already_open
   expect arbiter.stack() == [editor, browser]
+}
+
+test "a dialog takes the keyboard from the owner that the user is working in" {
+  var arbiter = working()
+  if each(false, true) { arbiter.type_key(20) }
+  expect arbiter.open_dialog(dialog, browser, each(false, true), none) == raised(dialog)
+}
+
+test "a dialog may follow from an action in its sibling" {
+  var arbiter = working()
+  _ = arbiter.open_dialog(dialog, browser, false, none)
+  arbiter.type_key(20)
+  expect arbiter.open_dialog(other_dialog, browser, true, none) == raised(other_dialog)
+  expect arbiter.stack() == [editor, browser, dialog, other_dialog]
+}
+
+test "a background window's dialog stays back with its owner" {
+  var arbiter = working()
+  arbiter.type_key(20)
+  expect arbiter.open_dialog(dialog, editor, each(false, true), none) == held_back(dialog)
+  expect arbiter.stack() == [editor, dialog, browser]
+}
+
+test "a dialog that the user launched brings its owner forward" {
+  var arbiter = working()
+  launch = arbiter.launch(20)
+  expect arbiter.open_dialog(dialog, editor, true, launch) == raised(dialog)
+  expect arbiter.stack() == [browser, editor, dialog]
+}
+
+test "a dialog whose launch is over is held back, even in the family that's in use" {
+  var arbiter = working()
+  launch = arbiter.launch(20)
+  arbiter.type_key(21)
+  expect arbiter.open_dialog(dialog, browser, false, launch) == held_back(dialog)
+}
+
+test "a late modal dialog leaves nobody with the keyboard, until the user clicks" {
+  var arbiter = working()
+  if each(false, true) { arbiter.act_outside(20) } else { _ = arbiter.launch(20) }
+  expect arbiter.open_dialog(dialog, browser, true, none)
+    == Instructions { focus: :clear, restack: true, attention: dialog }
+
+  expect arbiter.click(browser, 21).focus == :give(dialog)
+}
+
+test "a click on a blocked window goes to its innermost dialog" {
+  var arbiter = working()
+  _ = arbiter.open_dialog(dialog, editor, true, none)
+  _ = arbiter.open_dialog(other_dialog, dialog, true, none)
+  expect arbiter.click(editor, 20) == raised(other_dialog)
+  expect arbiter.stack() == [browser, editor, dialog, other_dialog]
+}
+
+test "an owner can have the keyboard below a dialog that isn't modal" {
+  var arbiter = working()
+  _ = arbiter.open_dialog(dialog, browser, false, none)
+  expect arbiter.click(browser, 20) == Instructions { ..nothing, focus: :give(browser) }
+  expect arbiter.stack() == [editor, browser, dialog]
+}
+
+test "a dialog needs a new id and an open owner, so it can't own itself" {
+  var arbiter = working()
+  expect arbiter.open_dialog(editor, browser, true, none) fails :already_open
+  expect arbiter.open_dialog(dialog, dialog, true, none) fails :unknown_owner
+  expect arbiter.focus() == browser and arbiter.stack() == [editor, browser]
 }

@@ -22,6 +22,11 @@ pub type Desktop { pub readonly windows: Map<WindowId, Window>, pub readonly sta
 
 pub fn Desktop.new() -> Desktop { Desktop { windows: Map(), stack: Stack.new() } }
 
+// Tells whether two open windows are of one family.
+pub fn Desktop.are_related(self, a: WindowId, b: WindowId) -> Bool {
+  @windows[a].main == @windows[b].main
+}
+
 // Adds a main window just below the family of `in_use`, so that it doesn't cover what the user is
 // working on. If there's no such window, it goes on top.
 pub fn Desktop.add_window(edit self, id: WindowId, workspace: Workspace, in_use: WindowId?) {
