@@ -117,6 +117,16 @@ export fn Arbiter.open_dialog(
   @changes_since(before, attention)
 }
 
+// Reports that an open window wants the keyboard, as a browser does when it's sent a link. It's
+// judged as a new dialog is.
+export fn Arbiter.activate(edit self, id: WindowId, launch: Launch?) -> Instructions fails Problem {
+  if not @is_open(id) { fail :unknown_window }
+
+  before = @snapshot()
+  attention = @answer_request(id, @follows_latest_action(id, launch))
+  @changes_since(before, attention)
+}
+
 fn Arbiter.is_open(self, id: WindowId) -> Bool { @desktop.windows.has(id) }
 
 fn Arbiter.is_visible(self, id: WindowId) -> Bool {
@@ -126,10 +136,13 @@ fn Arbiter.is_visible(self, id: WindowId) -> Bool {
 // Gives a window the keyboard if it has earned it. If not, returns the window that should ask for
 // attention.
 fn Arbiter.answer_request(edit self, id: WindowId, is_earned: Bool) -> WindowId? {
-  if not (is_earned and @is_visible(id)) { return @desktop.input_target(id) }
+  if is_earned and @is_visible(id) {
+    @give_keyboard(id)
+    return none
+  }
 
-  @give_keyboard(id)
-  none
+  target = @desktop.input_target(id)
+  if @focused == target { none } else { target }
 }
 
 // Judges a request for the keyboard that comes from the family of `id`.

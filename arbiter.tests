@@ -159,3 +159,44 @@ test "a dialog needs a new id and an open owner, so it can't own itself" {
   expect arbiter.open_dialog(dialog, dialog, true, none) fails :unknown_owner
   expect arbiter.focus() == browser and arbiter.stack() == [editor, browser]
 }
+
+test "an open window comes forward for the link that the user just clicked" {
+  var arbiter = working()
+  _ = arbiter.click(editor, 20)
+  launch = arbiter.launch(20)
+  expect arbiter.activate(browser, launch) == raised(browser)
+}
+
+test "an activation that's late or uncalled for only asks for attention" {
+  var arbiter = working()
+  launch = arbiter.launch(20)
+  arbiter.type_key(21)
+  expect arbiter.activate(editor, launch) == Instructions { ..nothing, attention: editor }
+  expect arbiter.activate(editor, none) == Instructions { ..nothing, attention: editor }
+}
+
+test "a blocked window's request is made for its dialog" {
+  var arbiter = working()
+  _ = arbiter.open_dialog(dialog, editor, true, none)
+  expect arbiter.activate(editor, none).attention == dialog
+
+  launch = arbiter.launch(20)
+  expect arbiter.activate(editor, launch) == raised(dialog)
+}
+
+test "the family that's in use may move the keyboard among its own windows" {
+  var arbiter = working()
+  _ = arbiter.open_dialog(dialog, browser, false, none)
+  expect arbiter.activate(browser, none).focus == :give(browser)
+}
+
+test "the window that has the keyboard never asks for attention" {
+  var arbiter = working()
+  arbiter.act_outside(20)
+  expect arbiter.activate(browser, none) == nothing
+}
+
+test "an unknown window can't be activated" {
+  var arbiter = working()
+  expect arbiter.activate(99, none) fails :unknown_window
+}
