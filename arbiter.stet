@@ -36,6 +36,8 @@ pub type Arbiter {
   focused: WindowId? = none,
   // Whether the user's latest action was in the family that has the keyboard, or brought it there.
   is_engaged: Bool = false,
+  // The open windows that have had the keyboard, with the latest last.
+  used: List<WindowId> = [],
 }
 
 // Starts with no windows, and with `workspace` on the screen.
@@ -127,6 +129,28 @@ export fn Arbiter.activate(edit self, id: WindowId, launch: Launch?) -> Instruct
   @changes_since(before, attention)
 }
 
+// Reports that a window has closed, after which its id may be used again. If it had the keyboard,
+// that goes to its owner, or else to the visible window that had it last. Its dialogs stay open,
+// and pass to its owner.
+export fn Arbiter.close(edit self, id: WindowId) -> Instructions fails Problem {
+  if not @is_open(id) { fail :unknown_window }
+
+  before = @snapshot()
+  heir = if @focused == id { @desktop.windows[id].owner } else { none }
+  if @focused == id { @focused = none }
+  @used.retain(other => other != id)
+  @desktop.remove(id)
+
+  // If the user was working in the dialog, whatever its family shows next follows from that.
+  if heir is some(owner) and @is_engaged {
+    @give_keyboard(owner)
+  } else {
+    @fall_back(heir else @last_used())
+  }
+
+  @changes_since(before)
+}
+
 fn Arbiter.is_open(self, id: WindowId) -> Bool { @desktop.windows.has(id) }
 
 fn Arbiter.is_visible(self, id: WindowId) -> Bool {
@@ -158,7 +182,20 @@ fn Arbiter.give_keyboard(edit self, id: WindowId) {
   @desktop.raise(target)
   @focused = target
   @is_engaged = true
+  @used.retain(other => other != target)
+  @used.push(target)
 }
+
+// If nobody has the keyboard, gives it back to a window. The user didn't ask for that, so it never
+// goes to one that hasn't had it before, or a late arrival would get the typing after all.
+fn Arbiter.fall_back(edit self, candidate: WindowId?) {
+  if @focused is none and candidate is some(id) and @used.has(@desktop.input_target(id)) {
+    @give_keyboard(id)
+    @is_engaged = false
+  }
+}
+
+fn Arbiter.last_used(self) -> WindowId? { @used.last_where(id => @is_visible(id)) }
 
 // What the compositor was last told.
 type Snapshot { focused: WindowId?, stack: List<WindowId> }

@@ -200,3 +200,80 @@ test "an unknown window can't be activated" {
   var arbiter = working()
   expect arbiter.activate(99, none) fails :unknown_window
 }
+
+test "the keyboard goes back to the window that had it last, past a late arrival" {
+  var arbiter = working()
+  _ = arbiter.open_window(slow_app, 0, none)
+  expect arbiter.close(browser) == raised(editor)
+  expect arbiter.stack() == [slow_app, editor]
+  expect arbiter.close(editor) == Instructions { focus: :clear, restack: true, attention: none }
+}
+
+test "closing a background window leaves the keyboard alone" {
+  var arbiter = working()
+  expect arbiter.close(editor) == Instructions { ..nothing, restack: true }
+  expect arbiter.close(editor) fails :unknown_window
+}
+
+test "a dialog hands the keyboard to its owner, and not to the window before it" {
+  var arbiter = working()
+  launch = arbiter.launch(20)
+  _ = arbiter.open_dialog(dialog, editor, true, launch)
+  if each(false, true) { arbiter.act_outside(21) }
+  expect arbiter.close(dialog) == raised(editor)
+}
+
+test "a dialog that follows another gets the keyboard, if it opens just after that one closes" {
+  var arbiter = working()
+  _ = arbiter.open_dialog(dialog, browser, true, none)
+  _ = arbiter.close(dialog)
+  expect arbiter.open_dialog(other_dialog, browser, true, none) == raised(other_dialog)
+}
+
+test "a dialog hands the keyboard to a waiting sibling only if the user was working there" {
+  var arbiter = working()
+  _ = arbiter.open_dialog(dialog, browser, true, none)
+  arbiter.act_outside(20)
+  _ = arbiter.open_dialog(other_dialog, browser, true, none)
+  if each(false, true) {
+    arbiter.type_key(21)
+    expect arbiter.close(dialog).focus == :give(other_dialog)
+  } else {
+    expect arbiter.close(dialog).focus == :clear
+  }
+}
+
+test "a late dialog doesn't get the keyboard when the window in front of it closes" {
+  var arbiter = working()
+  _ = arbiter.open_dialog(dialog, editor, true, none)
+  expect arbiter.close(browser).focus == :clear
+}
+
+test "a window that only inherited the keyboard can't pass it to a new dialog" {
+  var arbiter = working()
+  arbiter.type_key(20)
+  _ = arbiter.close(browser)
+  expect arbiter.open_dialog(dialog, editor, false, none) == held_back(dialog)
+}
+
+test "an owner gets the keyboard back when the late dialog that blocked it closes" {
+  var arbiter = working()
+  arbiter.act_outside(20)
+  _ = arbiter.open_dialog(dialog, browser, true, none)
+  expect arbiter.close(dialog) == raised(browser)
+}
+
+test "a splash screen that closes doesn't use up its launch" {
+  var arbiter = working()
+  launch = arbiter.launch(20)
+  _ = arbiter.open_window(4, 0, launch)
+  _ = arbiter.close(4)
+  expect arbiter.open_window(slow_app, 0, launch) == raised(slow_app)
+}
+
+test "a window with a reused id doesn't inherit the old one's turn" {
+  var arbiter = working()
+  _ = arbiter.close(editor)
+  _ = arbiter.open_window(editor, 0, none)
+  expect arbiter.close(browser).focus == :clear
+}

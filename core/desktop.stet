@@ -45,6 +45,26 @@ pub fn Desktop.add_dialog(edit self, id: WindowId, owner: WindowId, is_modal: Bo
   @windows[id] = Window { ..@windows[owner], owner, is_modal }
 }
 
+// Removes a window. Its dialogs pass to its owner, which they block only if it did too. If it has
+// no owner, each becomes the main window of a family of its own.
+pub fn Desktop.remove(edit self, id: WindowId) {
+  removed = @windows[id]
+  @stack.remove(id)
+  @windows.swap_remove(id)
+
+  // This goes from the bottom up, so that an owner is corrected before its dialogs are.
+  for other in @stack.ids {
+    var window = @windows[other]
+    if window.owner == id {
+      window.owner = removed.owner
+      window.is_modal = window.is_modal and removed.is_modal
+    }
+
+    window.main = if window.owner is some(owner) { @windows[owner].main } else { other }
+    @windows[other] = window
+  }
+}
+
 // Brings a window's family to the front, and the window and its own dialogs to the front of that.
 pub fn Desktop.raise(edit self, id: WindowId) {
   @stack.lift(@with_dialogs(@windows[id].main, only_modal: false))

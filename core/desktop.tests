@@ -46,3 +46,28 @@ test "a modal dialog blocks only its own owner" {
   expect desktop.input_target(12) == 121
   expect desktop.input_target(1) == 1
 }
+
+test "a removed dialog's dialogs pass to its owner, and don't begin to block it" {
+  var desktop = sample(false)
+  desktop.add_dialog(121, 12, true)
+  desktop.remove(12)
+  expect desktop.windows[121].owner == 1 and desktop.input_target(1) == 1
+}
+
+test "an owner that was waiting for a dialog's dialog goes on waiting" {
+  var desktop = sample(true)
+  desktop.remove(12)
+  desktop.remove(11)
+  expect desktop.input_target(1) == 111
+}
+
+test "a removed main window's dialogs become separate families" {
+  var desktop = sample(true)
+  desktop.remove(1)
+  expect desktop.are_related(11, 111) and not desktop.are_related(11, 12)
+
+  // The id is used again, by a window that has nothing to do with them.
+  desktop.add_window(1, 0, in_use: none)
+  desktop.raise(111)
+  expect desktop.stack.ids == [12, 2, 3, 1, 11, 111]
+}
