@@ -51,6 +51,11 @@ export fn Arbiter.focus(self) -> WindowId? { @focused }
 // Returns the windows of all workspaces, from the bottom to the top.
 export fn Arbiter.stack(self) -> [WindowId] { @desktop.stack.ids }
 
+// Returns the workspace that a window is on, or none if it isn't open.
+export fn Arbiter.workspace_of(self, id: WindowId) -> Workspace? {
+  @desktop.windows.get(id)?.workspace
+}
+
 // Reports that the user asked for an application or a window. `time` is that of the click or the
 // key that did it, which has to be reported first.
 export fn Arbiter.launch(edit self, time: Time) -> Launch {
@@ -151,6 +156,33 @@ export fn Arbiter.close(edit self, id: WindowId) -> Instructions fails Problem {
   @changes_since(before)
 }
 
+// Reports that the user has switched to a workspace. The keyboard goes to the window there that had
+// it last, or else to the top one.
+export fn Arbiter.switch_workspace(edit self, workspace: Workspace, time: Time) -> Instructions {
+  @act_outside(time)
+
+  before = @snapshot()
+  @focused = none
+  @workspace = workspace
+  chosen = @last_used() else @desktop.stack.ids.last_where(id => @is_visible(id))
+  if chosen is some(id) { @give_keyboard(id) }
+  @changes_since(before)
+}
+
+// Reports that a window has moved to a workspace, with its whole family. If that hides the window
+// with the keyboard, it goes to the visible one that had it last. This isn't an action by the user,
+// so report the click or the key that caused it too.
+export fn Arbiter.move_to_workspace(edit self, id: WindowId, workspace: Workspace) -> Instructions
+    fails Problem {
+  if not @is_open(id) { fail :unknown_window }
+
+  before = @snapshot()
+  if workspace != @workspace and @is_in_focused_family(id) { @focused = none }
+  @desktop.move_family(id, workspace)
+  @fall_back(@last_used())
+  @changes_since(before)
+}
+
 fn Arbiter.is_open(self, id: WindowId) -> Bool { @desktop.windows.has(id) }
 
 fn Arbiter.is_visible(self, id: WindowId) -> Bool {
@@ -172,7 +204,11 @@ fn Arbiter.answer_request(edit self, id: WindowId, is_earned: Bool) -> WindowId?
 // Judges a request for the keyboard that comes from the family of `id`.
 fn Arbiter.follows_latest_action(self, id: WindowId, launch: Launch?) -> Bool {
   if launch is some(named) { return @actions.is_awaited(named) }
-  @is_engaged and @focused is some(focused) and @desktop.are_related(id, focused)
+  @is_engaged and @is_in_focused_family(id)
+}
+
+fn Arbiter.is_in_focused_family(self, id: WindowId) -> Bool {
+  @focused is some(focused) and @desktop.are_related(id, focused)
 }
 
 // Gives the keyboard to a window, or to the dialog that blocks it. That's raised too, so that

@@ -277,3 +277,54 @@ test "a window with a reused id doesn't inherit the old one's turn" {
   _ = arbiter.open_window(editor, 0, none)
   expect arbiter.close(browser).focus == :clear
 }
+
+test "a workspace remembers which window had the keyboard" {
+  var arbiter = working()
+  _ = arbiter.click(editor, 20)
+  expect arbiter.switch_workspace(1, 21) == Instructions { ..nothing, focus: :clear }
+  expect arbiter.switch_workspace(0, 22) == Instructions { ..nothing, focus: :give(editor) }
+  expect arbiter.switch_workspace(0, 23) == nothing
+}
+
+test "switching workspaces ends a launch, even if the user comes back" {
+  var arbiter = working()
+  launch = arbiter.launch(20)
+  _ = arbiter.switch_workspace(1, 21)
+  _ = arbiter.switch_workspace(0, 22)
+  expect arbiter.open_window(slow_app, 0, launch) == held_back(slow_app)
+}
+
+test "going to a workspace whose windows are all new focuses the top one, or its dialog" {
+  var arbiter = working()
+  _ = arbiter.open_window(4, 1, none)
+  _ = arbiter.open_window(5, 1, none)
+  _ = arbiter.open_dialog(dialog, 5, true, none)
+  expect arbiter.switch_workspace(1, 20) == raised(dialog)
+}
+
+test "moving a dialog moves its family, and the keyboard stays behind" {
+  var arbiter = working()
+  _ = arbiter.open_dialog(dialog, browser, true, none)
+  expect arbiter.move_to_workspace(each(dialog, browser), 1) == raised(editor)
+  expect [editor, browser, dialog, 99].map(id => arbiter.workspace_of(id)) == [0, 1, 1, none]
+}
+
+test "a window that's moved into view stays behind the one in use" {
+  var arbiter = working()
+  _ = arbiter.open_window(slow_app, 1, none)
+  expect arbiter.move_to_workspace(slow_app, 0) == nothing
+  expect arbiter.stack() == [editor, slow_app, browser]
+}
+
+test "moving a window to where it already is changes nothing" {
+  var arbiter = working()
+  expect arbiter.move_to_workspace(browser, 0) == nothing
+  expect arbiter.move_to_workspace(99, 0) fails :unknown_window
+}
+
+test "an activation never changes the workspace" {
+  var arbiter = working()
+  _ = arbiter.move_to_workspace(editor, 1)
+  launch = arbiter.launch(20)
+  expect arbiter.activate(editor, launch) == Instructions { ..nothing, attention: editor }
+}

@@ -65,6 +65,14 @@ pub fn Desktop.remove(edit self, id: WindowId) {
   }
 }
 
+// Moves a window's whole family to a workspace.
+pub fn Desktop.move_family(edit self, id: WindowId, workspace: Workspace) {
+  main = @windows[id].main
+  for _, edit window in @windows {
+    if window.main == main { window.workspace = workspace }
+  }
+}
+
 // Brings a window's family to the front, and the window and its own dialogs to the front of that.
 pub fn Desktop.raise(edit self, id: WindowId) {
   @stack.lift(@with_dialogs(@windows[id].main, only_modal: false))
