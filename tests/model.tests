@@ -1,0 +1,278 @@
+// Runs random sessions on the arbiter and on a slow, plain model of README.md and NOTES.md. The
+// model keeps every action that was reported, and follows owners one link at a time.
+
+import arbiter { Arbiter, Instructions, Launch, Problem, Time, WindowId, Workspace }
+import random
+
+data Pane {
+  id: WindowId,
+  workspace: Workspace,
+  owner: WindowId? = none,
+  is_modal: Bool = false,
+  // When it last got the keyboard. This is 0 if it never has.
+  turn: Int = 0,
+}
+
+data Action { time: Time, launch: Launch? = none }
+
+data Model {
+  panes: List<Pane> = [],  // From the bottom to the top.
+  history: List<Action> = [],
+  workspace: Workspace = 0,
+  focus: WindowId? = none,
+  is_engaged: Bool = false,
+  turns: Int = 0,
+}
+
+fn Model.has(self, id: WindowId) -> Bool { @panes.any(pane => pane.id == id) }
+
+fn Model.at(self, id: WindowId) -> Int {
+  @panes.find_where(pane => pane.id == id) else panic("open")
+}
+
+fn Model.pane(self, id: WindowId) -> Pane { @panes[@at(id)] }
+fn Model.is_visible(self, id: WindowId) -> Bool { @pane(id).workspace == @workspace }
+
+// Returns a window, its owner, that one's owner, and so on.
+fn Model.lineage(self, id: WindowId) -> List<WindowId> {
+  var ids: List<WindowId> = [id]
+  while @pane(ids[ids.size - 1]).owner is some(owner) { ids.push(owner) }
+  ids
+}
+
+fn Model.main(self, id: WindowId) -> WindowId { @lineage(id).reversed()[0] }
+fn Model.shares_focus(self, id: WindowId) -> Bool { @focus is some(f) and @main(f) == @main(id) }
+
+fn Model.target(self, id: WindowId) -> WindowId {
+  awaited = @panes.filter(pane => {
+    lineage = @lineage(pane.id)
+    lineage.find(id) is some(depth) and lineage[..depth].all(link => @pane(link).is_modal)
+  })
+
+  awaited[awaited.size - 1].id
+}
+
+// A launch is current if nothing before it has a later time, and all that came after it is
+// launches with earlier times.
+fn Model.is_current(self, launch: Launch) -> Bool {
+  at = @history.find_where(action => action.launch == launch) else return false
+  time = @history[at].time
+  @history[..at].all(action => action.time <= time)
+    and @history[at + 1..].all(action => action.launch is not none and action.time < time)
+}
+
+fn Model.is_earned(self, id: WindowId, launch: Launch?) -> Bool {
+  if launch is some(named) { @is_current(named) } else { @is_engaged and @shares_focus(id) }
+}
+
+fn Model.act(edit self, time: Time, is_engaged: Bool = false) {
+  @history.push(Action { time })
+  @is_engaged = is_engaged
+}
+
+fn Model.launch(edit self, time: Time, launch: Launch) {
+  @history.push(Action { time, launch })
+  if @is_current(launch) { @is_engaged = false }
+}
+
+fn Model.give(edit self, id: WindowId) {
+  target = @target(id)
+  @panes = @panes.sorted_by(pane => (@main(pane.id) == @main(id), @lineage(pane.id).has(target)))
+  @turns += 1
+  at = @at(target)
+  @panes[at].turn = @turns
+  (@focus, @is_engaged) = (target, true)
+}
+
+fn Model.request(edit self, id: WindowId, is_earned: Bool) -> WindowId? {
+  if is_earned and @is_visible(id) { @give(id) }
+  if @focus == @target(id) { none } else { @target(id) }
+}
+
+fn Model.last_used(self) -> WindowId? {
+  @panes.filter(pane => pane.turn > 0 and @is_visible(pane.id)).max_by(pane => pane.turn)?.id
+}
+
+fn Model.inherit(edit self, candidate: WindowId?) {
+  id = candidate else return
+  if @focus is not none or @pane(@target(id)).turn == 0 { return }
+  @give(id)
+  @is_engaged = false
+}
+
+fn Model.close(edit self, id: WindowId) {
+  closed = @pane(id)
+  @panes.retain(pane => pane.id != id)
+  for edit pane in @panes {
+    if pane.owner == id {
+      (pane.owner, pane.is_modal) = (closed.owner, pane.is_modal and closed.is_modal)
+    }
+  }
+
+  if @focus == id {
+    @focus = none
+    if closed.owner is some(owner) {
+      if @is_engaged { @give(owner) } else { @inherit(owner) }
+      return
+    }
+  }
+
+  @inherit(@last_used())
+}
+
+// An event that's answered with instructions.
+type Event =
+  | open_window(Workspace)
+  | open_dialog(WindowId, Bool)
+  | activate
+  | click
+  | close
+  | switch(Workspace)
+  | move(Workspace)
+
+// Returns the window that asks for attention.
+fn Model.take_in(edit self, event: Event, id: WindowId, launch: Launch?, time: Time) -> WindowId? {
+  if event is :click | :switch(_) { @act(time) }
+  if event is :open_window(_) | :open_dialog(_, _) {
+    if @has(id) { fail Problem.already_open }
+  } else if event is not :switch(_) and not @has(id) {
+    fail Problem.unknown_window
+  }
+
+  match event {
+    :open_window(workspace) => {
+      at = if @focus is some(focus) { @at(@main(focus)) } else { @panes.size }
+      @panes.insert(at, Pane { id, workspace })
+      return @request(id, @is_earned(id, launch))
+    }
+    :open_dialog(owner, is_modal) => {
+      if not @has(owner) { fail Problem.unknown_owner }
+      @panes.insert(@at(owner) + 1, Pane { id, workspace: @pane(owner).workspace, owner, is_modal })
+      is_earned = @is_earned(id, launch)
+      if is_modal and @focus == owner { @focus = none }
+      return @request(id, is_earned)
+    }
+    :activate => return @request(id, @is_earned(id, launch))
+    :click => if @is_visible(id) { @give(id) } else { fail Problem.hidden_window }
+    :close => @close(id)
+    :switch(workspace) => {
+      (@workspace, @focus) = (workspace, none)
+      top = @panes.last_where(pane => pane.workspace == workspace)?.id
+      if (@last_used() else top) is some(chosen) { @give(chosen) }
+    }
+    :move(workspace) => {
+      @panes = @panes.map(pane => {
+        if @main(pane.id) == @main(id) { Pane { ..pane, workspace } } else { pane }
+      })
+
+      if @focus is some(focus) and not @is_visible(focus) { @focus = none }
+      @inherit(@last_used())
+    }
+  }
+
+  none
+}
+
+fn report(
+  edit real: Arbiter,
+  event: Event,
+  id: WindowId,
+  launch: Launch?,
+  time: Time,
+) -> Instructions {
+  match event {
+    :open_window(workspace) => real.open_window(id, workspace, launch)
+    :open_dialog(owner, is_modal) => real.open_dialog(id, owner, is_modal, launch)
+    :activate => real.activate(id, launch)
+    :click => real.click(id, time)
+    :close => real.close(id)
+    :switch(workspace) => real.switch_workspace(workspace, time)
+    :move(workspace) => real.move_to_workspace(id, workspace)
+  }
+}
+
+// With so few ids, they're often reused, and events often name one that isn't open.
+const id_count = 7
+
+fn random_event(edit rng: random.Rng) -> Event {
+  workspace = if rng.below(4) == 0 { Workspace(1) } else { Workspace(0) }
+  match rng.below(16) {
+    0..=1 => :open_window(workspace)
+    2..=7 => :open_dialog(WindowId(rng.below(id_count)), rng.below(2) == 0)
+    8..=9 => :activate
+    10..=11 => :click
+    12..=13 => :close
+    14 => :switch(workspace)
+    else => :move(workspace)
+  }
+}
+
+fn compare(
+  edit real: Arbiter,
+  edit model: Model,
+  event: Event,
+  id: WindowId,
+  launch: Launch?,
+  time: Time,
+) {
+  (old_focus, old_stack) = (model.focus, model.panes.map(pane => pane.id))
+  attention = model.take_in(event, id, launch, time) catch expected {
+    _ = report(edit real, event, id, launch, time) catch problem {
+      expect problem == expected
+      return
+    }
+
+    panic("the arbiter accepted an event that the model refused")
+  }
+
+  instructions = report(edit real, event, id, launch, time)
+  expect instructions.attention == attention
+  expect instructions.restack == (model.panes.map(pane => pane.id) != old_stack)
+  match instructions.focus {
+    :keep => expect model.focus == old_focus
+    :give(given) => expect model.focus == given and old_focus != given
+    :clear => expect model.focus is none and old_focus is not none
+  }
+}
+
+test "the arbiter agrees with the model through a session" (seed: u32) {
+  var rng = random.new(seed), real = Arbiter.new(0), model = Model {}, launches = List<Launch>()
+  for step in 0..150 {
+    time = Time(step / 2 + rng.below(3))  // Times often tie, and sometimes go back.
+    match rng.below(10) {
+      0 => {
+        real.type_key(time)
+        model.act(time, is_engaged: true)
+      }
+      1 => {
+        real.act_outside(time)
+        model.act(time)
+      }
+      2..=3 => {
+        launch = real.launch(time)
+        expect not launches.has(launch)
+        launches.push(launch)
+        model.launch(time, launch)
+      }
+      else => {
+        launch = if rng.below(3) == 0 {
+          none
+        } else {
+          launches.get(launches.size - 1 - rng.below(2))
+        }
+
+        event = random_event(edit rng)
+        compare(edit real, edit model, event, WindowId(rng.below(id_count)), launch, time)
+      }
+    }
+
+    expect real.focus() == model.focus
+    expect real.stack() == model.panes.map(pane => pane.id)
+    expect model.panes.all(pane => real.workspace_of(pane.id) == pane.workspace)
+
+    // Nothing covers the window with the keyboard, apart from its own dialogs.
+    if model.focus is some(focus) {
+      expect model.panes[model.at(focus)..].all(pane => model.lineage(pane.id).has(focus))
+    }
+  }
+}
