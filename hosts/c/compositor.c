@@ -1,0 +1,137 @@
+// A toy compositor. It reads events from standard input, one on each line, reports them to the
+// arbiter, and prints what a real one would then do. The line's number is the event's time.
+//
+//   launch                    open ID WORKSPACE [LAUNCH]    click ID    switch WORKSPACE
+//   type                      dialog ID OWNER [LAUNCH]      close ID    move ID WORKSPACE
+//   outside                   modal ID OWNER [LAUNCH]       activate ID [LAUNCH]
+#define _POSIX_C_SOURCE 200809L
+#include <inttypes.h>
+#include <stdio.h>
+#include <stdlib.h>
+#include <string.h>
+
+#include "arbiter.h"
+
+typedef struct {
+  arbiter_Arbiter arbiter;
+  // Where keys go. Only the arbiter's instructions change it.
+  arbiter_U64OrNone keyboard;
+} Compositor;
+
+static void follow(Compositor *self, arbiter_Instructions instructions) {
+  if (instructions.restack) {
+    // This points into the arbiter, and is good until the next report.
+    arbiter_U64Slice stack = arbiter_Arbiter_stack(&self->arbiter);
+    printf("  restack:");
+    for (size_t i = 0; i < stack.size; i++) printf(" %" PRIu64, stack.data[i]);
+    printf("\n");
+  }
+
+  if (instructions.focus.kind == arbiter_FocusChange_give) {
+    self->keyboard = (arbiter_U64OrNone){.is_some = true, .value = instructions.focus.give};
+    printf("  focus: %" PRIu64 "\n", self->keyboard.value);
+  } else if (instructions.focus.kind == arbiter_FocusChange_clear) {
+    self->keyboard.is_some = false;
+    printf("  focus: nobody\n");
+  }
+
+  if (instructions.attention.is_some) {
+    printf("  attention: %" PRIu64 "\n", instructions.attention.value);
+  }
+}
+
+static void follow_unless_refused(Compositor *self, arbiter_InstructionsOrProblem answer) {
+  static const char *const reasons[] = {
+      [arbiter_Problem_unknown_window] = "no such window",
+      [arbiter_Problem_unknown_owner] = "no such owner",
+      [arbiter_Problem_hidden_window] = "it's on another workspace",
+      [arbiter_Problem_already_open] = "it's already open",
+  };
+
+  if (answer.kind == arbiter_InstructionsOrProblem_ok) follow(self, answer.ok);
+  else printf("  refused: %s\n", reasons[answer.failed]);
+}
+
+// A line of input, which is a word and up to three numbers.
+typedef struct {
+  const char *word;
+  uint32_t numbers[3];
+  int count;
+} Event;
+
+static bool parse(char *line, Event *event) {
+  *event = (Event){.word = strtok(line, " \t")};
+  for (const char *digits; (digits = strtok(NULL, " \t"));) {
+    if (event->count == 3 || digits[strspn(digits, "0123456789")]) return false;
+    unsigned long long number = strtoull(digits, NULL, 10);
+    if (number > UINT32_MAX) return false;
+    event->numbers[event->count++] = (uint32_t)number;
+  }
+  return event->word != NULL;
+}
+
+static bool is(const Event *event, const char *word, int fewest, int most) {
+  return strcmp(event->word, word) == 0 && fewest <= event->count && event->count <= most;
+}
+
+static arbiter_LaunchOrNone launch_at(const Event *event, int index) {
+  return (arbiter_LaunchOrNone){.is_some = index < event->count, .value = {event->numbers[index]}};
+}
+
+// Returns false if the event isn't one of those above.
+static bool handle(Compositor *self, const Event *event, uint64_t time) {
+  arbiter_Arbiter *arbiter = &self->arbiter;
+  uint32_t first = event->numbers[0], second = event->numbers[1];
+
+  if (is(event, "launch", 0, 0)) {
+    printf("  launch: %" PRId64 "\n", arbiter_Arbiter_launch(arbiter, time).number);
+  } else if (is(event, "type", 0, 0)) {
+    arbiter_Arbiter_type_key(arbiter, time);
+    if (self->keyboard.is_some) printf("  the key goes to %" PRIu64 "\n", self->keyboard.value);
+    else printf("  the key goes nowhere\n");
+  } else if (is(event, "outside", 0, 0)) {
+    arbiter_Arbiter_act_outside(arbiter, time);
+  } else if (is(event, "open", 2, 3)) {
+    follow_unless_refused(self, arbiter_Arbiter_open_window(arbiter, first, second, launch_at(event, 2)));
+  } else if (is(event, "dialog", 2, 3) || is(event, "modal", 2, 3)) {
+    bool is_modal = is(event, "modal", 2, 3);
+    follow_unless_refused(self, arbiter_Arbiter_open_dialog(arbiter, first, second, is_modal, launch_at(event, 2)));
+  } else if (is(event, "activate", 1, 2)) {
+    follow_unless_refused(self, arbiter_Arbiter_activate(arbiter, first, launch_at(event, 1)));
+  } else if (is(event, "click", 1, 1)) {
+    follow_unless_refused(self, arbiter_Arbiter_click(arbiter, first, time));
+  } else if (is(event, "close", 1, 1)) {
+    follow_unless_refused(self, arbiter_Arbiter_close(arbiter, first));
+  } else if (is(event, "switch", 1, 1)) {
+    follow(self, arbiter_Arbiter_switch_workspace(arbiter, first, time));
+  } else if (is(event, "move", 2, 2)) {
+    follow_unless_refused(self, arbiter_Arbiter_move_to_workspace(arbiter, first, second));
+  } else {
+    return false;
+  }
+  return true;
+}
+
+int main(void) {
+  Compositor compositor = {0};
+  arbiter_Arbiter_new(0, &compositor.arbiter);
+
+  char *line = NULL;
+  size_t capacity = 0;
+  int status = 0;
+  for (uint64_t time = 1; status == 0 && getline(&line, &capacity, stdin) >= 0; time++) {
+    line[strcspn(line, "\r\n")] = '\0';
+    puts(line);
+    if (line[0] == '\0' || line[0] == '#') continue;
+
+    Event event;
+    if (!parse(line, &event) || !handle(&compositor, &event, time)) {
+      fprintf(stderr, "line %" PRIu64 " isn't an event\n", time);
+      status = 2;
+    }
+  }
+
+  free(line);
+  arbiter_drop_Arbiter(&compositor.arbiter);
+  return status;
+}

@@ -1,0 +1,23 @@
+#!/bin/sh
+set -eu
+# Builds the library for C, and runs its C callers. It runs in the package's folder.
+
+out=$(mktemp -d)
+trap 'rm -r "$out"' EXIT
+stet build --lib c arbiter.stet -o "$out"
+
+compile() {
+  cc -std=gnu11 -O2 -Wall -Wextra -Werror -iquote "$out" "$@" "$out/libarbiter.a" -pthread
+}
+
+# The session's indented lines are what the compositor should print for the others.
+compile hosts/c/compositor.c -o "$out/compositor"
+grep -v '^ ' hosts/c/session.txt | "$out/compositor" > "$out/printed"
+diff hosts/c/session.txt "$out/printed"
+
+for line in 'wave' 'click' 'click -1' 'click 4294967296' 'open 1 2 3 4' ' '; do
+  status=0
+  echo "$line" | "$out/compositor" > /dev/null 2> "$out/error" || status=$?
+  test "$status" = 2
+  test "$(cat "$out/error")" = "line 1 isn't an event"
+done
