@@ -21,3 +21,6 @@ for line in 'wave' 'click' 'click -1' 'click 4294967296' 'open 1 2 3 4' ' '; do
   test "$status" = 2
   test "$(cat "$out/error")" = "line 1 isn't an event"
 done
+
+compile hosts/c/stress.c -o "$out/stress"
+"$out/stress"

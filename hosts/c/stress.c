@@ -1,0 +1,93 @@
+// Runs the built library with far more windows than a desktop has, and with dialogs nested far
+// deeper. It checks the answers, and prints how long the events took.
+#include <stdio.h>
+#include <stdlib.h>
+#include <time.h>
+
+#include "arbiter.h"
+
+enum { WINDOWS = 5000, KEYS = 1000000 };
+
+#define CHECK(condition)                                         \
+  do {                                                           \
+    if (!(condition)) {                                          \
+      fprintf(stderr, "line %d: %s\n", __LINE__, #condition);    \
+      exit(1);                                                   \
+    }                                                            \
+  } while (0)
+
+static arbiter_Arbiter arbiter;
+static uint64_t now;
+static clock_t began;
+
+// Ids are like pointers, and use their high bits.
+static uint64_t id(int number) { return UINT64_MAX - 64 * (uint64_t)number; }
+
+static bool gives(arbiter_InstructionsOrProblem answer, int number) {
+  return answer.kind == arbiter_InstructionsOrProblem_ok &&
+         answer.ok.focus.kind == arbiter_FocusChange_give && answer.ok.focus.give == id(number);
+}
+
+static arbiter_LaunchOrNone launch(void) {
+  return (arbiter_LaunchOrNone){.is_some = true, .value = arbiter_Arbiter_launch(&arbiter, ++now)};
+}
+
+static void report(const char *what, int count) {
+  printf("%-24s %9.3f us each\n", what, 1e6 * (double)(clock() - began) / CLOCKS_PER_SEC / count);
+  began = clock();
+}
+
+static void many_windows(void) {
+  for (int i = 0; i < WINDOWS; i++) {
+    CHECK(gives(arbiter_Arbiter_open_window(&arbiter, id(i), 0, launch()), i));
+  }
+  report("open a window", WINDOWS);
+
+  for (int i = 0; i < KEYS; i++) arbiter_Arbiter_type_key(&arbiter, ++now);
+  report("type a key", KEYS);
+
+  for (int i = WINDOWS - 2; i >= 0; i--) CHECK(gives(arbiter_Arbiter_click(&arbiter, id(i), ++now), i));
+  report("click a window", WINDOWS - 1);
+
+  arbiter_U64Slice stack = arbiter_Arbiter_stack(&arbiter);
+  CHECK(stack.size == WINDOWS);
+  for (int i = 0; i < WINDOWS; i++) CHECK(stack.data[i] == id(WINDOWS - 1 - i));
+
+  for (int i = 0; i < 100; i++) {
+    CHECK(arbiter_Arbiter_switch_workspace(&arbiter, 1, ++now).focus.kind == arbiter_FocusChange_clear);
+    arbiter_FocusChange back = arbiter_Arbiter_switch_workspace(&arbiter, 0, ++now).focus;
+    CHECK(back.kind == arbiter_FocusChange_give && back.give == id(0));
+  }
+  report("switch workspaces", 200);
+
+  for (int i = 0; i < WINDOWS - 1; i++) CHECK(gives(arbiter_Arbiter_close(&arbiter, id(i)), i + 1));
+  report("close a window", WINDOWS - 1);
+}
+
+// Each dialog blocks the one before, beginning with the window that's left.
+static void deep_dialogs(void) {
+  const int main_window = WINDOWS - 1, innermost = 2 * WINDOWS - 1;
+  for (int i = main_window + 1; i <= innermost; i++) {
+    CHECK(gives(arbiter_Arbiter_open_dialog(&arbiter, id(i), id(i - 1), true, launch()), i));
+  }
+  report("open a nested dialog", WINDOWS);
+
+  for (int i = 0; i < 100; i++) {
+    arbiter_InstructionsOrProblem away = arbiter_Arbiter_move_to_workspace(&arbiter, id(main_window), 1);
+    CHECK(away.kind == arbiter_InstructionsOrProblem_ok && away.ok.focus.kind == arbiter_FocusChange_clear);
+    CHECK(gives(arbiter_Arbiter_move_to_workspace(&arbiter, id(innermost), 0), innermost));
+  }
+  report("move the whole family", 200);
+
+  for (int i = innermost; i > main_window; i--) CHECK(gives(arbiter_Arbiter_close(&arbiter, id(i)), i - 1));
+  report("close a nested dialog", WINDOWS);
+}
+
+int main(void) {
+  arbiter_Arbiter_new(0, &arbiter);
+  began = clock();
+  many_windows();
+  deep_dialogs();
+  CHECK(arbiter_Arbiter_stack(&arbiter).size == 1);
+  arbiter_drop_Arbiter(&arbiter);
+}
