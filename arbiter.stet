@@ -3,6 +3,9 @@
 
 pub module
 
+// A panic would end the compositor, and every application with it.
+must only panic explicitly
+
 import ./core/actions { Actions }
 import ./core/desktop { Desktop }
 import ./core/stack
@@ -39,6 +42,78 @@ pub type Arbiter {
   // The open windows that have had the keyboard, with the latest last.
   used: List<WindowId> = [],
 }
+  // The window with the keyboard is visible, and isn't blocked by a dialog.
+  claim if @focused is some(id) {
+    @desktop.windows.get(id) is some(window)
+      and window.workspace == @workspace
+      and not @desktop.is_blocked(id)
+  }
+  claim every id in @used { @desktop.windows.has(id) }
+  claim every pub method {
+    every id in @used { (old @used).has(id) or @focused == id }
+  }
+  // Once a launch is over, nothing brings it back.
+  claim every pub method {
+    every launch: Launch {
+      if (old @actions).is_over(launch) { @actions.is_over(launch) }
+    }
+  }
+  // Only the family that has the keyboard ever changes its place in the stack.
+  claim every pub method { keeps_bystanders_in_order(old self, self) }
+
+// Tells whether a window stayed open, and is unrelated to the one that now has the keyboard.
+spec fn is_bystander(before: Arbiter, after: Arbiter, id: WindowId) -> Bool {
+  before.desktop.windows.has(id)
+    and after.desktop.windows.has(id)
+    and not (after.focused is some(focused) and after.desktop.is_kin(focused, id))
+}
+
+spec fn keeps_bystanders_in_order(before: Arbiter, after: Arbiter) -> Bool {
+  every a: WindowId, b: WindowId {
+    if is_bystander(before, after, a) and is_bystander(before, after, b) {
+      after.desktop.stack.is_below(a, b) == before.desktop.stack.is_below(a, b)
+    }
+  }
+}
+
+// Tells whether a compositor that was in step with `before` is in step with `after`, once it has
+// followed the instructions.
+spec fn are_complete(instructions: Instructions, before: Arbiter, after: Arbiter) -> Bool {
+  instructions.restack == (after.stack() != before.stack()) and match instructions.focus {
+    :keep => after.focus() == before.focus()
+    :give(id) => after.focus() == id
+    :clear => after.focus() is none
+  }
+}
+
+// Tells whether the screen and the keyboard are as they were.
+spec fn looks_the_same(before: Arbiter, after: Arbiter) -> Bool {
+  identical(after.desktop, before.desktop)
+    and after.workspace == before.workspace
+    and after.focused == before.focused
+}
+
+// Tells whether the user did something at `time`, which ended every launch.
+spec fn has_acted(before: Arbiter, after: Arbiter, time: Time) -> Bool {
+  after.actions.awaited is none
+    and after.actions.latest_time == max(before.actions.latest_time, time)
+}
+
+// Tells whether a request for the keyboard from the family of `id` deserves it.
+spec fn Arbiter.deserves_keyboard(self, id: WindowId, launch: Launch?) -> Bool {
+  @workspace_of(id) == @workspace
+    and if launch is none {
+      @is_engaged and @focused is some(focused) and @desktop.is_kin(id, focused)
+    } else {
+      launch == @actions.awaited
+    }
+}
+
+// Tells whether a window has the keyboard, or is blocked and one of its family has it.
+spec fn Arbiter.is_focused_for(self, id: WindowId) -> Bool {
+  @focused is some(focused)
+    and (focused == id or (@desktop.is_blocked(id) and @desktop.is_kin(id, focused)))
+}
 
 // Starts with no windows, and with `workspace` on the screen.
 export fn Arbiter.new(workspace: Workspace) -> Arbiter {
@@ -59,6 +134,13 @@ export fn Arbiter.workspace_of(self, id: WindowId) -> Workspace? {
 // Reports that the user asked for an application or a window. `time` is that of the click or the
 // key that did it, which has to be reported first.
 export fn Arbiter.launch(edit self, time: Time) -> Launch {
+  claim result.number == @actions.launch_count and result.number > old @actions.launch_count
+  claim @actions.awaited
+    == if time >= old @actions.latest_time { some(result) } else { old @actions.awaited }
+  claim @actions.latest_time == max(old @actions.latest_time, time)
+  claim looks_the_same(old self, self)
+  claim @is_engaged == (old @is_engaged and @actions.awaited != result)
+
   launch = @actions.launch(time)
   if @actions.is_awaited(launch) { @is_engaged = false }
   launch
@@ -66,12 +148,16 @@ export fn Arbiter.launch(edit self, time: Time) -> Launch {
 
 // Reports a key press that went to the window with the keyboard.
 export fn Arbiter.type_key(edit self, time: Time) {
+  claim has_acted(old self, self, time) and looks_the_same(old self, self)
+
   @actions.act(time)
   @is_engaged = true
 }
 
 // Reports a click or a key press that went to no window, as on a panel or in the launcher.
 export fn Arbiter.act_outside(edit self, time: Time) {
+  claim has_acted(old self, self, time) and looks_the_same(old self, self) and not @is_engaged
+
   @actions.act(time)
   @is_engaged = false
 }
@@ -79,6 +165,11 @@ export fn Arbiter.act_outside(edit self, time: Time) {
 // Reports a click on a window, or on its entry in a task bar. If the window is blocked, its dialog
 // gets the keyboard. A click counts as the user's latest action even if it's refused.
 export fn Arbiter.click(edit self, id: WindowId, time: Time) -> Instructions fails Problem {
+  claim has_acted(old self, self, time)
+  claim succeeds == ((old self).workspace_of(id) == @workspace)
+  claim if succeeds { are_complete(result, old self, self) } else { looks_the_same(old self, self) }
+  claim if succeeds { @is_focused_for(id) }
+
   @act_outside(time)
   if not @is_open(id) { fail :unknown_window }
   if not @is_visible(id) { fail :hidden_window }
@@ -96,6 +187,22 @@ export fn Arbiter.open_window(
   workspace: Workspace,
   launch: Launch?,
 ) -> Instructions fails Problem {
+  claim fails == (old self).is_open(id)
+  claim if succeeds { are_complete(result, old self, self) } else { identical(self, old self) }
+  claim @actions == old @actions
+  claim if succeeds {
+    if launch is not none and launch == @actions.awaited and workspace == @workspace {
+      @focused == id and result.attention is none
+    } else {
+      @focused == old @focused and result.attention == id
+    }
+  }
+
+  // A window that's held back doesn't cover the one that has the keyboard.
+  claim if succeeds and @focused is some(focused) {
+    focused == id or @desktop.stack.is_below(id, focused)
+  }
+
   if @is_open(id) { fail :already_open }
 
   before = @snapshot()
@@ -113,6 +220,25 @@ export fn Arbiter.open_dialog(
   is_modal: Bool,
   launch: Launch?,
 ) -> Instructions fails Problem {
+  claim fails == ((old self).is_open(id) or not (old self).is_open(owner))
+  claim if succeeds { are_complete(result, old self, self) } else { identical(self, old self) }
+  claim @actions == old @actions
+  claim if succeeds {
+    @desktop.windows.get(id) is some(window)
+      and window.owner == owner
+      and window.is_modal == is_modal
+  }
+
+  claim if succeeds {
+    if (old self).deserves_keyboard(owner, launch) {
+      @focused == id and result.attention is none
+    } else if is_modal and old @focused == owner {
+      @focused is none and result.attention == id
+    } else {
+      @focused == old @focused and result.attention == id
+    }
+  }
+
   if @is_open(id) { fail :already_open }
   if not @is_open(owner) { fail :unknown_owner }
 
@@ -127,6 +253,15 @@ export fn Arbiter.open_dialog(
 // Reports that an open window wants the keyboard, as a browser does when it's sent a link. It's
 // judged as a new dialog is.
 export fn Arbiter.activate(edit self, id: WindowId, launch: Launch?) -> Instructions fails Problem {
+  claim succeeds == (old self).is_open(id)
+  claim if succeeds { are_complete(result, old self, self) } else { identical(self, old self) }
+  claim @actions == old @actions
+  claim if (old self).deserves_keyboard(id, launch) {
+    @is_focused_for(id)
+  } else {
+    identical(self, old self)
+  }
+
   if not @is_open(id) { fail :unknown_window }
 
   before = @snapshot()
@@ -138,6 +273,17 @@ export fn Arbiter.activate(edit self, id: WindowId, launch: Launch?) -> Instruct
 // that goes to its owner, or else to the visible window that had it last. Its dialogs stay open,
 // and pass to its owner.
 export fn Arbiter.close(edit self, id: WindowId) -> Instructions fails Problem {
+  claim succeeds == (old self).is_open(id) and not @is_open(id)
+  claim if succeeds { are_complete(result, old self, self) } else { identical(self, old self) }
+  claim @actions == old @actions
+  claim if old @focused is some(focused) and focused != id { @focused == focused }
+
+  // A late arrival doesn't inherit the keyboard, unless the user was working in its own family.
+  claim if @focused is some(heir) and @focused != old @focused {
+    (old @used).has(heir)
+      or (old @is_engaged and old @focused == id and (old @desktop).is_kin(id, heir))
+  }
+
   if not @is_open(id) { fail :unknown_window }
 
   before = @snapshot()
@@ -159,6 +305,11 @@ export fn Arbiter.close(edit self, id: WindowId) -> Instructions fails Problem {
 // Reports that the user has switched to a workspace. The keyboard goes to the window there that had
 // it last, or else to the top one.
 export fn Arbiter.switch_workspace(edit self, workspace: Workspace, time: Time) -> Instructions {
+  claim has_acted(old self, self, time) and @workspace == workspace
+  claim are_complete(result, old self, self)
+  claim (@focused is not none)
+    == any _, window in @desktop.windows { window.workspace == workspace }
+
   @act_outside(time)
 
   before = @snapshot()
@@ -174,6 +325,13 @@ export fn Arbiter.switch_workspace(edit self, workspace: Workspace, time: Time) 
 // so report the click or the key that caused it too.
 export fn Arbiter.move_to_workspace(edit self, id: WindowId, workspace: Workspace) -> Instructions
     fails Problem {
+  claim succeeds == (old self).is_open(id)
+  claim if succeeds { are_complete(result, old self, self) } else { identical(self, old self) }
+  claim @actions == old @actions
+  claim if succeeds { @workspace_of(id) == workspace }
+  claim if old @focused is some(focused) and @is_visible(focused) { @focused == focused }
+  claim if @focused is some(heir) and @focused != old @focused { (old @used).has(heir) }
+
   if not @is_open(id) { fail :unknown_window }
 
   before = @snapshot()
@@ -192,6 +350,8 @@ fn Arbiter.is_visible(self, id: WindowId) -> Bool {
 // Gives a window the keyboard if it has earned it. If not, returns the window that should ask for
 // attention.
 fn Arbiter.answer_request(edit self, id: WindowId, is_earned: Bool) -> WindowId? {
+  proved require @is_open(id)
+
   if is_earned and @is_visible(id) {
     @give_keyboard(id)
     return none
@@ -203,17 +363,23 @@ fn Arbiter.answer_request(edit self, id: WindowId, is_earned: Bool) -> WindowId?
 
 // Judges a request for the keyboard that comes from the family of `id`.
 fn Arbiter.follows_latest_action(self, id: WindowId, launch: Launch?) -> Bool {
+  proved require @is_open(id)
+
   if launch is some(named) { return @actions.is_awaited(named) }
   @is_engaged and @is_in_focused_family(id)
 }
 
 fn Arbiter.is_in_focused_family(self, id: WindowId) -> Bool {
+  proved require @is_open(id)
+
   @focused is some(focused) and @desktop.are_related(id, focused)
 }
 
 // Gives the keyboard to a window, or to the dialog that blocks it. That's raised too, so that
 // typing never goes to a window that another family covers.
 fn Arbiter.give_keyboard(edit self, id: WindowId) {
+  proved require @is_visible(id)
+
   target = @desktop.input_target(id)
   @desktop.raise(target)
   @focused = target
@@ -225,6 +391,8 @@ fn Arbiter.give_keyboard(edit self, id: WindowId) {
 // If nobody has the keyboard, gives it back to a window. The user didn't ask for that, so it never
 // goes to one that hasn't had it before, or a late arrival would get the typing after all.
 fn Arbiter.fall_back(edit self, candidate: WindowId?) {
+  proved require if candidate is some(id) { @is_visible(id) }
+
   if @focused is none and candidate is some(id) and @used.has(@desktop.input_target(id)) {
     @give_keyboard(id)
     @is_engaged = false

@@ -13,6 +13,12 @@ pub type Actions {
   // The launch that the user is waiting for, if they've done nothing since.
   pub readonly awaited: Launch? = none,
 }
+  claim if @awaited is some(launch) { launch.number <= @launch_count }
+
+// Tells whether a launch has been made, and is no longer the user's latest action.
+pub spec fn Actions.is_over(self, launch: Launch) -> Bool {
+  launch.number <= @launch_count and @awaited != launch
+}
 
 pub fn Actions.new() -> Actions { Actions {} }
 

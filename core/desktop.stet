@@ -3,7 +3,7 @@
 //
 // A *family* is a main window with its dialogs, their dialogs, and so on.
 
-import ./stack { Stack, WindowId }
+import ./stack { Stack, WindowId, is_added }
 
 // The compositor's own number for a workspace.
 pub type Workspace = u32
@@ -19,17 +19,63 @@ pub data Window {
 }
 
 pub type Desktop { pub readonly windows: Map<WindowId, Window>, pub readonly stack: Stack }
+  // The stack has exactly the open windows.
+  claim every id: WindowId { @stack.ids.has(id) == @windows.has(id) }
+  // A dialog is above its owner, and on the same workspace.
+  claim every id, window in @windows {
+    if window.owner is some(owner) {
+      @stack.is_below(owner, id)
+        and @windows.get(owner) is some(owning)
+        and owning.workspace == window.workspace
+    }
+  }
+  // Each window's `main` is the one that its owners lead to.
+  claim every id, _ in @windows { knows_its_main(@windows, id) }
+  claim every id, window in @windows { window.main == id or @stack.is_below(window.main, id) }
+
+spec fn knows_its_main(windows: Map<WindowId, Window>, id: WindowId) -> Bool {
+  window = windows.get(id) else return false
+  owner = window.owner else return window.main == id and not window.is_modal
+  windows.get(window.main) is some(main)
+    and main.owner is none
+    and windows.get(owner) is some(owning)
+    and owning.main == window.main
+}
+
+// Tells whether a window has a modal dialog of its own.
+pub spec fn Desktop.is_blocked(self, id: WindowId) -> Bool {
+  any _, window in @windows { window.is_modal and window.owner == id }
+}
+
+// Tells whether two windows are open, and of one family.
+pub spec fn Desktop.is_kin(self, a: WindowId, b: WindowId) -> Bool {
+  @windows.get(a) is some(first) and @windows.get(b) is some(second) and first.main == second.main
+}
+
+// Tells whether `after` is `before` with one more window, and no other change.
+pub spec fn is_opened(before: Desktop, after: Desktop, id: WindowId) -> Bool {
+  is_added(before.stack, after.stack, id) and every other: WindowId {
+    other == id or after.windows.get(other) == before.windows.get(other)
+  }
+}
 
 pub fn Desktop.new() -> Desktop { Desktop { windows: Map(), stack: Stack.new() } }
 
 // Tells whether two open windows are of one family.
 pub fn Desktop.are_related(self, a: WindowId, b: WindowId) -> Bool {
+  proved require @windows.has(a) and @windows.has(b)
+
   @windows[a].main == @windows[b].main
 }
 
 // Adds a main window just below the family of `in_use`, so that it doesn't cover what the user is
 // working on. If there's no such window, it goes on top.
 pub fn Desktop.add_window(edit self, id: WindowId, workspace: Workspace, in_use: WindowId?) {
+  proved require not @windows.has(id), if in_use is some(front) { @windows.has(front) }
+  claim is_opened(old self, self, id)
+  claim @windows.get(id) == Window { workspace, main: id }
+  claim if in_use is some(front) { @stack.is_below(id, front) }
+
   if in_use is some(front) {
     @stack.add_below(id, @windows[front].main)
   } else {
@@ -41,6 +87,10 @@ pub fn Desktop.add_window(edit self, id: WindowId, workspace: Workspace, in_use:
 
 // Adds a dialog just above its owner, so that it doesn't cover the owner's other dialogs.
 pub fn Desktop.add_dialog(edit self, id: WindowId, owner: WindowId, is_modal: Bool) {
+  proved require not @windows.has(id) and @windows.has(owner)
+  claim is_opened(old self, self, id)
+  claim @windows.get(id) == Window { ..(old @windows)[owner], owner, is_modal }
+
   @stack.add_above(id, owner)
   @windows[id] = Window { ..@windows[owner], owner, is_modal }
 }
@@ -48,16 +98,52 @@ pub fn Desktop.add_dialog(edit self, id: WindowId, owner: WindowId, is_modal: Bo
 // Removes a window. Its dialogs pass to its owner, which they block only if it did too. If it has
 // no owner, each becomes the main window of a family of its own.
 pub fn Desktop.remove(edit self, id: WindowId) {
+  proved require @windows.has(id)
+  claim is_added(@stack, old @stack, id) and not @windows.has(id)
+  claim every other, window in @windows {
+    (old @windows).get(other) is some(earlier)
+      and is_handed_down(earlier, window, id, (old @windows)[id])
+  }
+
   removed = @windows[id]
   @stack.remove(id)
   @windows.swap_remove(id)
 
   // This goes from the bottom up, so that an owner is corrected before its dialogs are.
-  for other in @stack.ids {
+  for at, other in @stack.ids {
+    invariant every key: WindowId { @windows.has(key) == @stack.ids.has(key) }
+    invariant every i in at..@stack.ids.size {
+      @windows.get(@stack.ids[i]) == (old @windows).get(@stack.ids[i])
+    }
+
+    invariant every i in 0..at {
+      is_handed_down((old @windows)[@stack.ids[i]], @windows[@stack.ids[i]], id, removed)
+        and knows_its_main(@windows, @stack.ids[i])
+    }
+
+    invariant every i in 0..at {
+      @windows[@stack.ids[i]].main == @stack.ids[i]
+        or @stack.is_below(@windows[@stack.ids[i]].main, @stack.ids[i])
+    }
+
     var window = @windows[other]
+    prove window == (old @windows)[other]
     if window.owner == id {
       window.owner = removed.owner
       window.is_modal = window.is_modal and removed.is_modal
+    }
+
+    prove if window.owner is some(owner) {
+      @stack.is_below(owner, other) and @stack.ids[..at].has(owner)
+    }
+
+    prove every i in 0..at {
+      @windows[@stack.ids[i]].owner is none
+        or (@windows[@stack.ids[i]].owner is some(owner) and @stack.is_below(owner, @stack.ids[i]))
+    }
+
+    prove every i in 0..at {
+      @stack.ids[i] != other and @windows[@stack.ids[i]].owner != other
     }
 
     window.main = if window.owner is some(owner) { @windows[owner].main } else { other }
@@ -65,8 +151,25 @@ pub fn Desktop.remove(edit self, id: WindowId) {
   }
 }
 
+spec fn is_handed_down(before: Window, after: Window, id: WindowId, removed: Window) -> Bool {
+  after.workspace == before.workspace
+    and (removed.owner is none or after.main == before.main)
+    and if before.owner == id {
+      after.owner == removed.owner and after.is_modal == (before.is_modal and removed.is_modal)
+    } else {
+      after.owner == before.owner and after.is_modal == before.is_modal
+    }
+}
+
 // Moves a window's whole family to a workspace.
 pub fn Desktop.move_family(edit self, id: WindowId, workspace: Workspace) {
+  proved require @windows.has(id)
+  claim @stack == old @stack
+  claim every other, window in old @windows {
+    @windows.get(other)
+      == if (old self).is_kin(id, other) { Window { ..window, workspace } } else { window }
+  }
+
   main = @windows[id].main
   for _, edit window in @windows {
     if window.main == main { window.workspace = workspace }
@@ -75,22 +178,72 @@ pub fn Desktop.move_family(edit self, id: WindowId, workspace: Workspace) {
 
 // Brings a window's family to the front, and the window and its own dialogs to the front of that.
 pub fn Desktop.raise(edit self, id: WindowId) {
-  @stack.lift(@with_dialogs(@windows[id].main, only_modal: false))
-  @stack.lift(@with_dialogs(id, only_modal: false))
+  proved require @windows.has(id)
+  claim identical(@windows, old @windows)
+  claim every a: WindowId, b: WindowId {
+    @is_kin(id, a) or @is_kin(id, b) or @stack.is_below(a, b) == (old @stack).is_below(a, b)
+  }
+
+  claim every other, _ in @windows { @is_kin(id, other) or @stack.is_below(other, id) }
+
+  @stack.lift(@family(id))
+  if @windows[id].owner is not none { @stack.lift(@with_dialogs(id, only_modal: false)) }
 }
 
 // Returns the window that takes input on behalf of this one. That's the window itself, unless it's
 // blocked, and otherwise the highest of the dialogs that it's waiting for.
 pub fn Desktop.input_target(self, id: WindowId) -> WindowId {
+  proved require @windows.has(id)
+  claim @is_kin(id, result) and @windows[result].workspace == @windows[id].workspace
+  claim not @is_blocked(result)
+  claim @is_blocked(id) or result == id
+
   chain = @with_dialogs(id, only_modal: true)
   @stack.ids.last_where(other => chain.has(other)) else panic("an open window is in the stack")
+}
+
+fn Desktop.family(self, id: WindowId) -> Set<WindowId> {
+  proved require @windows.has(id)
+  claim every other: WindowId { result.has(other) == @is_kin(id, other) }
+
+  main = @windows[id].main
+  Set.of(@stack.ids.filter(other => @windows[other].main == main))
 }
 
 // Returns a window with its dialogs, at any depth. One pass finds them all, since an owner is
 // always below its dialogs.
 fn Desktop.with_dialogs(self, id: WindowId, only_modal: Bool) -> Set<WindowId> {
+  proved require @windows.has(id)
+  claim result.has(id)
+  claim every other in result {
+    @is_kin(id, other) and @windows[other].workspace == @windows[id].workspace
+  }
+
+  claim every other, window in @windows {
+    other == id or result.has(other) == hangs_from(window, result, only_modal)
+  }
+
+  claim if only_modal and not @is_blocked(id) {
+    every other in result { other == id }
+  }
+
   var found = Set.of([id])
-  for other in @stack.ids {
+  for at, other in @stack.ids {
+    invariant found.has(id)
+    invariant every member in found {
+      @is_kin(id, member) and @windows[member].workspace == @windows[id].workspace
+    }
+
+    invariant every i in at..@stack.ids.size { @stack.ids[i] == id or not found.has(@stack.ids[i]) }
+    invariant every i in 0..at {
+      @stack.ids[i] == id
+        or found.has(@stack.ids[i]) == hangs_from(@windows[@stack.ids[i]], found, only_modal)
+    }
+
+    invariant if only_modal and not @is_blocked(id) {
+      every member in found { member == id }
+    }
+
     window = @windows[other]
     if window.owner is some(owner) and found.has(owner) and (window.is_modal or not only_modal) {
       found.add(other)
@@ -98,4 +251,8 @@ fn Desktop.with_dialogs(self, id: WindowId, only_modal: Bool) -> Set<WindowId> {
   }
 
   found
+}
+
+spec fn hangs_from(window: Window, owners: Set<WindowId>, only_modal: Bool) -> Bool {
+  window.owner is some(owner) and owners.has(owner) and (window.is_modal or not only_modal)
 }

@@ -3,24 +3,77 @@
 // The compositor's own name for a window. It's wide enough to hold a pointer.
 pub type WindowId = u64
 
+// Tells whether both windows are in the list, with `lower` first.
+pub spec fn is_before(ids: [WindowId], lower: WindowId, upper: WindowId) -> Bool {
+  opaque
+  ids.find(lower) is some(i) and ids.find(upper) is some(j) and i < j
+}
+
+pub spec fn has_no_repeats(ids: [WindowId]) -> Bool {
+  every j in 0..ids.size {
+    every i in 0..j { ids[i] != ids[j] }
+  }
+}
+
 pub type Stack { pub readonly ids: List<WindowId> = [] }
+  claim has_no_repeats(@ids)
+
+pub spec fn Stack.is_below(self, lower: WindowId, upper: WindowId) -> Bool {
+  is_before(@ids, lower, upper)
+}
+
+// Tells whether `after` has one more window than `before`, with the others in the same order.
+pub spec fn is_added(before: Stack, after: Stack, id: WindowId) -> Bool {
+  (every other: WindowId {
+    after.ids.has(other) == (other == id or before.ids.has(other))
+  })
+    and every a: WindowId, b: WindowId {
+      a == id or b == id or after.is_below(a, b) == before.is_below(a, b)
+    }
+}
 
 pub fn Stack.new() -> Stack { Stack {} }
 
-pub fn Stack.add_on_top(edit self, id: WindowId) { @ids.push(id) }
+pub fn Stack.add_on_top(edit self, id: WindowId) {
+  proved require not @ids.has(id)
+  claim is_added(old self, self, id)
+
+  @ids.push(id)
+}
 
 pub fn Stack.add_below(edit self, id: WindowId, neighbor: WindowId) {
+  proved require not @ids.has(id) and @ids.has(neighbor)
+  claim is_added(old self, self, id) and @is_below(id, neighbor)
+
   @ids.insert(@height(neighbor), id)
 }
 
 pub fn Stack.add_above(edit self, id: WindowId, neighbor: WindowId) {
+  proved require not @ids.has(id) and @ids.has(neighbor)
+  claim is_added(old self, self, id) and @is_below(neighbor, id)
+
   @ids.insert(@height(neighbor) + 1, id)
 }
 
-pub fn Stack.remove(edit self, id: WindowId) { @ids.retain(other => other != id) }
+pub fn Stack.remove(edit self, id: WindowId) {
+  proved require @ids.has(id)
+  claim is_added(self, old self, id) and not @ids.has(id)
+
+  @ids.retain(other => other != id)
+}
 
 // Moves some windows to the top. They keep their order, and so do the rest.
 pub fn Stack.lift(edit self, lifted: Set<WindowId>) {
+  claim every id: WindowId { @ids.has(id) == (old @ids).has(id) }
+  claim every a: WindowId, b: WindowId {
+    @is_below(a, b)
+      == if lifted.has(a) == lifted.has(b) {
+        (old self).is_below(a, b)
+      } else {
+        @ids.has(a) and @ids.has(b) and lifted.has(b)
+      }
+  }
+
   @ids = @ids.filter(id => not lifted.has(id)) + @ids.filter(id => lifted.has(id))
 }
 
