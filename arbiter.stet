@@ -48,6 +48,7 @@ pub type Arbiter {
       and window.workspace == @workspace
       and not @desktop.is_blocked(id)
   }
+  // A window counts as used only once it has had the keyboard, and only while it's open.
   claim every id in @used { @desktop.windows.has(id) }
   claim every pub method {
     every id in @used { (old @used).has(id) or @focused == id }

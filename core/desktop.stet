@@ -31,6 +31,7 @@ pub type Desktop { pub readonly windows: Map<WindowId, Window>, pub readonly sta
   }
   // Each window's `main` is the one that its owners lead to.
   claim every id, _ in @windows { knows_its_main(@windows, id) }
+  // A main window is the lowest of its family.
   claim every id, window in @windows { window.main == id or @stack.is_below(window.main, id) }
 
 spec fn knows_its_main(windows: Map<WindowId, Window>, id: WindowId) -> Bool {
@@ -151,6 +152,7 @@ pub fn Desktop.remove(edit self, id: WindowId) {
   }
 }
 
+// Tells whether `after` is what `before` should become when the window `id` is removed.
 spec fn is_handed_down(before: Window, after: Window, id: WindowId, removed: Window) -> Bool {
   after.workspace == before.workspace
     and (removed.owner is none or after.main == before.main)
