@@ -12,3 +12,18 @@
 4. A dialog is always above its owner, and on the same workspace.
 5. Bringing one window forward never reshuffles the unrelated ones.
 6. A compositor that follows the instructions agrees with the arbiter about focus and stacking.
+
+## Other rules
+- A window that names no launch and isn't a dialog never takes the keyboard as it opens, even on an empty desktop.
+- A launch doesn't expire, and can open any number of windows until the user's next action. Launching something else is such an action.
+- A launch that's reported late is over from the start if any action has a later time. An action with the same time is taken to be its cause if it's reported first, and ends it otherwise.
+- After a report with a time far in the future, launches with earlier times only get attention. Clicks work as usual.
+- A window that gets the keyboard is raised, with its family, and only its own dialogs are then above it.
+- A main window that's held back goes just below the family in use, or on top if nobody has the keyboard. A dialog that's held back goes just above its owner.
+- A modal dialog blocks only its own owner. Whatever would focus a blocked window focuses the highest dialog that it's waiting for, and a request for attention names that dialog too.
+- The arbiter never switches workspaces. A hidden window can only ask for attention, and a click on it is refused, so a task bar reports the switch first.
+- A workspace switch focuses the window there that had the keyboard last, or else the top one. The user went there, so this may be a late arrival.
+- When the focused window closes, the keyboard goes to its owner. If it has none, or if the focused window is moved away, it goes to the visible window that had it last. If the window that would get it has never had it, nobody does, unless the user was working in the dialog that closed and it's of the same family.
+- While nobody has the keyboard, each close or move tries again to give it to the visible window that had it last.
+- A closed window's dialogs pass to its owner, and block that only if both were modal. A closed main window's dialogs become main windows.
+- A dialog's owner and modality are fixed when it opens. There's no minimizing as such: move the window to a workspace that's never shown.

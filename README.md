@@ -1,2 +1,82 @@
 # Window Focus Arbiter
-A library for C compositors that decides which window gets the keyboard and how windows stack.
+A library for C compositors that decides which window gets the keyboard and how windows stack. It keeps dialogs with their owners, and stops a slow application from stealing what you're typing. The compositor keeps the display, the input and the clock. It reports events, and gets back focus, restack and attention instructions.
+
+## Try it
+    stet release arbiter.stet --lib c -o out
+    cc -O2 -iquote out hosts/c/compositor.c out/libarbiter.a -pthread -o out/compositor
+    grep -v '^ ' hosts/c/session.txt | out/compositor
+
+That's a toy compositor, which reads one event from each line. Run it with no pipe to type your own.
+
+## Call it
+Save this as out/example.c, and compile it in the same way.
+```c
+#include <assert.h>
+#include "arbiter.h"
+
+int main(void) {
+  enum { WORKSPACE = 0, BROWSER = 1, SLOW_APP = 2 };
+  arbiter_Arbiter seat;
+  arbiter_Arbiter_new(WORKSPACE, &seat);
+
+  // The user launches a browser at time 100, and waits for it.
+  arbiter_LaunchOrNone launch = {.is_some = true, .value = arbiter_Arbiter_launch(&seat, 100)};
+  arbiter_InstructionsOrProblem answer = arbiter_Arbiter_open_window(&seat, BROWSER, WORKSPACE, launch);
+  assert(answer.kind == arbiter_InstructionsOrProblem_ok);
+  assert(answer.ok.focus.kind == arbiter_FocusChange_give && answer.ok.focus.give == BROWSER);
+
+  // They launch something slow, and type a password before it opens.
+  launch.value = arbiter_Arbiter_launch(&seat, 200);
+  arbiter_Arbiter_type_key(&seat, 300);
+  answer = arbiter_Arbiter_open_window(&seat, SLOW_APP, WORKSPACE, launch);
+  assert(answer.kind == arbiter_InstructionsOrProblem_ok);
+  assert(answer.ok.focus.kind == arbiter_FocusChange_keep);
+  assert(answer.ok.attention.is_some && answer.ok.attention.value == SLOW_APP);
+
+  arbiter_drop_Arbiter(&seat);
+}
+```
+
+A *family* is a main window with its dialogs, at any depth. You choose the window ids (64 bits) and workspace numbers (32 bits). Each name below begins with `arbiter_Arbiter_`, and out/arbiter.h documents it.
+
+| Call | When |
+|-|-|
+| `launch(time)` | The user asks for an application, a window or a link. Keep what it returns for the window that results. |
+| `type_key(time)` | A key is pressed, and goes to the focused window. |
+| `act_outside(time)` | A click or a key goes to no window, as on a panel or in the launcher. |
+| `click(id, time)` | The user clicks a window, or picks it in a task bar. |
+| `open_window(id, workspace, launch)` | A main window appears. |
+| `open_dialog(id, owner, is_modal, launch)` | A dialog appears. A modal one blocks its owner. |
+| `activate(id, launch)` | An open window asks for the keyboard. |
+| `close(id)` | A window goes away. |
+| `switch_workspace(workspace, time)` | The user goes to a workspace. |
+| `move_to_workspace(id, workspace)` | A window moves, and its family with it. |
+
+Those from `click` on return instructions, which own no memory:
+- **`focus`** says to keep the keyboard where it is, give it to a window, or clear it.
+- **`restack`** says to read `stack()` again. That lists all workspaces' windows from the bottom up, and is good until the next report. `workspace_of(id)` says which to show.
+- **`attention`** names a window that was held back. Mark it until it's focused or closed.
+
+The compositor has to do its part:
+- Take times from one monotonic clock that doesn't wrap, and never from a client. Report presses and not releases, and report the click or the key before the launch that it causes, with the same time.
+- A launch is a guessable number. Give clients a random token that you map to it, and make one for a client only if that client received the input. Likewise, check that a client may name a dialog's owner.
+- Use an arbiter on one thread at a time. Running out of memory aborts the process, unless you use the header's `arbiter_TRY`.
+
+A key costs a few nanoseconds. Other events take time in proportion to the number of windows, which came to under 0.4 ms with 5,000 of them.
+
+## What's proved
+These hold for every sequence of reports.
+- **No stolen typing.** A new main window gets the keyboard exactly when it opens on the visible workspace with the launch that's the user's latest action. Otherwise the keyboard stays put, and the window goes below the focused one and asks for attention. A dialog or an activation that names a launch has to pass the same test. Any later action ends a launch for good.
+- **No stealing afterward.** When a window closes or moves, the keyboard goes only to one that has had it before, or else from a closing window to its own family.
+- **Focus.** At most one window has the keyboard. It's open, on the visible workspace, and has no modal dialog.
+- **Dialogs.** Each is above its owner, and on the same workspace. The stack has each open window once.
+- **Order.** No event changes the relative order of windows outside the family that then has the keyboard.
+- **Instructions.** `focus` and `restack` report every change to the keyboard and the stack. A refused report changes nothing, except that a refused click still counts as an action.
+- **No panics,** except at three checks that are made at run time: two that an open window is in the stack, and one that there have been fewer than 2^63 launches. Running out of memory isn't covered.
+
+## What's only tested
+- A dialog or an activation that names no launch is proved never to take the keyboard from another family. Keeping track of whether the user's latest action was in its own is only tested.
+- Which window gets the keyboard after a close, a move or a workspace switch, which of several modal dialogs takes a click, and where exactly a window goes in the stack. Examples and random sessions against a plain model (tests/model.tests) check these.
+- The C interface and its callers, which test/hosts.sh builds and runs.
+
+NOTES.md has the open questions and the smaller rules.
