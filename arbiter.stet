@@ -59,6 +59,14 @@ pub type Arbiter {
       if (old @actions).is_over(launch) { @actions.is_over(launch) }
     }
   }
+  // No window is forgotten, or loses its owner or its modality, until one closes.
+  claim every pub method except [close] {
+    every id, earlier in old @desktop.windows {
+      @desktop.windows.get(id) is some(window)
+        and window.owner == earlier.owner
+        and window.is_modal == earlier.is_modal
+    }
+  }
   // Only the family that has the keyboard ever changes its place in the stack.
   claim every pub method { keeps_bystanders_in_order(old self, self) }
 
@@ -278,6 +286,12 @@ export fn Arbiter.close(edit self, id: WindowId) -> Instructions fails Problem {
   claim if succeeds { are_complete(result, old self, self) } else { identical(self, old self) }
   claim @actions == old @actions
   claim if old @focused is some(focused) and focused != id { @focused == focused }
+  claim every other, earlier in old @desktop.windows {
+    other == id
+      or (@desktop.windows.get(other) is some(window)
+        and (earlier.owner == id
+          or (window.owner == earlier.owner and window.is_modal == earlier.is_modal)))
+  }
 
   // A late arrival doesn't inherit the keyboard, unless the user was working in its own family.
   claim if @focused is some(heir) and @focused != old @focused {
