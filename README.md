@@ -69,7 +69,8 @@ These hold for every sequence of reports.
 - **No stolen typing.** A new main window gets the keyboard exactly when it opens on the visible workspace with the launch that's the user's latest action. Otherwise the keyboard stays put, and the window goes below the focused one and asks for attention. A dialog or an activation that names a launch has to pass the same test. Any later action ends a launch for good.
 - **No stealing afterward.** When a window closes or moves, the keyboard goes only to one that has had it before, or else from a closing window to its own family.
 - **Focus.** At most one window has the keyboard. It's open, on the visible workspace, and has no modal dialog.
-- **Dialogs.** Each is above its owner, and on the same workspace. It keeps that owner until one of them closes, and the stack has each open window once.
+- **Dialogs.** Each is above its owner, and on the same workspace. It keeps that owner until that closes, and then passes to the owner's owner, if there is one. The stack has each open window once, and nothing else.
+- **Workspaces.** A main window is on the workspace that it was opened on, until its family is moved. A move takes that family and no other window, and only a switch changes which workspace is visible.
 - **Order.** No event changes the relative order of windows outside the family that then has the keyboard.
 - **Instructions.** `focus` and `restack` report every change to the keyboard and the stack. A refused report changes nothing, except that a refused click still counts as an action.
 - **No panics,** except at three checks that are made at run time: two that an open window is in the stack, and one that there have been fewer than 2^63 launches. Running out of memory isn't covered.

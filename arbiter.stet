@@ -67,6 +67,12 @@ pub type Arbiter {
         and window.is_modal == earlier.is_modal
     }
   }
+  // No window appears, or changes its workspace, unless the compositor reports that.
+  claim every pub method except [open_window, open_dialog, close, move_to_workspace] {
+    identical(@desktop.windows, old @desktop.windows)
+  }
+  // The arbiter never switches workspaces by itself.
+  claim every pub method except [switch_workspace] { @workspace == old @workspace }
   // Only the family that has the keyboard ever changes its place in the stack.
   claim every pub method { keeps_bystanders_in_order(old self, self) }
 
@@ -102,6 +108,13 @@ spec fn looks_the_same(before: Arbiter, after: Arbiter) -> Bool {
     and after.focused == before.focused
 }
 
+// Tells whether every window but `id` is open and on a workspace just as it was.
+spec fn leaves_others_in_place(before: Arbiter, after: Arbiter, id: WindowId) -> Bool {
+  every other: WindowId {
+    other == id or after.workspace_of(other) == before.workspace_of(other)
+  }
+}
+
 // Tells whether the user did something at `time`, which ended every launch.
 spec fn has_acted(before: Arbiter, after: Arbiter, time: Time) -> Bool {
   after.actions.awaited is none
@@ -126,6 +139,9 @@ spec fn Arbiter.is_focused_for(self, id: WindowId) -> Bool {
 
 // Starts with no windows, and with `workspace` on the screen.
 export fn Arbiter.new(workspace: Workspace) -> Arbiter {
+  claim result.workspace == workspace and result.stack().is_empty() and result.focus() is none
+  claim result.actions.awaited is none and result.actions.latest_time == 0
+
   Arbiter { desktop: Desktop.new(), actions: Actions.new(), workspace }
 }
 
@@ -200,6 +216,11 @@ export fn Arbiter.open_window(
   claim if succeeds { are_complete(result, old self, self) } else { identical(self, old self) }
   claim @actions == old @actions
   claim if succeeds {
+    @workspace_of(id) == workspace and @desktop.windows[id].owner is none
+  }
+
+  claim leaves_others_in_place(old self, self, id)
+  claim if succeeds {
     if launch is not none and launch == @actions.awaited and workspace == @workspace {
       @focused == id and result.attention is none
     } else {
@@ -232,6 +253,7 @@ export fn Arbiter.open_dialog(
   claim fails == ((old self).is_open(id) or not (old self).is_open(owner))
   claim if succeeds { are_complete(result, old self, self) } else { identical(self, old self) }
   claim @actions == old @actions
+  claim leaves_others_in_place(old self, self, id)
   claim if succeeds {
     @desktop.windows.get(id) is some(window)
       and window.owner == owner
@@ -286,11 +308,17 @@ export fn Arbiter.close(edit self, id: WindowId) -> Instructions fails Problem {
   claim if succeeds { are_complete(result, old self, self) } else { identical(self, old self) }
   claim @actions == old @actions
   claim if old @focused is some(focused) and focused != id { @focused == focused }
+  claim leaves_others_in_place(old self, self, id)
+
+  // Its dialogs pass to its owner, and block that only if both were modal. No others change hands.
   claim every other, earlier in old @desktop.windows {
     other == id
       or (@desktop.windows.get(other) is some(window)
-        and (earlier.owner == id
-          or (window.owner == earlier.owner and window.is_modal == earlier.is_modal)))
+        and if earlier.owner == id and (old @desktop.windows).get(id) is some(closed) {
+          window.owner == closed.owner and window.is_modal == (earlier.is_modal and closed.is_modal)
+        } else {
+          window.owner == earlier.owner and window.is_modal == earlier.is_modal
+        })
   }
 
   // A late arrival doesn't inherit the keyboard, unless the user was working in its own family.
@@ -344,6 +372,15 @@ export fn Arbiter.move_to_workspace(edit self, id: WindowId, workspace: Workspac
   claim if succeeds { are_complete(result, old self, self) } else { identical(self, old self) }
   claim @actions == old @actions
   claim if succeeds { @workspace_of(id) == workspace }
+  claim every other: WindowId {
+    @workspace_of(other)
+      == if (old @desktop).is_kin(id, other) {
+        some(workspace)
+      } else {
+        (old self).workspace_of(other)
+      }
+  }
+
   claim if old @focused is some(focused) and @is_visible(focused) { @focused == focused }
   claim if @focused is some(heir) and @focused != old @focused { (old @used).has(heir) }
 

@@ -74,6 +74,13 @@ test "a window that opens on a hidden workspace only asks for attention" {
   expect arbiter.open_window(slow_app, 1, launch) == held_back(slow_app)
 }
 
+test "a window and its dialog are on the workspace that it was opened on" (workspace: Workspace) {
+  var arbiter = working()
+  _ = arbiter.open_window(slow_app, workspace, none)
+  _ = arbiter.open_dialog(dialog, slow_app, false, none)
+  expect [editor, slow_app, dialog].map(id => arbiter.workspace_of(id)) == [0, workspace, workspace]
+}
+
 test "a click focuses and raises, and a second one has nothing to do" {
   var arbiter = working()
   expect arbiter.click(editor, 20) == raised(editor)
