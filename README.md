@@ -71,13 +71,14 @@ These hold for every sequence of reports.
 - **Focus.** At most one window has the keyboard. It's open, on the visible workspace, and has no modal dialog.
 - **Dialogs.** Each is above its owner, and on the same workspace. It keeps that owner until that closes, and then passes to the owner's owner, if there is one. The stack has each open window once, and nothing else.
 - **Workspaces.** A main window is on the workspace that it was opened on, until its family is moved. A move takes that family and no other window, and only a switch changes which workspace is visible.
-- **Order.** No event changes the relative order of windows outside the family that then has the keyboard.
+- **Raising.** A window that gets the keyboard comes to the front with its family, and for as long as it has the keyboard, only its own dialogs are above it. A main window that's held back goes just below the main window in use, or on top if nobody has the keyboard. A dialog that's held back goes just above its owner.
+- **Order.** No event changes the relative order of windows outside the family that then has the keyboard. Nothing is reordered at all, unless the keyboard moves or there's a click, an activation or a switch.
 - **Instructions.** `focus` and `restack` report every change to the keyboard and the stack. A refused report changes nothing, except that a refused click still counts as an action.
 - **No panics,** except at three checks that are made at run time: two that an open window is in the stack, and one that there have been fewer than 2^63 launches. Running out of memory isn't covered.
 
 ## What's only tested
 - A dialog or an activation that names no launch is proved never to take the keyboard from another family. Keeping track of whether the user's latest action was in its own is only tested.
-- Which window gets the keyboard after a close, a move or a workspace switch, which of several modal dialogs takes a click, and where exactly a window goes in the stack. Examples and random sessions against a plain model (tests/model.tests) check these.
+- Which window gets the keyboard after a close, a move or a workspace switch, which of several modal dialogs takes a click, and the order within a family that's raised. Examples and random sessions against a plain model (tests/model.tests) check these.
 - The C interface and its callers, which test/hosts.sh builds and runs.
 
 NOTES.md has the open questions and the smaller rules.

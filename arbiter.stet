@@ -8,7 +8,7 @@ must only panic explicitly
 
 import ./core/actions { Actions }
 import ./core/desktop { Desktop }
-import ./core/stack
+import ./core/stack { keeps_order }
 
 pub type WindowId = stack.WindowId
 pub type Workspace = desktop.Workspace
@@ -48,6 +48,12 @@ pub type Arbiter {
       and window.workspace == @workspace
       and not @desktop.is_blocked(id)
   }
+  // Typing never goes to a window that's covered, except by its own dialogs.
+  claim if @focused is some(id) { @desktop.is_uncovered(id) }
+  // A window that gets the keyboard brings its whole family forward.
+  claim every pub method {
+    if @focused is some(id) and @focused != old @focused { @desktop.is_in_front(id) }
+  }
   // A window counts as used only once it has had the keyboard, and only while it's open.
   claim every id in @used { @desktop.windows.has(id) }
   claim every pub method {
@@ -75,6 +81,10 @@ pub type Arbiter {
   claim every pub method except [switch_workspace] { @workspace == old @workspace }
   // Only the family that has the keyboard ever changes its place in the stack.
   claim every pub method { keeps_bystanders_in_order(old self, self) }
+  // Even that family stays where it is, unless it gets the keyboard or is asked for again.
+  claim every pub method except [click, activate, switch_workspace] {
+    if @focused == old @focused { keeps_order(old @desktop.stack, @desktop.stack) }
+  }
 
 // Tells whether a window stayed open, and is unrelated to the one that now has the keyboard.
 spec fn is_bystander(before: Arbiter, after: Arbiter, id: WindowId) -> Bool {
@@ -193,7 +203,7 @@ export fn Arbiter.click(edit self, id: WindowId, time: Time) -> Instructions fai
   claim has_acted(old self, self, time)
   claim succeeds == ((old self).workspace_of(id) == @workspace)
   claim if succeeds { are_complete(result, old self, self) } else { looks_the_same(old self, self) }
-  claim if succeeds { @is_focused_for(id) }
+  claim if succeeds { @is_focused_for(id) and @desktop.is_in_front(id) }
 
   @act_outside(time)
   if not @is_open(id) { fail :unknown_window }
@@ -233,6 +243,15 @@ export fn Arbiter.open_window(
     focused == id or @desktop.stack.is_below(id, focused)
   }
 
+  // It goes just below the family in use, or on top if nobody has the keyboard.
+  claim if succeeds and @focused != id {
+    if @focused is some(focused) {
+      @desktop.stack.is_just_below(id, @desktop.windows[focused].main)
+    } else {
+      @desktop.stack.is_on_top(id)
+    }
+  }
+
   if @is_open(id) { fail :already_open }
 
   before = @snapshot()
@@ -270,6 +289,8 @@ export fn Arbiter.open_dialog(
     }
   }
 
+  claim if succeeds and @focused != id { @desktop.stack.is_just_below(owner, id) }
+
   if @is_open(id) { fail :already_open }
   if not @is_open(owner) { fail :unknown_owner }
 
@@ -288,7 +309,7 @@ export fn Arbiter.activate(edit self, id: WindowId, launch: Launch?) -> Instruct
   claim if succeeds { are_complete(result, old self, self) } else { identical(self, old self) }
   claim @actions == old @actions
   claim if (old self).deserves_keyboard(id, launch) {
-    @is_focused_for(id)
+    @is_focused_for(id) and @desktop.is_in_front(id)
   } else {
     identical(self, old self)
   }

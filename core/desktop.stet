@@ -53,6 +53,25 @@ pub spec fn Desktop.is_kin(self, a: WindowId, b: WindowId) -> Bool {
   @windows.get(a) is some(first) and @windows.get(b) is some(second) and first.main == second.main
 }
 
+// Tells whether all that's above a window is its own dialogs, at any depth. An owner is below its
+// dialogs, so going from owner to owner has to end at `id`.
+pub spec fn Desktop.is_uncovered(self, id: WindowId) -> Bool {
+  every other, window in @windows {
+    if @stack.is_below(id, other) {
+      window.owner is some(owner) and (owner == id or @stack.is_below(id, owner))
+    }
+  }
+}
+
+// Tells whether a window's whole family is above every other window.
+pub spec fn Desktop.is_in_front(self, id: WindowId) -> Bool {
+  every a, _ in @windows {
+    every b, _ in @windows {
+      if @is_kin(id, b) and not @is_kin(id, a) { @stack.is_below(a, b) }
+    }
+  }
+}
+
 // Tells whether `after` is `before` with one more window, and no other change.
 pub spec fn is_opened(before: Desktop, after: Desktop, id: WindowId) -> Bool {
   is_added(before.stack, after.stack, id) and every other: WindowId {
@@ -75,7 +94,11 @@ pub fn Desktop.add_window(edit self, id: WindowId, workspace: Workspace, in_use:
   proved require not @windows.has(id), if in_use is some(front) { @windows.has(front) }
   claim is_opened(old self, self, id)
   claim @windows.get(id) == Window { workspace, main: id }
-  claim if in_use is some(front) { @stack.is_below(id, front) }
+  claim if in_use is some(front) {
+    @stack.is_below(id, front) and @stack.is_just_below(id, @windows[front].main)
+  } else {
+    @stack.is_on_top(id)
+  }
 
   if in_use is some(front) {
     @stack.add_below(id, @windows[front].main)
@@ -91,6 +114,7 @@ pub fn Desktop.add_dialog(edit self, id: WindowId, owner: WindowId, is_modal: Bo
   proved require not @windows.has(id) and @windows.has(owner)
   claim is_opened(old self, self, id)
   claim @windows.get(id) == Window { ..(old @windows)[owner], owner, is_modal }
+  claim @stack.is_just_below(owner, id)
 
   @stack.add_above(id, owner)
   @windows[id] = Window { ..@windows[owner], owner, is_modal }
@@ -186,10 +210,38 @@ pub fn Desktop.raise(edit self, id: WindowId) {
     @is_kin(id, a) or @is_kin(id, b) or @stack.is_below(a, b) == (old @stack).is_below(a, b)
   }
 
-  claim every other, _ in @windows { @is_kin(id, other) or @stack.is_below(other, id) }
+  claim @is_in_front(id) and @is_uncovered(id)
 
   @stack.lift(@family(id))
-  if @windows[id].owner is not none { @stack.lift(@with_dialogs(id, only_modal: false)) }
+  prove every other, _ in @windows {
+    if @stack.is_below(id, other) { @is_kin(id, other) }
+  }
+
+  if @windows[id].owner is not none {
+    dialogs = @with_dialogs(id, only_modal: false)
+    prove every other in dialogs { other == id or @stack.is_below(id, other) }
+    @stack.lift(dialogs)
+    prove every other, _ in @windows {
+      if @stack.is_below(id, other) { dialogs.has(other) and other != id }
+    }
+
+    prove @is_uncovered(id)
+  } else {
+    prove every other, window in @windows {
+      if @stack.is_below(id, other) {
+        window.main == id
+          and other != id
+          and window.owner is some(owner)
+          and @windows[owner].main == id
+      }
+    }
+
+    prove every other, window in @windows {
+      if window.main == id and other != id { @stack.is_below(id, other) }
+    }
+
+    prove @is_uncovered(id)
+  }
 }
 
 // Returns the window that takes input on behalf of this one. That's the window itself, unless it's
@@ -217,6 +269,7 @@ fn Desktop.family(self, id: WindowId) -> Set<WindowId> {
 fn Desktop.with_dialogs(self, id: WindowId, only_modal: Bool) -> Set<WindowId> {
   proved require @windows.has(id)
   claim result.has(id)
+  claim every other in result { other == id or @stack.is_below(id, other) }
   claim every other in result {
     @is_kin(id, other) and @windows[other].workspace == @windows[id].workspace
   }
@@ -232,6 +285,7 @@ fn Desktop.with_dialogs(self, id: WindowId, only_modal: Bool) -> Set<WindowId> {
   var found = Set.of([id])
   for at, other in @stack.ids {
     invariant found.has(id)
+    invariant every member in found { member == id or @stack.is_below(id, member) }
     invariant every member in found {
       @is_kin(id, member) and @windows[member].workspace == @windows[id].workspace
     }

@@ -32,25 +32,40 @@ pub spec fn is_added(before: Stack, after: Stack, id: WindowId) -> Bool {
     }
 }
 
+// Tells whether the windows that are in both stacks are in the same order.
+pub spec fn keeps_order(before: Stack, after: Stack) -> Bool {
+  every a: WindowId, b: WindowId { not (before.is_below(a, b) and after.is_below(b, a)) }
+}
+
+// Tells whether `upper` is above `lower`, with no window between them.
+pub spec fn Stack.is_just_below(self, lower: WindowId, upper: WindowId) -> Bool {
+  @is_below(lower, upper)
+    and every other: WindowId { not (@is_below(lower, other) and @is_below(other, upper)) }
+}
+
+pub spec fn Stack.is_on_top(self, id: WindowId) -> Bool {
+  every other in @ids { other == id or @is_below(other, id) }
+}
+
 pub fn Stack.new() -> Stack { Stack {} }
 
 pub fn Stack.add_on_top(edit self, id: WindowId) {
   proved require not @ids.has(id)
-  claim is_added(old self, self, id)
+  claim is_added(old self, self, id) and @is_on_top(id)
 
   @ids.push(id)
 }
 
 pub fn Stack.add_below(edit self, id: WindowId, neighbor: WindowId) {
   proved require not @ids.has(id) and @ids.has(neighbor)
-  claim is_added(old self, self, id) and @is_below(id, neighbor)
+  claim is_added(old self, self, id) and @is_just_below(id, neighbor)
 
   @ids.insert(@height(neighbor), id)
 }
 
 pub fn Stack.add_above(edit self, id: WindowId, neighbor: WindowId) {
   proved require not @ids.has(id) and @ids.has(neighbor)
-  claim is_added(old self, self, id) and @is_below(neighbor, id)
+  claim is_added(old self, self, id) and @is_just_below(neighbor, id)
 
   @ids.insert(@height(neighbor) + 1, id)
 }
