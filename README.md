@@ -69,6 +69,8 @@ These hold for every sequence of reports.
 - **No stolen typing.** A new main window gets the keyboard exactly when it opens on the visible workspace with the launch that's the user's latest action. Otherwise the keyboard stays put, and the window goes below the focused one and asks for attention. A dialog or an activation that names a launch has to pass the same test. Any later action ends a launch for good.
 - **No stealing afterward.** When a window closes or moves, the keyboard goes only to one that has had it before, or else from a closing window to its own family.
 - **Focus.** At most one window has the keyboard. It's open, on the visible workspace, and has no modal dialog.
+- **Blocked windows.** A click on one, or an activation that passes, gives the keyboard to the highest dialog that it's waiting for.
+- **Attention.** An activation that fails changes nothing. It names the window that would have got the keyboard, unless that has it already. Only that, or a new window or dialog that's held back, ever asks for attention.
 - **Dialogs.** Each is above its owner, and on the same workspace. It keeps that owner until that closes, and then passes to the owner's owner, if there is one. The stack has each open window once, and nothing else.
 - **Workspaces.** A main window is on the workspace that it was opened on, until its family is moved. A move takes that family and no other window, and only a switch changes which workspace is visible.
 - **Raising.** A window that gets the keyboard comes to the front with its family, and for as long as it has the keyboard, only its own dialogs are above it. A main window that's held back goes just below the main window in use, or on top if nobody has the keyboard. A dialog that's held back goes just above its owner.
@@ -78,7 +80,7 @@ These hold for every sequence of reports.
 
 ## What's only tested
 - A dialog or an activation that names no launch is proved never to take the keyboard from another family. Keeping track of whether the user's latest action was in its own is only tested.
-- Which window gets the keyboard after a close, a move or a workspace switch, which of several modal dialogs takes a click, and the order within a family that's raised. Examples and random sessions against a plain model (tests/model.tests) check these.
+- Which window gets the keyboard after a close, a move or a workspace switch, and the order within a family that's raised. Examples and random sessions against a plain model (tests/model.tests) check these.
 - The C interface and its callers, which test/hosts.sh builds and runs.
 
 NOTES.md has the open questions and the smaller rules.

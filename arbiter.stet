@@ -141,10 +141,12 @@ spec fn Arbiter.deserves_keyboard(self, id: WindowId, launch: Launch?) -> Bool {
     }
 }
 
-// Tells whether a window has the keyboard, or is blocked and one of its family has it.
-spec fn Arbiter.is_focused_for(self, id: WindowId) -> Bool {
-  @focused is some(focused)
-    and (focused == id or (@desktop.is_blocked(id) and @desktop.is_kin(id, focused)))
+// Tells whether the keyboard went to a window, or to the dialog that was blocking it, and their
+// family came forward.
+spec fn is_focused_for(before: Arbiter, after: Arbiter, id: WindowId) -> Bool {
+  before.is_open(id)
+    and after.focused == before.desktop.input_target(id)
+    and after.desktop.is_in_front(id)
 }
 
 // Starts with no windows, and with `workspace` on the screen.
@@ -203,7 +205,9 @@ export fn Arbiter.click(edit self, id: WindowId, time: Time) -> Instructions fai
   claim has_acted(old self, self, time)
   claim succeeds == ((old self).workspace_of(id) == @workspace)
   claim if succeeds { are_complete(result, old self, self) } else { looks_the_same(old self, self) }
-  claim if succeeds { @is_focused_for(id) and @desktop.is_in_front(id) }
+  claim if succeeds {
+    is_focused_for(old self, self, id) and result.attention is none
+  }
 
   @act_outside(time)
   if not @is_open(id) { fail :unknown_window }
@@ -309,9 +313,16 @@ export fn Arbiter.activate(edit self, id: WindowId, launch: Launch?) -> Instruct
   claim if succeeds { are_complete(result, old self, self) } else { identical(self, old self) }
   claim @actions == old @actions
   claim if (old self).deserves_keyboard(id, launch) {
-    @is_focused_for(id) and @desktop.is_in_front(id)
+    is_focused_for(old self, self, id) and succeeds and result.attention is none
   } else {
     identical(self, old self)
+  }
+
+  // If it's refused, the window that would have got the keyboard asks for attention, unless it has
+  // the keyboard already.
+  claim if succeeds and not (old self).deserves_keyboard(id, launch) {
+    target = @desktop.input_target(id)
+    result.attention == if @focused == target { none } else { some(target) }
   }
 
   if not @is_open(id) { fail :unknown_window }
@@ -329,6 +340,7 @@ export fn Arbiter.close(edit self, id: WindowId) -> Instructions fails Problem {
   claim if succeeds { are_complete(result, old self, self) } else { identical(self, old self) }
   claim @actions == old @actions
   claim if old @focused is some(focused) and focused != id { @focused == focused }
+  claim if succeeds { result.attention is none }
   claim leaves_others_in_place(old self, self, id)
 
   // Its dialogs pass to its owner, and block that only if both were modal. No others change hands.
@@ -370,7 +382,7 @@ export fn Arbiter.close(edit self, id: WindowId) -> Instructions fails Problem {
 // it last, or else to the top one.
 export fn Arbiter.switch_workspace(edit self, workspace: Workspace, time: Time) -> Instructions {
   claim has_acted(old self, self, time) and @workspace == workspace
-  claim are_complete(result, old self, self)
+  claim are_complete(result, old self, self) and result.attention is none
   claim (@focused is not none)
     == any _, window in @desktop.windows { window.workspace == workspace }
 
@@ -392,7 +404,7 @@ export fn Arbiter.move_to_workspace(edit self, id: WindowId, workspace: Workspac
   claim succeeds == (old self).is_open(id)
   claim if succeeds { are_complete(result, old self, self) } else { identical(self, old self) }
   claim @actions == old @actions
-  claim if succeeds { @workspace_of(id) == workspace }
+  claim if succeeds { @workspace_of(id) == workspace and result.attention is none }
   claim every other: WindowId {
     @workspace_of(other)
       == if (old @desktop).is_kin(id, other) {

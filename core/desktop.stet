@@ -53,6 +53,18 @@ pub spec fn Desktop.is_kin(self, a: WindowId, b: WindowId) -> Bool {
   @windows.get(a) is some(first) and @windows.get(b) is some(second) and first.main == second.main
 }
 
+// Tells whether `other` is the window `id`, or one of its dialogs at any depth. With `only_modal`,
+// each dialog on the way has to be modal, so `id` is waiting for it.
+pub spec fn Desktop.leads_to(self, id: WindowId, other: WindowId, only_modal: Bool) -> Bool {
+  decreases @stack.ids.find(other) else 0
+
+  other == id
+    or (@windows.get(other) is some(window)
+      and window.owner is some(owner)
+      and (window.is_modal or not only_modal)
+      and @leads_to(id, owner, only_modal))
+}
+
 // Tells whether all that's above a window is its own dialogs, at any depth. An owner is below its
 // dialogs, so going from owner to owner has to end at `id`.
 pub spec fn Desktop.is_uncovered(self, id: WindowId) -> Bool {
@@ -212,6 +224,17 @@ pub fn Desktop.raise(edit self, id: WindowId) {
 
   claim @is_in_front(id) and @is_uncovered(id)
 
+  // Two windows change places only if one is lifted with the family or the dialogs, and one isn't.
+  claim every a, _ in @windows {
+    every b, _ in @windows {
+      if @is_kin(id, a) == @is_kin(id, b)
+          and (old self).leads_to(id, a, only_modal: false)
+            == (old self).leads_to(id, b, only_modal: false) {
+        @stack.is_below(a, b) == (old @stack).is_below(a, b)
+      }
+    }
+  }
+
   @stack.lift(@family(id))
   prove every other, _ in @windows {
     if @stack.is_below(id, other) { @is_kin(id, other) }
@@ -251,6 +274,10 @@ pub fn Desktop.input_target(self, id: WindowId) -> WindowId {
   claim @is_kin(id, result) and @windows[result].workspace == @windows[id].workspace
   claim not @is_blocked(result)
   claim @is_blocked(id) or result == id
+  claim @leads_to(id, result, only_modal: true)
+  claim every other, _ in @windows {
+    if @stack.is_below(result, other) { not @leads_to(id, other, only_modal: true) }
+  }
 
   chain = @with_dialogs(id, only_modal: true)
   @stack.ids.last_where(other => chain.has(other)) else panic("an open window is in the stack")
@@ -269,6 +296,7 @@ fn Desktop.family(self, id: WindowId) -> Set<WindowId> {
 fn Desktop.with_dialogs(self, id: WindowId, only_modal: Bool) -> Set<WindowId> {
   proved require @windows.has(id)
   claim result.has(id)
+  claim every other, _ in @windows { result.has(other) == @leads_to(id, other, only_modal) }
   claim every other in result { other == id or @stack.is_below(id, other) }
   claim every other in result {
     @is_kin(id, other) and @windows[other].workspace == @windows[id].workspace
@@ -285,6 +313,10 @@ fn Desktop.with_dialogs(self, id: WindowId, only_modal: Bool) -> Set<WindowId> {
   var found = Set.of([id])
   for at, other in @stack.ids {
     invariant found.has(id)
+    invariant every i in 0..at {
+      found.has(@stack.ids[i]) == @leads_to(id, @stack.ids[i], only_modal)
+    }
+
     invariant every member in found { member == id or @stack.is_below(id, member) }
     invariant every member in found {
       @is_kin(id, member) and @windows[member].workspace == @windows[id].workspace
