@@ -7,7 +7,7 @@ pub module
 must only panic explicitly
 
 import ./core/actions { Actions }
-import ./core/desktop { Desktop }
+import ./core/desktop { Desktop, Window }
 import ./core/stack { keeps_order }
 
 pub type WindowId = stack.WindowId
@@ -59,6 +59,9 @@ pub type Arbiter {
   claim every pub method {
     every id in @used { (old @used).has(id) or @focused == id }
   }
+  // The window with the keyboard is the latest used. The rest keep their turns until they close.
+  claim if @focused is some(id) { @used.last() == id }
+  claim every pub method except [close] { without(@used, @focused) == without(old @used, @focused) }
   // Once a launch is over, nothing brings it back.
   claim every pub method {
     every launch: Launch {
@@ -147,6 +150,23 @@ spec fn is_focused_for(before: Arbiter, after: Arbiter, id: WindowId) -> Bool {
   before.is_open(id)
     and after.focused == before.desktop.input_target(id)
     and after.desktop.is_in_front(id)
+}
+
+spec fn without(ids: [WindowId], left_out: WindowId?) -> [WindowId] {
+  ids.filter(id => left_out != id)
+}
+
+// Returns the last window of a list that's open and on the screen.
+spec fn Arbiter.last_visible(self, ids: [WindowId]) -> WindowId? {
+  last_on(@desktop.windows, @workspace, ids)
+}
+
+spec fn last_on(
+  windows: Map<WindowId, Window>,
+  workspace: Workspace,
+  ids: [WindowId],
+) -> WindowId? {
+  ids.last_where(id => windows.get(id) is some(window) and window.workspace == workspace)
 }
 
 // Starts with no windows, and with `workspace` on the screen.
@@ -354,6 +374,10 @@ export fn Arbiter.close(edit self, id: WindowId) -> Instructions fails Problem {
         })
   }
 
+  claim if succeeds {
+    without(@used, @focused) == without(without(old @used, id), @focused)
+  }
+
   // A late arrival doesn't inherit the keyboard, unless the user was working in its own family.
   claim if @focused is some(heir) and @focused != old @focused {
     (old @used).has(heir)
@@ -366,7 +390,9 @@ export fn Arbiter.close(edit self, id: WindowId) -> Instructions fails Problem {
   heir = if @focused == id { @desktop.windows[id].owner } else { none }
   if @focused == id { @focused = none }
   @used.retain(other => other != id)
+  prove @used == without(old @used, id)
   @desktop.remove(id)
+  prove keeps_order(old @desktop.stack, @desktop.stack)
 
   // If the user was working in the dialog, whatever its family shows next follows from that.
   if heir is some(owner) and @is_engaged {
@@ -386,12 +412,19 @@ export fn Arbiter.switch_workspace(edit self, workspace: Workspace, time: Time) 
   claim (@focused is not none)
     == any _, window in @desktop.windows { window.workspace == workspace }
 
+  claim if @last_visible(old @used) is some(latest) {
+    is_focused_for(old self, self, latest)
+  } else if @last_visible((old self).stack()) is some(top) {
+    is_focused_for(old self, self, top)
+  }
+
   @act_outside(time)
 
   before = @snapshot()
   @focused = none
   @workspace = workspace
   chosen = @last_used() else @desktop.stack.ids.last_where(id => @is_visible(id))
+  prove chosen == (@last_visible(@used) else @last_visible(@stack()))
   if chosen is some(id) { @give_keyboard(id) }
   @changes_since(before)
 }
@@ -464,6 +497,11 @@ fn Arbiter.is_in_focused_family(self, id: WindowId) -> Bool {
 // typing never goes to a window that another family covers.
 fn Arbiter.give_keyboard(edit self, id: WindowId) {
   proved require @is_visible(id)
+  claim is_focused_for(old self, self, id)
+  claim @focused is some(target)
+    and (old @desktop).is_kin(id, target)
+    and @desktop.is_in_front(target)
+  claim without(@used, @focused) == without(old @used, @focused)
 
   target = @desktop.input_target(id)
   @desktop.raise(target)
@@ -477,6 +515,12 @@ fn Arbiter.give_keyboard(edit self, id: WindowId) {
 // goes to one that hasn't had it before, or a late arrival would get the typing after all.
 fn Arbiter.fall_back(edit self, candidate: WindowId?) {
   proved require if candidate is some(id) { @is_visible(id) }
+  claim if @focused == old @focused { identical(self, old self) }
+  claim if @focused is some(heir) and @focused != old @focused {
+    (old @used).has(heir) and @desktop.is_in_front(heir)
+  }
+
+  claim without(@used, @focused) == without(old @used, @focused)
 
   if @focused is none and candidate is some(id) and @used.has(@desktop.input_target(id)) {
     @give_keyboard(id)
@@ -484,7 +528,11 @@ fn Arbiter.fall_back(edit self, candidate: WindowId?) {
   }
 }
 
-fn Arbiter.last_used(self) -> WindowId? { @used.last_where(id => @is_visible(id)) }
+fn Arbiter.last_used(self) -> WindowId? {
+  claim result == @last_visible(@used)
+
+  @used.last_where(id => @is_visible(id))
+}
 
 // What the compositor was last told.
 type Snapshot { focused: WindowId?, stack: List<WindowId> }

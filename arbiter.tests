@@ -216,6 +216,18 @@ test "the keyboard goes back to the window that had it last, past a late arrival
   expect arbiter.close(editor) == Instructions { focus: :clear, restack: true, attention: none }
 }
 
+test "the keyboard goes back through every window that has had it" {
+  var arbiter = Arbiter.new(0)
+  for id in 0..40 {
+    launch = arbiter.launch(10)
+    _ = arbiter.open_window(WindowId(id), 0, launch)
+  }
+
+  for id in reverse 1..40 {
+    expect arbiter.close(WindowId(id)) == raised(WindowId(id - 1))
+  }
+}
+
 test "closing a background window leaves the keyboard alone" {
   var arbiter = working()
   expect arbiter.close(editor) == Instructions { ..nothing, restack: true }

@@ -68,6 +68,7 @@ pub spec fn Desktop.leads_to(self, id: WindowId, other: WindowId, only_modal: Bo
 // Tells whether all that's above a window is its own dialogs, at any depth. An owner is below its
 // dialogs, so going from owner to owner has to end at `id`.
 pub spec fn Desktop.is_uncovered(self, id: WindowId) -> Bool {
+  opaque
   every other, window in @windows {
     if @stack.is_below(id, other) {
       window.owner is some(owner) and (owner == id or @stack.is_below(id, owner))
@@ -77,6 +78,7 @@ pub spec fn Desktop.is_uncovered(self, id: WindowId) -> Bool {
 
 // Tells whether a window's whole family is above every other window.
 pub spec fn Desktop.is_in_front(self, id: WindowId) -> Bool {
+  opaque
   every a, _ in @windows {
     every b, _ in @windows {
       if @is_kin(id, b) and not @is_kin(id, a) { @stack.is_below(a, b) }
