@@ -68,6 +68,7 @@ A key costs a few nanoseconds. Other events take time in proportion to the numbe
 These hold for every sequence of reports.
 - **No stolen typing.** A new main window gets the keyboard exactly when it opens on the visible workspace with the launch that's the user's latest action. Otherwise the keyboard stays put, and the window goes below the focused one and asks for attention. A dialog or an activation that names a launch has to pass the same test. Any later action ends a launch for good.
 - **No stealing afterward.** When a window closes or moves, the keyboard goes only to one that has had it before, or else from a closing window to its own family.
+- **Inheriting.** When the focused window closes, the keyboard is offered to its owner. If it has none, if it's moved away, or if nobody has the keyboard at a close or a move, it's offered to the visible window that had it last. That window takes it, or the dialog that it's waiting for does, exactly when it has had the keyboard before or the user was working in the dialog that closed.
 - **Switching.** A workspace switch gives the keyboard to the window there that had it last, or else to the top one, or to the dialog that this is waiting for. No open window's turn is ever forgotten.
 - **Focus.** At most one window has the keyboard. It's open, on the visible workspace, and has no modal dialog.
 - **Blocked windows.** A click on one, or an activation that passes, gives the keyboard to the highest dialog that it's waiting for.
@@ -81,7 +82,7 @@ These hold for every sequence of reports.
 
 ## What's only tested
 - A dialog or an activation that names no launch is proved never to take the keyboard from another family. Keeping track of whether the user's latest action was in its own is only tested.
-- Which window gets the keyboard after a close or a move, and the order within a family that's raised. Examples and random sessions against a plain model (tests/model.tests) check these.
+- The order within a family that's raised. Examples and random sessions against a plain model (tests/model.tests) check it.
 - The C interface and its callers, which test/hosts.sh builds and runs.
 
 NOTES.md has the open questions and the smaller rules.

@@ -169,6 +169,17 @@ spec fn last_on(
   ids.last_where(id => windows.get(id) is some(window) and window.workspace == workspace)
 }
 
+// Returns who inherits a keyboard that's offered to `candidate`. That's the window itself or the
+// dialog that it's waiting for, but only if that has had the keyboard before.
+spec fn heir_of(desktop: Desktop, used: [WindowId], candidate: WindowId?) -> WindowId? {
+  id = try candidate
+  if desktop.windows.has(id) and used.has(desktop.input_target(id)) {
+    desktop.input_target(id)
+  } else {
+    none
+  }
+}
+
 // Starts with no windows, and with `workspace` on the screen.
 export fn Arbiter.new(workspace: Workspace) -> Arbiter {
   claim result.workspace == workspace and result.stack().is_empty() and result.focus() is none
@@ -378,6 +389,18 @@ export fn Arbiter.close(edit self, id: WindowId) -> Instructions fails Problem {
     without(@used, @focused) == without(without(old @used, id), @focused)
   }
 
+  // A free keyboard is offered to the closed window's owner, or to the window that had it last.
+  claim if succeeds and (old @focused is none or old @focused == id) {
+    rest = (old @desktop).after_removing(id)
+    used = without(old @used, id)
+    if old @focused == id and (old @desktop.windows)[id].owner is some(owner) {
+      @focused
+        == if old @is_engaged { some(rest.input_target(owner)) } else { heir_of(rest, used, owner) }
+    } else {
+      @focused == heir_of(rest, used, @last_visible(used))
+    }
+  }
+
   // A late arrival doesn't inherit the keyboard, unless the user was working in its own family.
   claim if @focused is some(heir) and @focused != old @focused {
     (old @used).has(heir)
@@ -449,6 +472,10 @@ export fn Arbiter.move_to_workspace(edit self, id: WindowId, workspace: Workspac
 
   claim if old @focused is some(focused) and @is_visible(focused) { @focused == focused }
   claim if @focused is some(heir) and @focused != old @focused { (old @used).has(heir) }
+  claim if succeeds and not (old @focused is some(focused) and @is_visible(focused)) {
+    @focused
+      == heir_of((old @desktop).after_moving(id, workspace), old @used, @last_visible(old @used))
+  }
 
   if not @is_open(id) { fail :unknown_window }
 
@@ -515,6 +542,7 @@ fn Arbiter.give_keyboard(edit self, id: WindowId) {
 // goes to one that hasn't had it before, or a late arrival would get the typing after all.
 fn Arbiter.fall_back(edit self, candidate: WindowId?) {
   proved require if candidate is some(id) { @is_visible(id) }
+  claim @focused == (old @focused else heir_of(old @desktop, old @used, candidate))
   claim if @focused == old @focused { identical(self, old self) }
   claim if @focused is some(heir) and @focused != old @focused {
     (old @used).has(heir) and @desktop.is_in_front(heir)

@@ -190,6 +190,19 @@ pub fn Desktop.remove(edit self, id: WindowId) {
   }
 }
 
+// These two let a claim name the desktop that's left, before anything is raised on it.
+pub spec fn Desktop.after_removing(self, id: WindowId) -> Desktop {
+  var rest = self
+  if @windows.has(id) { rest.remove(id) }
+  rest
+}
+
+pub spec fn Desktop.after_moving(self, id: WindowId, workspace: Workspace) -> Desktop {
+  var moved = self
+  if @windows.has(id) { moved.move_family(id, workspace) }
+  moved
+}
+
 // Tells whether `after` is what `before` should become when the window `id` is removed.
 spec fn is_handed_down(before: Window, after: Window, id: WindowId, removed: Window) -> Bool {
   after.workspace == before.workspace
