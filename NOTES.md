@@ -2,7 +2,7 @@
 
 ## Open questions
 - **What is "elsewhere"?** Any action that's reported after a launch ends it, even typing in a window that the same launch opened. Otherwise a browser's second window could take a password from its first. An application that wants another window focused needs a new launch.
-- **What launched a dialog that names no launch?** It's taken to follow from the user's latest action if that action was in its own family (a main window and its dialogs), or brought the keyboard there. So it can interrupt typing in that family, and nowhere else. A dialog that does name a launch is judged by that alone.
+- **What launched a dialog that names no launch?** It's taken to follow from the user's latest action if that action was in its own family (a main window and its dialogs), or brought the keyboard there, and the keyboard hasn't left that family since. So it can interrupt typing in that family, and nowhere else. A family that only inherits the keyboard, or gets it back, has to wait for the user's next action. A dialog that does name a launch is judged by that alone.
 - **What if a late modal dialog blocks the window that has the keyboard?** The owner can't keep it, and the dialog hasn't earned it. So nobody has it until the user chooses, and the dialog asks for attention.
 
 ## Rules that must always hold

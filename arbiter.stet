@@ -37,7 +37,8 @@ pub type Arbiter {
   // The workspace that's on the screen.
   workspace: Workspace,
   focused: WindowId? = none,
-  // Whether the user's latest action was in the family that has the keyboard, or brought it there.
+  // Whether the user's latest action was in the family that has the keyboard, or brought it there,
+  // and the keyboard hasn't left that family since. It means nothing while nobody has the keyboard.
   is_engaged: Bool = false,
   // The open windows that have had the keyboard, with the latest last.
   used: List<WindowId> = [],
@@ -183,7 +184,7 @@ spec fn heir_of(desktop: Desktop, used: [WindowId], candidate: WindowId?) -> Win
 // Starts with no windows, and with `workspace` on the screen.
 export fn Arbiter.new(workspace: Workspace) -> Arbiter {
   claim result.workspace == workspace and result.stack().is_empty() and result.focus() is none
-  claim result.actions.awaited is none and result.actions.latest_time == 0
+  claim result.actions.awaited is none and result.actions.latest_time == 0 and not result.is_engaged
 
   Arbiter { desktop: Desktop.new(), actions: Actions.new(), workspace }
 }
@@ -216,7 +217,7 @@ export fn Arbiter.launch(edit self, time: Time) -> Launch {
 
 // Reports a key press that went to the window with the keyboard.
 export fn Arbiter.type_key(edit self, time: Time) {
-  claim has_acted(old self, self, time) and looks_the_same(old self, self)
+  claim has_acted(old self, self, time) and looks_the_same(old self, self) and @is_engaged
 
   @actions.act(time)
   @is_engaged = true
@@ -233,7 +234,7 @@ export fn Arbiter.act_outside(edit self, time: Time) {
 // Reports a click on a window, or on its entry in a task bar. If the window is blocked, its dialog
 // gets the keyboard. A click counts as the user's latest action even if it's refused.
 export fn Arbiter.click(edit self, id: WindowId, time: Time) -> Instructions fails Problem {
-  claim has_acted(old self, self, time)
+  claim has_acted(old self, self, time) and @is_engaged == succeeds
   claim succeeds == ((old self).workspace_of(id) == @workspace)
   claim if succeeds { are_complete(result, old self, self) } else { looks_the_same(old self, self) }
   claim if succeeds {
@@ -264,6 +265,7 @@ export fn Arbiter.open_window(
     @workspace_of(id) == workspace and @desktop.windows[id].owner is none
   }
 
+  claim if succeeds { @is_engaged == (old @is_engaged or @focused == id) }
   claim leaves_others_in_place(old self, self, id)
   claim if succeeds {
     if launch is not none and launch == @actions.awaited and workspace == @workspace {
@@ -307,6 +309,7 @@ export fn Arbiter.open_dialog(
   claim fails == ((old self).is_open(id) or not (old self).is_open(owner))
   claim if succeeds { are_complete(result, old self, self) } else { identical(self, old self) }
   claim @actions == old @actions
+  claim if succeeds { @is_engaged == (old @is_engaged or @focused == id) }
   claim leaves_others_in_place(old self, self, id)
   claim if succeeds {
     @desktop.windows.get(id) is some(window)
@@ -333,6 +336,8 @@ export fn Arbiter.open_dialog(
   is_earned = @follows_latest_action(owner, launch)
   if is_modal and @focused == owner { @focused = none }
   @desktop.add_dialog(id, owner, is_modal)
+  prove not @desktop.is_blocked(id) and @focused != id
+  prove (is_earned and @is_visible(id)) == (old self).deserves_keyboard(owner, launch)
   attention = @answer_request(id, is_earned)
   @changes_since(before, attention)
 }
@@ -344,7 +349,7 @@ export fn Arbiter.activate(edit self, id: WindowId, launch: Launch?) -> Instruct
   claim if succeeds { are_complete(result, old self, self) } else { identical(self, old self) }
   claim @actions == old @actions
   claim if (old self).deserves_keyboard(id, launch) {
-    is_focused_for(old self, self, id) and succeeds and result.attention is none
+    is_focused_for(old self, self, id) and @is_engaged and succeeds and result.attention is none
   } else {
     identical(self, old self)
   }
@@ -401,6 +406,14 @@ export fn Arbiter.close(edit self, id: WindowId) -> Instructions fails Problem {
     }
   }
 
+  // The user is still at work in the family that has the keyboard only if it never left there.
+  claim if succeeds and @focused is not none {
+    @is_engaged
+      == (old @is_engaged
+        and old @focused is some(earlier)
+        and (earlier != id or (old @desktop.windows)[id].owner is not none))
+  }
+
   // A late arrival doesn't inherit the keyboard, unless the user was working in its own family.
   claim if @focused is some(heir) and @focused != old @focused {
     (old @used).has(heir)
@@ -432,6 +445,7 @@ export fn Arbiter.close(edit self, id: WindowId) -> Instructions fails Problem {
 export fn Arbiter.switch_workspace(edit self, workspace: Workspace, time: Time) -> Instructions {
   claim has_acted(old self, self, time) and @workspace == workspace
   claim are_complete(result, old self, self) and result.attention is none
+  claim @is_engaged == (@focused is not none)
   claim (@focused is not none)
     == any _, window in @desktop.windows { window.workspace == workspace }
 
@@ -472,6 +486,10 @@ export fn Arbiter.move_to_workspace(edit self, id: WindowId, workspace: Workspac
 
   claim if old @focused is some(focused) and @is_visible(focused) { @focused == focused }
   claim if @focused is some(heir) and @focused != old @focused { (old @used).has(heir) }
+  claim if @focused is not none {
+    @is_engaged == (old @is_engaged and @focused == old @focused)
+  }
+
   claim if succeeds and not (old @focused is some(focused) and @is_visible(focused)) {
     @focused
       == heir_of((old @desktop).after_moving(id, workspace), old @used, @last_visible(old @used))
@@ -496,6 +514,20 @@ fn Arbiter.is_visible(self, id: WindowId) -> Bool {
 // attention.
 fn Arbiter.answer_request(edit self, id: WindowId, is_earned: Bool) -> WindowId? {
   proved require @is_open(id)
+  claim if is_earned and (old self).is_visible(id) {
+    is_focused_for(old self, self, id) and @is_engaged and result is none
+  } else {
+    identical(self, old self)
+  }
+
+  claim if @focused is some(target) and @focused != old @focused { @desktop.is_in_front(target) }
+  claim if not (old @desktop).is_blocked(id) {
+    if is_earned and (old self).is_visible(id) {
+      @focused == id
+    } else {
+      result == if @focused == id { none } else { some(id) }
+    }
+  }
 
   if is_earned and @is_visible(id) {
     @give_keyboard(id)
@@ -524,7 +556,7 @@ fn Arbiter.is_in_focused_family(self, id: WindowId) -> Bool {
 // typing never goes to a window that another family covers.
 fn Arbiter.give_keyboard(edit self, id: WindowId) {
   proved require @is_visible(id)
-  claim is_focused_for(old self, self, id)
+  claim is_focused_for(old self, self, id) and @is_engaged
   claim @focused is some(target)
     and (old @desktop).is_kin(id, target)
     and @desktop.is_in_front(target)
@@ -543,7 +575,7 @@ fn Arbiter.give_keyboard(edit self, id: WindowId) {
 fn Arbiter.fall_back(edit self, candidate: WindowId?) {
   proved require if candidate is some(id) { @is_visible(id) }
   claim @focused == (old @focused else heir_of(old @desktop, old @used, candidate))
-  claim if @focused == old @focused { identical(self, old self) }
+  claim if @focused == old @focused { identical(self, old self) } else { not @is_engaged }
   claim if @focused is some(heir) and @focused != old @focused {
     (old @used).has(heir) and @desktop.is_in_front(heir)
   }

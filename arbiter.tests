@@ -275,6 +275,23 @@ test "a window that only inherited the keyboard can't pass it to a new dialog" {
   expect arbiter.open_dialog(dialog, editor, false, none) == held_back(dialog)
 }
 
+test "a family that loses the keyboard and gets it back can't pass it to a new dialog" {
+  var arbiter = working()
+  launch = arbiter.launch(20)
+  _ = arbiter.close(editor)
+  arbiter.type_key(21)
+  if each(false, true) {
+    _ = arbiter.open_dialog(dialog, browser, true, launch)
+    _ = arbiter.close(dialog)
+  } else {
+    _ = arbiter.move_to_workspace(browser, 1)
+    _ = arbiter.move_to_workspace(browser, 0)
+  }
+
+  expect arbiter.focus() == browser
+  expect arbiter.open_dialog(other_dialog, browser, false, none) == held_back(other_dialog)
+}
+
 test "an owner gets the keyboard back when the late dialog that blocked it closes" {
   var arbiter = working()
   arbiter.act_outside(20)
