@@ -77,6 +77,8 @@ pub type Arbiter {
         and window.is_modal == earlier.is_modal
     }
   }
+  // Two windows that were unrelated never become one family.
+  claim every pub method { keeps_families_apart(old @desktop, @desktop) }
   // No window appears, or changes its workspace, unless the compositor reports that.
   claim every pub method except [open_window, open_dialog, close, move_to_workspace] {
     identical(@desktop.windows, old @desktop.windows)
@@ -101,6 +103,14 @@ spec fn keeps_bystanders_in_order(before: Arbiter, after: Arbiter) -> Bool {
   every a: WindowId, b: WindowId {
     if is_bystander(before, after, a) and is_bystander(before, after, b) {
       after.desktop.stack.is_below(a, b) == before.desktop.stack.is_below(a, b)
+    }
+  }
+}
+
+spec fn keeps_families_apart(before: Desktop, after: Desktop) -> Bool {
+  every a, _ in before.windows {
+    every b, _ in before.windows {
+      if after.is_kin(a, b) { before.is_kin(a, b) }
     }
   }
 }
@@ -138,11 +148,7 @@ spec fn has_acted(before: Arbiter, after: Arbiter, time: Time) -> Bool {
 // Tells whether a request for the keyboard from the family of `id` deserves it.
 spec fn Arbiter.deserves_keyboard(self, id: WindowId, launch: Launch?) -> Bool {
   @workspace_of(id) == @workspace
-    and if launch is none {
-      @is_engaged and @focused is some(focused) and @desktop.is_kin(id, focused)
-    } else {
-      launch == @actions.awaited
-    }
+    and if launch is none { @trusts(id) } else { launch == @actions.awaited }
 }
 
 // Tells whether the keyboard went to a window, or to the dialog that was blocking it, and their
@@ -178,6 +184,22 @@ spec fn heir_of(desktop: Desktop, used: [WindowId], candidate: WindowId?) -> Win
     desktop.input_target(id)
   } else {
     none
+  }
+}
+
+// These four let proved.stet speak of the private state.
+internal spec fn Arbiter.is_kin(self, a: WindowId, b: WindowId) -> Bool { @desktop.is_kin(a, b) }
+internal spec fn Arbiter.has_had_keyboard(self, id: WindowId) -> Bool { @used.has(id) }
+internal spec fn Arbiter.awaited(self) -> Launch? { @actions.awaited }
+
+// Tells whether the family of `id` may take the keyboard without naming a launch.
+internal spec fn Arbiter.trusts(self, id: WindowId) -> Bool {
+  @is_engaged and @focused is some(focused) and @desktop.is_kin(id, focused)
+}
+
+spec fn trusts_no_more(before: Arbiter, after: Arbiter) -> Bool {
+  every id: WindowId {
+    if after.trusts(id) { before.trusts(id) }
   }
 }
 
@@ -275,6 +297,12 @@ export fn Arbiter.open_window(
     }
   }
 
+  claim every other: WindowId {
+    if @trusts(other) {
+      (old self).trusts(other) or (@focused != old @focused and @is_kin(other, id))
+    }
+  }
+
   // A window that's held back doesn't cover the one that has the keyboard.
   claim if succeeds and @focused is some(focused) {
     focused == id or @desktop.stack.is_below(id, focused)
@@ -328,6 +356,12 @@ export fn Arbiter.open_dialog(
   }
 
   claim if succeeds and @focused != id { @desktop.stack.is_just_below(owner, id) }
+  claim every other: WindowId {
+    if succeeds and @trusts(other) {
+      (launch is not none and launch == @awaited() and @is_kin(other, id))
+        or (old self).trusts(if other == id { owner } else { other })
+    }
+  }
 
   if @is_open(id) { fail :already_open }
   if not @is_open(owner) { fail :unknown_owner }
@@ -352,6 +386,13 @@ export fn Arbiter.activate(edit self, id: WindowId, launch: Launch?) -> Instruct
     is_focused_for(old self, self, id) and @is_engaged and succeeds and result.attention is none
   } else {
     identical(self, old self)
+  }
+
+  claim every other: WindowId {
+    if @trusts(other) {
+      (old self).trusts(other)
+        or (launch is not none and launch == @awaited() and @is_kin(other, id))
+    }
   }
 
   // If it's refused, the window that would have got the keyboard asks for attention, unless it has
@@ -413,6 +454,8 @@ export fn Arbiter.close(edit self, id: WindowId) -> Instructions fails Problem {
         and old @focused is some(earlier)
         and (earlier != id or (old @desktop.windows)[id].owner is not none))
   }
+
+  claim trusts_no_more(old self, self)
 
   // A late arrival doesn't inherit the keyboard, unless the user was working in its own family.
   claim if @focused is some(heir) and @focused != old @focused {
@@ -486,6 +529,7 @@ export fn Arbiter.move_to_workspace(edit self, id: WindowId, workspace: Workspac
 
   claim if old @focused is some(focused) and @is_visible(focused) { @focused == focused }
   claim if @focused is some(heir) and @focused != old @focused { (old @used).has(heir) }
+  claim trusts_no_more(old self, self)
   claim if @focused is not none {
     @is_engaged == (old @is_engaged and @focused == old @focused)
   }

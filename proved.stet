@@ -1,6 +1,6 @@
-// Claims about several calls in a row, made only through what a compositor can see.
+// Claims about several calls in a row, which are made as a compositor would make them.
 
-import ./arbiter { Arbiter, Time, WindowId, Workspace }
+import ./arbiter { Arbiter, Launch, Time, WindowId, Workspace }
 
 // The user launches a slow application and types a password elsewhere. Whatever the times are, and
 // however the application then arrives, the password's next key goes to the same window or to none.
@@ -23,4 +23,97 @@ pub fn slow_application_arrives(
   _ = seat.open_window(window, workspace, launch)
   _ = seat.activate(window, launch)
   _ = seat.open_dialog(dialog, owner, is_modal, launch)
+}
+
+// Any call that changes an arbiter.
+pub type Report =
+  | launch(Time)
+  | type_key(Time)
+  | act_outside(Time)
+  | click(WindowId, Time)
+  | switch_workspace(Workspace, Time)
+  | open_window(WindowId, Workspace, Launch?)
+  | open_dialog(WindowId, WindowId, Bool, Launch?)
+  | activate(WindowId, Launch?)
+  | close(WindowId)
+  | move_to_workspace(WindowId, Workspace)
+
+// An arbiter, and the windows that the user's latest action chose. The arbiter keeps no such list.
+// It's worked out from the reports, so a slip in when the arbiter trusts a family can't be in it.
+pub type Session { seat: Arbiter, chosen: ProofOnly<List<WindowId>> }
+  claim every id: WindowId {
+    if @seat.trusts(id) { @chosen.has(id) }
+  }
+
+pub fn Session.new(workspace: Workspace) -> Session {
+  Session { seat: Arbiter.new(workspace), chosen: proof_only([]) }
+}
+
+pub fn Session.take_in(edit self, report: Report) {
+  // Whatever has happened so far, the keyboard only goes to a window that the user chose, or, at a
+  // close or a move, back to one that has had it.
+  claim if @seat.focus() is some(id) and @seat.focus() != (old @seat).focus() {
+    @chosen.has(id)
+      or (report is :close(_) | :move_to_workspace(_, _) and (old @seat).has_had_keyboard(id))
+  }
+
+  send(edit @seat, report) catch _ {
+    if report is :click(_, _) { @chosen = proof_only([]) }
+    return
+  }
+
+  @chosen = proof_only(chosen_after(report, @chosen, old @seat, @seat))
+}
+
+// Returns the windows that the user has chosen, after a report that wasn't refused.
+spec fn chosen_after(
+  report: Report,
+  chosen: [WindowId],
+  before: Arbiter,
+  after: Arbiter,
+) -> [WindowId] {
+  match report {
+    // Each action replaces the last. A launch that's reported too late isn't the latest.
+    :type_key(_) | :switch_workspace(_, _) => family(after, after.focus())
+    :click(id, _) => family(after, id)
+    :act_outside(_) => []
+    :launch(_) => if after.awaited() == before.awaited() { chosen } else { [] }
+    // An application can add to the choice only by the launch that the user is waiting for, or by
+    // opening a dialog on a window that's chosen already.
+    :open_window(id, _, launch) | :open_dialog(id, _, _, launch) | :activate(id, launch)
+      if launch is not none and launch == before.awaited() => chosen + family(after, id)
+    :open_dialog(id, owner, _, _) => if chosen.has(owner) { chosen + [id] } else { chosen }
+    :open_window(_, _, _) | :activate(_, _) | :move_to_workspace(_, _) => chosen
+    // A later window with the same id is a stranger.
+    :close(id) => chosen.filter(other => other != id)
+  }
+}
+
+spec fn family(seat: Arbiter, member: WindowId?) -> [WindowId] {
+  claim every id: WindowId {
+    result.has(id) == (member is some(known) and seat.is_kin(id, known))
+  }
+
+  seat.stack().filter(id => member is some(known) and seat.is_kin(id, known))
+}
+
+fn send(edit seat: Arbiter, report: Report) {
+  claim if fails {
+    seat.focus() == (old seat).focus() and every id: WindowId {
+      if seat.trusts(id) { (old seat).trusts(id) and report is not :click(_, _) }
+    }
+  }
+
+  match report {
+    :launch(time) => _ = seat.launch(time)
+    :type_key(time) => seat.type_key(time)
+    :act_outside(time) => seat.act_outside(time)
+    :click(id, time) => _ = seat.click(id, time)
+    :switch_workspace(workspace, time) => _ = seat.switch_workspace(workspace, time)
+    :open_window(id, workspace, launch) => _ = seat.open_window(id, workspace, launch)
+    :open_dialog(id, owner, is_modal, launch) => _ = seat.open_dialog(id, owner, is_modal, launch)
+    :activate(id, launch) => _ = seat.activate(id, launch)
+    :close(id) => _ = seat.close(id)
+    :move_to_workspace(id, workspace) => _ = seat.move_to_workspace(id, workspace)
+  }
 }

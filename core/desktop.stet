@@ -144,6 +144,9 @@ pub fn Desktop.remove(edit self, id: WindowId) {
       and is_handed_down(earlier, window, id, (old @windows)[id])
   }
 
+  // A family may fall apart, but no window joins another.
+  claim every other, window in @windows { (old self).is_kin(other, window.main) }
+
   removed = @windows[id]
   @stack.remove(id)
   @windows.swap_remove(id)
@@ -163,6 +166,10 @@ pub fn Desktop.remove(edit self, id: WindowId) {
     invariant every i in 0..at {
       @windows[@stack.ids[i]].main == @stack.ids[i]
         or @stack.is_below(@windows[@stack.ids[i]].main, @stack.ids[i])
+    }
+
+    invariant every i in 0..at {
+      (old self).is_kin(@stack.ids[i], @windows[@stack.ids[i]].main)
     }
 
     var window = @windows[other]
