@@ -20,7 +20,9 @@ data Model {
   history: List<Action> = [],
   workspace: Workspace = 0,
   focus: WindowId? = none,
-  is_engaged: Bool = false,
+  // The windows that the user's latest action was in or brought forward. The arbiter keeps a flag
+  // instead, so don't copy that here.
+  chosen: List<WindowId> = [],
   turns: Int = 0,
 }
 
@@ -43,6 +45,10 @@ fn Model.lineage(self, id: WindowId) -> List<WindowId> {
 fn Model.main(self, id: WindowId) -> WindowId { @lineage(id).reversed()[0] }
 fn Model.shares_focus(self, id: WindowId) -> Bool { @focus is some(f) and @main(f) == @main(id) }
 
+fn Model.focused_family(self) -> List<WindowId> {
+  @panes.map(pane => pane.id).filter(id => @shares_focus(id))
+}
+
 fn Model.target(self, id: WindowId) -> WindowId {
   awaited = @panes.filter(pane => {
     lineage = @lineage(pane.id)
@@ -62,17 +68,22 @@ fn Model.is_current(self, launch: Launch) -> Bool {
 }
 
 fn Model.is_earned(self, id: WindowId, launch: Launch?) -> Bool {
-  if launch is some(named) { @is_current(named) } else { @is_engaged and @shares_focus(id) }
+  if launch is some(named) { @is_current(named) } else { @chosen.has(id) }
 }
 
-fn Model.act(edit self, time: Time, is_engaged: Bool = false) {
+fn Model.act(edit self, time: Time) {
   @history.push(Action { time })
-  @is_engaged = is_engaged
+  @chosen = []
+}
+
+fn Model.type_key(edit self, time: Time) {
+  @act(time)
+  @chosen = @focused_family()
 }
 
 fn Model.launch(edit self, time: Time, launch: Launch) {
   @history.push(Action { time, launch })
-  if @is_current(launch) { @is_engaged = false }
+  if @is_current(launch) { @chosen = [] }
 }
 
 fn Model.give(edit self, id: WindowId) {
@@ -81,11 +92,17 @@ fn Model.give(edit self, id: WindowId) {
   @turns += 1
   at = @at(target)
   @panes[at].turn = @turns
-  (@focus, @is_engaged) = (target, true)
+  @focus = target
+}
+
+// Gives the keyboard to a window because the user asked for it.
+fn Model.choose(edit self, id: WindowId) {
+  @give(id)
+  @chosen = @focused_family()
 }
 
 fn Model.request(edit self, id: WindowId, is_earned: Bool) -> WindowId? {
-  if is_earned and @is_visible(id) { @give(id) }
+  if is_earned and @is_visible(id) { @choose(id) }
   if @focus == @target(id) { none } else { @target(id) }
 }
 
@@ -97,7 +114,6 @@ fn Model.inherit(edit self, candidate: WindowId?) {
   id = candidate else return
   if @focus is not none or @pane(@target(id)).turn == 0 { return }
   @give(id)
-  @is_engaged = false
 }
 
 fn Model.close(edit self, id: WindowId) {
@@ -112,9 +128,11 @@ fn Model.close(edit self, id: WindowId) {
   if @focus == id {
     @focus = none
     if closed.owner is some(owner) {
-      if @is_engaged { @give(owner) } else { @inherit(owner) }
+      if @chosen.has(id) { @give(owner) } else { @inherit(owner) }
       return
     }
+
+    @chosen = []  // The family that the user was working in is no more.
   }
 
   @inherit(@last_used())
@@ -148,17 +166,18 @@ fn Model.take_in(edit self, event: Event, id: WindowId, launch: Launch?, time: T
     :open_dialog(owner, is_modal) => {
       if not @has(owner) { fail Problem.unknown_owner }
       @panes.insert(@at(owner) + 1, Pane { id, workspace: @pane(owner).workspace, owner, is_modal })
+      if @chosen.has(owner) { @chosen.push(id) }
       is_earned = @is_earned(id, launch)
       if is_modal and @focus == owner { @focus = none }
       return @request(id, is_earned)
     }
     :activate => return @request(id, @is_earned(id, launch))
-    :click => if @is_visible(id) { @give(id) } else { fail Problem.hidden_window }
+    :click => if @is_visible(id) { @choose(id) } else { fail Problem.hidden_window }
     :close => @close(id)
     :switch(workspace) => {
       (@workspace, @focus) = (workspace, none)
       top = @panes.last_where(pane => pane.workspace == workspace)?.id
-      if (@last_used() else top) is some(chosen) { @give(chosen) }
+      if (@last_used() else top) is some(found) { @choose(found) }
     }
     :move(workspace) => {
       @panes = @panes.map(pane => {
@@ -225,6 +244,10 @@ fn compare(
     panic("the arbiter accepted an event that the model refused")
   }
 
+  // A window stays chosen only for as long as its family has the keyboard.
+  family = model.focused_family()
+  model.chosen.retain(other => family.has(other))
+
   instructions = report(edit real, event, id, launch, time)
   expect instructions.attention == attention
   expect instructions.restack == (model.panes.map(pane => pane.id) != old_stack)
@@ -242,7 +265,7 @@ test "the arbiter agrees with the model through a session" (seed: u32) {
     match rng.below(10) {
       0 => {
         real.type_key(time)
-        model.act(time, is_engaged: true)
+        model.type_key(time)
       }
       1 => {
         real.act_outside(time)
