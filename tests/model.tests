@@ -210,14 +210,16 @@ fn report(
   }
 }
 
-// With so few ids, they're often reused, and events often name one that isn't open.
-const id_count = 7
+// What a session's events can name. Most of them are on `home`, where it starts.
+data World { ids: List<WindowId>, home: Workspace, elsewhere: List<Workspace> }
 
-fn random_event(edit rng: random.Rng) -> Event {
-  workspace = if rng.below(4) == 0 { Workspace(1) } else { Workspace(0) }
+fn World.random_id(self, edit rng: random.Rng) -> WindowId { @ids[rng.below(@ids.size)] }
+
+fn World.random_event(self, edit rng: random.Rng) -> Event {
+  workspace = if rng.below(4) == 0 { @elsewhere[rng.below(@elsewhere.size)] } else { @home }
   match rng.below(16) {
     0..=1 => :open_window(workspace)
-    2..=7 => :open_dialog(WindowId(rng.below(id_count)), rng.below(2) == 0)
+    2..=7 => :open_dialog(@random_id(edit rng), rng.below(2) == 0)
     8..=9 => :activate
     10..=11 => :click
     12..=13 => :close
@@ -258,8 +260,17 @@ fn compare(
   }
 }
 
-test "the arbiter agrees with the model through a session" (seed: u32) {
-  var rng = random.new(seed), real = Arbiter.new(0), model = Model {}, launches = List<Launch>()
+// Opens `crowd` main windows that each get the keyboard, and then takes random steps.
+fn run_session(seed: u32, world: World, crowd: Size) {
+  var rng = random.new(seed), launches = List<Launch>()
+  var real = Arbiter.new(world.home), model = Model { workspace: world.home }
+  for id in world.ids[..crowd] {
+    launch = real.launch(0)
+    launches.push(launch)
+    model.launch(0, launch)
+    compare(edit real, edit model, :open_window(world.home), id, launch, 0)
+  }
+
   for step in 0..150 {
     time = Time(step / 2 + rng.below(3))  // Times often tie, and sometimes go back.
     match rng.below(10) {
@@ -284,8 +295,8 @@ test "the arbiter agrees with the model through a session" (seed: u32) {
           launches.get(launches.size - 1 - rng.below(2))
         }
 
-        event = random_event(edit rng)
-        compare(edit real, edit model, event, WindowId(rng.below(id_count)), launch, time)
+        event = world.random_event(edit rng)
+        compare(edit real, edit model, event, world.random_id(edit rng), launch, time)
       }
     }
 
@@ -298,4 +309,23 @@ test "the arbiter agrees with the model through a session" (seed: u32) {
       expect model.panes[model.at(focus)..].all(pane => model.lineage(pane.id).has(focus))
     }
   }
+}
+
+// With so few ids, they're often reused, and events often name one that isn't open.
+test "the arbiter agrees with the model through a session" (seed: u32) {
+  run_session(seed, World { ids: [0, 1, 2, 3, 4, 5, 6], home: 0, elsewhere: [1] }, crowd: 0)
+}
+
+test "they agree on a crowded desktop, whatever its ids and workspaces are" (
+  seed: u32,
+  first_id: WindowId,
+  home: Workspace,
+  other: Workspace,
+) {
+  ids = List.filled_by(24, i => first_id +% (u64(i) << 59))
+  run_session(
+    seed,
+    World { ids, home, elsewhere: [other, home +% 1, Workspace.max_value()] },
+    crowd: 12,
+  )
 }
