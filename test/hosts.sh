@@ -22,5 +22,10 @@ for line in 'wave' 'click' 'click -1' 'click 4294967296' 'open 1 2 3 4' ' '; do
   test "$(cat "$out/error")" = "line 1 isn't an event"
 done
 
+# Callers copy README.md's example.
+sed -n '/^```c$/,/^```$/p' README.md | grep -v '^```' > "$out/example.c"
+compile "$out/example.c" -o "$out/example"
+"$out/example"
+
 compile hosts/c/stress.c -o "$out/stress"
 "$out/stress"

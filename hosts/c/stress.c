@@ -28,6 +28,11 @@ static bool gives(arbiter_InstructionsOrProblem answer, int number) {
          answer.ok.focus.kind == arbiter_FocusChange_give && answer.ok.focus.give == id(number);
 }
 
+static bool has_keyboard(int number) {
+  arbiter_U64OrNone focus = arbiter_Arbiter_focus(&arbiter);
+  return focus.is_some && focus.value == id(number);
+}
+
 static arbiter_LaunchOrNone launch(void) {
   return (arbiter_LaunchOrNone){.is_some = true, .value = arbiter_Arbiter_launch(&arbiter, ++now)};
 }
@@ -83,11 +88,29 @@ static void deep_dialogs(void) {
   report("close a nested dialog", WINDOWS);
 }
 
+// A workspace's number uses its high bits too. The late window is hidden until the user goes there.
+static void far_workspace(void) {
+  const int main_window = WINDOWS - 1, late = 0;
+  arbiter_InstructionsOrProblem answer = arbiter_Arbiter_open_window(&arbiter, id(late), UINT32_MAX, launch());
+  CHECK(answer.kind == arbiter_InstructionsOrProblem_ok && answer.ok.focus.kind == arbiter_FocusChange_keep);
+  CHECK(answer.ok.attention.is_some && answer.ok.attention.value == id(late));
+  CHECK(has_keyboard(main_window));
+
+  arbiter_U32OrNone workspace = arbiter_Arbiter_workspace_of(&arbiter, id(late));
+  CHECK(workspace.is_some && workspace.value == UINT32_MAX);
+  arbiter_Arbiter_switch_workspace(&arbiter, UINT32_MAX, ++now);
+  CHECK(has_keyboard(late));
+
+  arbiter_Arbiter_close(&arbiter, id(late));
+  CHECK(!arbiter_Arbiter_focus(&arbiter).is_some && !arbiter_Arbiter_workspace_of(&arbiter, id(late)).is_some);
+}
+
 int main(void) {
   arbiter_Arbiter_new(0, &arbiter);
   began = clock();
   many_windows();
   deep_dialogs();
+  far_workspace();
   CHECK(arbiter_Arbiter_stack(&arbiter).size == 1);
   arbiter_drop_Arbiter(&arbiter);
 }
