@@ -548,9 +548,16 @@ export fn Arbiter.move_to_workspace(edit self, id: WindowId, workspace: Workspac
   @changes_since(before)
 }
 
-fn Arbiter.is_open(self, id: WindowId) -> Bool { @desktop.windows.has(id) }
+// The claims above use these two, so each is tied to what a compositor can see.
+fn Arbiter.is_open(self, id: WindowId) -> Bool {
+  claim result == @stack().has(id)
+
+  @desktop.windows.has(id)
+}
 
 fn Arbiter.is_visible(self, id: WindowId) -> Bool {
+  claim result == (@workspace_of(id) == @workspace)
+
   @desktop.windows.get(id) is some(window) and window.workspace == @workspace
 }
 
