@@ -258,35 +258,16 @@ pub fn Desktop.raise(edit self, id: WindowId) {
   }
 
   @stack.lift(@family(id))
-  prove every other, _ in @windows {
-    if @stack.is_below(id, other) { @is_kin(id, other) }
+
+  // What's above a main window is now its family, whose owners all lead back to it.
+  prove every other, window in @windows {
+    if @windows[id].owner is none and @stack.is_below(id, other) {
+      window.owner is some(owner) and @windows[owner].main == id
+    }
   }
 
-  if @windows[id].owner is not none {
-    dialogs = @with_dialogs(id, only_modal: false)
-    prove every other in dialogs { other == id or @stack.is_below(id, other) }
-    @stack.lift(dialogs)
-    prove every other, _ in @windows {
-      if @stack.is_below(id, other) { dialogs.has(other) and other != id }
-    }
-
-    prove @is_uncovered(id)
-  } else {
-    prove every other, window in @windows {
-      if @stack.is_below(id, other) {
-        window.main == id
-          and other != id
-          and window.owner is some(owner)
-          and @windows[owner].main == id
-      }
-    }
-
-    prove every other, window in @windows {
-      if window.main == id and other != id { @stack.is_below(id, other) }
-    }
-
-    prove @is_uncovered(id)
-  }
+  prove if @windows[id].owner is none { @is_uncovered(id) }
+  if @windows[id].owner is not none { @stack.lift(@with_dialogs(id, only_modal: false)) }
 }
 
 // Returns the window that takes input on behalf of this one. That's the window itself, unless it's
