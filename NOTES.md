@@ -12,13 +12,16 @@
 4. A dialog is always above its owner, and on the same workspace.
 5. Bringing one window forward never reshuffles the unrelated ones.
 6. A compositor that follows the instructions agrees with the arbiter about focus and stacking.
+7. My typing never goes to a window that's covered, except by its own dialogs.
+8. A window stays on the workspace where it opened, until its family is moved.
 
 ## Other rules
 - A window that names no launch and isn't a dialog never takes the keyboard as it opens, even on an empty desktop.
 - A launch doesn't expire, and can open any number of windows until the user's next action. Launching something else is such an action.
 - A launch that's reported late is over from the start if any action has a later time. An action with the same time is taken to be its cause if it's reported first, and ends it otherwise.
+- Any other action is the user's latest as soon as it's reported, whatever its time.
 - After a report with a time far in the future, launches with earlier times only get attention. Clicks work as usual.
-- A window that gets the keyboard is raised, with its family, and only its own dialogs are then above it.
+- A window that gets the keyboard is raised with its family, which keeps its order, except that the window and its own dialogs go to the front.
 - A main window that's held back goes just below the family in use, or on top if nobody has the keyboard. A dialog that's held back goes just above its owner.
 - A modal dialog blocks only its own owner. Whatever would focus a blocked window focuses the highest dialog that it's waiting for, and a request for attention names that dialog too.
 - The arbiter never switches workspaces. A hidden window can only ask for attention, and a click on it is refused, so a task bar reports the switch first.

@@ -67,13 +67,14 @@ A key costs a few nanoseconds. Other events take time in proportion to the numbe
 ## What's proved
 These hold for every sequence of reports.
 - **No stolen typing.** A new main window gets the keyboard exactly when it opens on the visible workspace with the launch that's the user's latest action. Otherwise the keyboard stays put, and the window goes below the focused one and asks for attention. A dialog or an activation that names a launch has to pass the same test. Any later action ends a launch for good.
-- **Requests that name no launch.** Such a dialog or activation gets the keyboard exactly when the user's latest action was in its family or brought the keyboard there, and the keyboard hasn't left since. Apart from that rule, proved.stet follows any session, and lists the windows that the user's latest action chose. No other window ever gets the keyboard, except to have it back at a close or a move.
+- **Requests that name no launch.** Such a dialog or activation passes exactly when the user's latest action was in its family or brought the keyboard there, and the keyboard hasn't left that family since.
+- **Only where the user chose.** A key, a click or a switch chooses the family that it's in or arrives at, and a launch chooses the families that name it. Dialogs that open on a chosen window are chosen too, and each action replaces the choice. No other window ever gets the keyboard, except to have it back at a close or a move. proved.stet works the choice out from the reports, and not from the arbiter's own record of it.
 - **No stealing afterward.** When a window closes or moves, the keyboard goes only to one that has had it before, or else from a closing window to its own family.
-- **Inheriting.** When the focused window closes, the keyboard is offered to its owner. If it has none, if it's moved away, or if nobody has the keyboard at a close or a move, it's offered to the visible window that had it last. That window takes it, or the dialog that it's waiting for does, exactly when it has had the keyboard before or the user was working in the dialog that closed.
+- **Inheriting.** When the focused window closes, the keyboard is offered to its owner. If it has none, if it's moved away, or if nobody has the keyboard at a close or a move, it's offered to the visible window that had it last. That window takes it, or the dialog that it's waiting for does, exactly when it has had the keyboard before or the user was working in the closed dialog's family.
 - **Switching.** A workspace switch gives the keyboard to the window there that had it last, or else to the top one, or to the dialog that this is waiting for. No open window's turn is ever forgotten.
 - **Focus.** At most one window has the keyboard. It's open, on the visible workspace, and has no modal dialog.
 - **Blocked windows.** A click on one, or an activation that passes, gives the keyboard to the highest dialog that it's waiting for.
-- **Attention.** An activation that fails changes nothing. It names the window that would have got the keyboard, unless that has it already. Only that, or a new window or dialog that's held back, ever asks for attention.
+- **Attention.** An activation that doesn't pass changes nothing. It names the window that would have got the keyboard, unless that has it already. Only that, or a new window or dialog that's held back, ever asks for attention.
 - **Dialogs.** Each is above its owner, and on the same workspace. It keeps that owner until that closes, and then passes to the owner's owner, if there is one. Unrelated windows never become one family. The stack has each open window once, and nothing else.
 - **Workspaces.** A main window is on the workspace that it was opened on, until its family is moved. A move takes that family and no other window, and only a switch changes which workspace is visible.
 - **Raising.** A window that gets the keyboard comes to the front with its family, and for as long as it has the keyboard, only its own dialogs are above it. A main window that's held back goes just below the main window in use, or on top if nobody has the keyboard. A dialog that's held back goes just above its owner.
@@ -81,8 +82,13 @@ These hold for every sequence of reports.
 - **Instructions.** `focus` and `restack` report every change to the keyboard and the stack. A refused report changes nothing, except that a refused click still counts as an action.
 - **No panics,** except at three checks that are made at run time: two that an open window is in the stack, and one that there have been fewer than 2^63 launches. Running out of memory isn't covered.
 
+The proofs stop at the library's calls. They don't show that the compositor reports every action, gives a launch only to the application that it started, or follows the instructions.
+
 ## What's only tested
-- The order within a family that's raised. Examples and random sessions against a plain model (tests/model.tests) check it.
-- The C interface and its callers, which test/hosts.sh builds and runs.
+- That an event leaves the rest of a raised family in its order. That's proved of one raise (core/desktop.stet), but not of whole events.
+- Which reason a refused report is given, and that `focus` says `keep` whenever the keyboard stays put. When a report is refused is proved.
+- The C interface, its callers and the example above, which test/hosts.sh builds and runs.
+
+Examples and random sessions against a plain model (tests/model.tests) check the first two. The sessions have up to 24 windows, with any ids and workspace numbers.
 
 NOTES.md has the open questions and the smaller rules.

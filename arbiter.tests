@@ -107,6 +107,17 @@ test "a dialog takes the keyboard from the owner that the user is working in" {
   expect arbiter.open_dialog(dialog, browser, each(false, true), none) == raised(dialog)
 }
 
+test "of two keys or clicks, the one that's reported last is the latest, whatever their times" {
+  var arbiter = working()
+  arbiter.act_outside(30)
+  arbiter.type_key(20)
+  expect arbiter.open_dialog(dialog, browser, false, none) == raised(dialog)
+
+  arbiter.type_key(50)
+  arbiter.act_outside(40)
+  expect arbiter.open_dialog(other_dialog, browser, false, none) == held_back(other_dialog)
+}
+
 test "a dialog may follow from an action in its sibling" {
   var arbiter = working()
   _ = arbiter.open_dialog(dialog, browser, false, none)
