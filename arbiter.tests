@@ -310,6 +310,24 @@ test "an owner gets the keyboard back when the late dialog that blocked it close
   expect arbiter.close(dialog) == raised(browser)
 }
 
+test "an unrelated window doesn't hand out a free keyboard by closing or moving" {
+  var arbiter = working()
+  _ = arbiter.open_window(slow_app, 1, none)
+
+  // The user left the browser for the editor, which is now blocked by a late dialog.
+  launch = arbiter.launch(20)
+  _ = arbiter.open_dialog(dialog, editor, true, launch)
+  arbiter.act_outside(21)
+  _ = arbiter.open_dialog(other_dialog, editor, true, none)
+  expect arbiter.close(dialog).focus == :clear
+
+  if each(false, true) {
+    expect arbiter.close(slow_app) == Instructions { ..nothing, restack: true }
+  } else {
+    expect arbiter.move_to_workspace(slow_app, each(0, 1, 2)) == nothing
+  }
+}
+
 test "a splash screen that closes doesn't use up its launch" {
   var arbiter = working()
   launch = arbiter.launch(20)
