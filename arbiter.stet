@@ -187,6 +187,11 @@ spec fn heir_of(desktop: Desktop, used: [WindowId], candidate: WindowId?) -> Win
   }
 }
 
+// Tells whether `id` is in the family of the visible window that has the keyboard, or had it last.
+spec fn Arbiter.is_kin_to_latest(self, id: WindowId) -> Bool {
+  @last_visible(@used) is some(latest) and @desktop.is_kin(id, latest)
+}
+
 // These four let proved.stet speak of the private state.
 internal spec fn Arbiter.is_kin(self, a: WindowId, b: WindowId) -> Bool { @desktop.is_kin(a, b) }
 internal spec fn Arbiter.has_had_keyboard(self, id: WindowId) -> Bool { @used.has(id) }
@@ -457,6 +462,9 @@ export fn Arbiter.close(edit self, id: WindowId) -> Instructions fails Problem {
 
   claim trusts_no_more(old self, self)
 
+  // A window that has nothing to do with the keyboard can't send it anywhere.
+  claim if @focused != old @focused { (old self).is_kin_to_latest(id) }
+
   // A late arrival doesn't inherit the keyboard, unless the user was working in its own family.
   claim if @focused is some(heir) and @focused != old @focused {
     (old @used).has(heir)
@@ -532,6 +540,12 @@ export fn Arbiter.move_to_workspace(edit self, id: WindowId, workspace: Workspac
   claim trusts_no_more(old self, self)
   claim if @focused is not none {
     @is_engaged == (old @is_engaged and @focused == old @focused)
+  }
+
+  // A window that has nothing to do with the keyboard can't send it anywhere, except to its own
+  // family as that comes back into view.
+  claim if @focused != old @focused {
+    (old self).is_kin_to_latest(id) or (@focused is some(heir) and @is_kin(id, heir))
   }
 
   claim if succeeds and not (old @focused is some(focused) and @is_visible(focused)) {
