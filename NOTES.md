@@ -27,6 +27,6 @@
 - The arbiter never switches workspaces. A hidden window can only ask for attention, and a click on it is refused, so a task bar reports the switch first.
 - A workspace switch focuses the window there that had the keyboard last, or else the top one. The user went there, so this may be a late arrival.
 - When the focused window closes, the keyboard goes to its owner. If it has none, or if the focused window is moved away, it goes to the visible window that had it last. If the window that would get it has never had it, nobody does, unless the user was working in the dialog that closed and it's of the same family.
-- While nobody has the keyboard, each close or move tries again to give it to the visible window that had it last.
+- While nobody has the keyboard, it's offered again to the visible window that had it last, but only when a window of that family closes or moves. If that window itself goes, the next in turn gets the offer.
 - A closed window's dialogs pass to its owner, and block that only if both were modal. A closed main window's dialogs become main windows.
 - A dialog's owner and modality are fixed when it opens. There's no minimizing as such: move the window to a workspace that's never shown.

@@ -441,7 +441,7 @@ export fn Arbiter.close(edit self, id: WindowId) -> Instructions fails Problem {
   }
 
   // A free keyboard is offered to the closed window's owner, or to the window that had it last.
-  claim if succeeds and (old @focused is none or old @focused == id) {
+  claim if old @focused == id or (old @focused is none and (old self).is_kin_to_latest(id)) {
     rest = (old @desktop).after_removing(id)
     used = without(old @used, id)
     if old @focused == id and (old @desktop.windows)[id].owner is some(owner) {
@@ -474,6 +474,7 @@ export fn Arbiter.close(edit self, id: WindowId) -> Instructions fails Problem {
   if not @is_open(id) { fail :unknown_window }
 
   before = @snapshot()
+  was_involved = @is_in_latest_family(id)
   heir = if @focused == id { @desktop.windows[id].owner } else { none }
   if @focused == id { @focused = none }
   @used.retain(other => other != id)
@@ -484,7 +485,7 @@ export fn Arbiter.close(edit self, id: WindowId) -> Instructions fails Problem {
   // If the user was working in the dialog, whatever its family shows next follows from that.
   if heir is some(owner) and @is_engaged {
     @give_keyboard(owner)
-  } else {
+  } else if was_involved {
     @fall_back(heir else @last_used())
   }
 
@@ -548,7 +549,9 @@ export fn Arbiter.move_to_workspace(edit self, id: WindowId, workspace: Workspac
     (old self).is_kin_to_latest(id) or (@focused is some(heir) and @is_kin(id, heir))
   }
 
-  claim if succeeds and not (old @focused is some(focused) and @is_visible(focused)) {
+  claim if not (old @focused is some(focused) and @is_visible(focused))
+      and ((old self).is_kin_to_latest(id)
+        or (@last_visible(old @used) is some(latest) and @is_kin(id, latest))) {
     @focused
       == heir_of((old @desktop).after_moving(id, workspace), old @used, @last_visible(old @used))
   }
@@ -556,9 +559,10 @@ export fn Arbiter.move_to_workspace(edit self, id: WindowId, workspace: Workspac
   if not @is_open(id) { fail :unknown_window }
 
   before = @snapshot()
+  was_involved = @is_in_latest_family(id)
   if workspace != @workspace and @is_in_focused_family(id) { @focused = none }
   @desktop.move_family(id, workspace)
-  @fall_back(@last_used())
+  if was_involved or @is_in_latest_family(id) { @fall_back(@last_used()) }
   @changes_since(before)
 }
 
@@ -617,6 +621,13 @@ fn Arbiter.is_in_focused_family(self, id: WindowId) -> Bool {
   @focused is some(focused) and @desktop.are_related(id, focused)
 }
 
+// Tells whether a window is in the visible family that has the keyboard, or had it last.
+fn Arbiter.is_in_latest_family(self, id: WindowId) -> Bool {
+  proved require @is_open(id)
+
+  @last_used() is some(latest) and @desktop.are_related(id, latest)
+}
+
 // Gives the keyboard to a window, or to the dialog that blocks it. That's raised too, so that
 // typing never goes to a window that another family covers.
 fn Arbiter.give_keyboard(edit self, id: WindowId) {
@@ -626,6 +637,7 @@ fn Arbiter.give_keyboard(edit self, id: WindowId) {
     and (old @desktop).is_kin(id, target)
     and @desktop.is_in_front(target)
   claim without(@used, @focused) == without(old @used, @focused)
+  claim keeps_bystanders_in_order(old self, self)
 
   target = @desktop.input_target(id)
   @desktop.raise(target)
@@ -646,6 +658,7 @@ fn Arbiter.fall_back(edit self, candidate: WindowId?) {
   }
 
   claim without(@used, @focused) == without(old @used, @focused)
+  claim keeps_bystanders_in_order(old self, self)
 
   if @focused is none and candidate is some(id) and @used.has(@desktop.input_target(id)) {
     @give_keyboard(id)

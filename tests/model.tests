@@ -110,6 +110,10 @@ fn Model.last_used(self) -> WindowId? {
   @panes.filter(pane => pane.turn > 0 and @is_visible(pane.id)).max_by(pane => pane.turn)?.id
 }
 
+fn Model.had_last_turn(self, id: WindowId) -> Bool {
+  @last_used() is some(latest) and @main(latest) == @main(id)
+}
+
 fn Model.inherit(edit self, candidate: WindowId?) {
   id = candidate else return
   if @focus is not none or @pane(@target(id)).turn == 0 { return }
@@ -118,6 +122,7 @@ fn Model.inherit(edit self, candidate: WindowId?) {
 
 fn Model.close(edit self, id: WindowId) {
   closed = @pane(id)
+  had_last_turn = @had_last_turn(id)
   @panes.retain(pane => pane.id != id)
   for edit pane in @panes {
     if pane.owner == id {
@@ -135,7 +140,7 @@ fn Model.close(edit self, id: WindowId) {
     @chosen = []  // The family that the user was working in is no more.
   }
 
-  @inherit(@last_used())
+  if had_last_turn { @inherit(@last_used()) }
 }
 
 // An event that's answered with instructions.
@@ -180,12 +185,13 @@ fn Model.take_in(edit self, event: Event, id: WindowId, launch: Launch?, time: T
       if (@last_used() else top) is some(found) { @choose(found) }
     }
     :move(workspace) => {
+      had_last_turn = @had_last_turn(id)
       @panes = @panes.map(pane => {
         if @main(pane.id) == @main(id) { Pane { ..pane, workspace } } else { pane }
       })
 
       if @focus is some(focus) and not @is_visible(focus) { @focus = none }
-      @inherit(@last_used())
+      if had_last_turn or @had_last_turn(id) { @inherit(@last_used()) }
     }
   }
 
