@@ -3,6 +3,7 @@ const browser: WindowId = 2
 const slow_app: WindowId = 3
 const dialog: WindowId = 10
 const other_dialog: WindowId = 11
+const late_dialog: WindowId = 12
 
 const nothing = Instructions { focus: :keep, restack: false, attention: none }
 
@@ -145,6 +146,38 @@ test "a dialog whose launch is over is held back, even in the family that's in u
   launch = arbiter.launch(20)
   arbiter.type_key(21)
   expect arbiter.open_dialog(dialog, browser, false, launch) == held_back(dialog)
+}
+
+// The user is typing a password in one of the browser's dialogs, and another has arrived late.
+fn typing_past_late_dialog(is_modal: Bool) -> Arbiter {
+  var arbiter = working()
+  _ = arbiter.open_dialog(dialog, browser, false, none)
+  launch = arbiter.launch(20)
+  arbiter.type_key(21)
+  _ = arbiter.open_dialog(late_dialog, browser, is_modal, launch)
+  arbiter.type_key(22)
+  arbiter
+}
+
+test "a late dialog can't take the typing by asking again with no launch" {
+  var arbiter = typing_past_late_dialog(is_modal: each(false, true))
+  expect arbiter.activate(late_dialog, none) == Instructions { ..nothing, attention: late_dialog }
+}
+
+test "a late dialog can't take the typing through the owner that it blocks" {
+  var arbiter = typing_past_late_dialog(is_modal: true)
+  expect arbiter.activate(browser, none) == Instructions { ..nothing, attention: late_dialog }
+}
+
+test "a late dialog can't take the typing through a dialog of its own" {
+  var arbiter = typing_past_late_dialog(is_modal: each(false, true))
+  expect arbiter.open_dialog(other_dialog, late_dialog, each(false, true), none)
+    == held_back(other_dialog)
+}
+
+test "a late dialog doesn't get the typing when the password's dialog times out" {
+  var arbiter = typing_past_late_dialog(is_modal: true)
+  expect arbiter.close(dialog).focus == :clear
 }
 
 test "a late modal dialog leaves nobody with the keyboard, until the user clicks" {
