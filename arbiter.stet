@@ -192,10 +192,15 @@ spec fn Arbiter.is_kin_to_latest(self, id: WindowId) -> Bool {
   @last_visible(@used) is some(latest) and @desktop.is_kin(id, latest)
 }
 
-// These four let proved.stet speak of the private state.
+// These five let proved.stet speak of the private state.
 internal spec fn Arbiter.is_kin(self, a: WindowId, b: WindowId) -> Bool { @desktop.is_kin(a, b) }
 internal spec fn Arbiter.has_had_keyboard(self, id: WindowId) -> Bool { @used.has(id) }
 internal spec fn Arbiter.awaited(self) -> Launch? { @actions.awaited }
+
+// Tells whether a window has had the keyboard, or one of its dialogs has it, at any depth.
+internal spec fn Arbiter.is_accepted(self, id: WindowId) -> Bool {
+  @used.has(id) or (@focused is some(focused) and @desktop.leads_to(id, focused, only_modal: false))
+}
 
 // Tells whether the family of `id` may take the keyboard without naming a launch.
 internal spec fn Arbiter.trusts(self, id: WindowId) -> Bool {

@@ -57,6 +57,18 @@ pub fn Session.take_in(edit self, report: Report) {
       or (report is :close(_) | :move_to_workspace(_, _) and (old @seat).has_had_keyboard(id))
   }
 
+  // A late arrival may be in the chosen family too. Until the user picks it or launches it again,
+  // the keyboard goes neither to it nor to a dialog that it opens.
+  claim if @seat.focus() is some(id) and @seat.focus() != (old @seat).focus() {
+    match report {
+      :click(_, _) | :switch_workspace(_, _) => true
+      :open_window(_, _, launch) | :open_dialog(_, _, _, launch) | :activate(_, launch)
+        if launch is not none and launch == (old @seat).awaited() => true
+      :open_dialog(_, owner, _, _) => (old @seat).is_accepted(owner)
+      else => (old @seat).is_accepted(id)
+    }
+  }
+
   send(edit @seat, report) catch _ {
     if report is :click(_, _) { @chosen = proof_only([]) }
     return
