@@ -2,7 +2,8 @@
 
 ## Open questions
 - **What is "elsewhere"?** Any action that's reported after a launch ends it, even typing in a window that the same launch opened. Otherwise a browser's second window could take a password from its first. An application that wants another window focused needs a new launch.
-- **What launched a dialog that names no launch?** It's taken to follow from the user's latest action if that action was in its own family (a main window and its dialogs), or brought the keyboard there, and the keyboard hasn't left that family since. So it can interrupt typing in that family, and nowhere else. A family that only inherits the keyboard, or gets it back, has to wait for the user's next action. A dialog that does name a launch is judged by that alone.
+- **What launched a dialog that names no launch?** It's taken to follow from the user's latest action if that action was in its own family (a main window and its dialogs), or brought the keyboard there, and the keyboard hasn't left that family since. So it can interrupt typing in that family, even a password, and nowhere else. A family that only inherits the keyboard, or gets it back, has to wait for the user's next action. A dialog that does name a launch is judged by that alone.
+- **How long is a dialog late?** One that was held back stays so until the user picks it or a new launch names it, even in the family that they're working in. So a shortcut that names no launch can't focus a palette that has never had the keyboard, and when the user dismisses one modal dialog, a held-back one behind it needs a click. The alternative is to trust the whole family, and let such a dialog take a password.
 - **What if a late modal dialog blocks the window that has the keyboard?** The owner can't keep it, and the dialog hasn't earned it. So nobody has it until the user chooses, and the dialog asks for attention.
 
 ## Rules that must always hold
@@ -26,7 +27,7 @@
 - A modal dialog blocks only its own owner. Whatever would focus a blocked window focuses the highest dialog that it's waiting for, and a request for attention names that dialog too.
 - The arbiter never switches workspaces. A hidden window can only ask for attention, and a click on it is refused, so a task bar reports the switch first.
 - A workspace switch focuses the window there that had the keyboard last, or else the top one. The user went there, so this may be a late arrival.
-- When the focused window closes, the keyboard goes to its owner. If it has none, or if the focused window is moved away, it goes to the visible window that had it last. If the window that would get it has never had it, nobody does, unless the user was working in the dialog that closed and it's of the same family.
+- When the focused window closes, the keyboard goes to its owner. If it has none, or if the focused window is moved away, it goes to the visible window that had it last. If the window that would get it has never had it, nobody does, unless it's the owner of a dialog that the user was working in.
 - While nobody has the keyboard, it's offered again to the visible window that had it last, but only when a window of that family closes or moves. If that window itself goes, the next in turn gets the offer.
 - A closed window's dialogs pass to its owner, and block that only if both were modal. A closed main window's dialogs become main windows.
 - A dialog's owner and modality are fixed when it opens. There's no minimizing as such: move the window to a workspace that's never shown.

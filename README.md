@@ -67,10 +67,11 @@ A key costs a few nanoseconds. Other events take time in proportion to the numbe
 ## What's proved
 These hold for every sequence of reports.
 - **No stolen typing.** A new main window gets the keyboard exactly when it opens on the visible workspace with the launch that's the user's latest action. Otherwise the keyboard stays put, and the window goes below the focused one and asks for attention. A dialog or an activation that names a launch has to pass the same test. Any later action ends a launch for good.
-- **Requests that name no launch.** Such a dialog or activation passes exactly when the user's latest action was in its family or brought the keyboard there, and the keyboard hasn't left that family since.
+- **Requests that name no launch.** Such a dialog or activation passes exactly when the user's latest action was in its family or brought the keyboard there, the keyboard hasn't left that family since, and it isn't for a window that's still held back, or a new dialog of one.
+- **Held back until picked.** A window that was refused the keyboard as it opened stays *held back* until it first gets it, except while one of its own dialogs has it. Only a click, a workspace switch or the latest launch gives the keyboard to such a window, and only that launch gives it to a dialog that opens on one.
 - **Only where the user chose.** A key, a click or a switch chooses the family that it's in or arrives at, and a launch chooses the families that name it. Dialogs that open on a chosen window are chosen too, and each action replaces the choice. No other window ever gets the keyboard, except to have it back at a close or a move. proved.stet works the choice out from the reports, and not from the arbiter's own record of it.
-- **No stealing afterward.** When a window closes or moves, the keyboard goes only to one that has had it before, or else from a closing window to its own family.
-- **Inheriting.** When the focused window closes, the keyboard is offered to its owner. If it has none, or if it's moved away, it's offered to the visible window that had it last. So is a keyboard that nobody has, at a close or a move in the visible family that had it last. No other family's close or move sends the keyboard anywhere. That window takes it, or the dialog that it's waiting for does, exactly when it has had the keyboard before or the user was working in the closed dialog's family.
+- **No stealing afterward.** When a window closes or moves, the keyboard goes only to one that has had it before, or else from a closing dialog that the user was working in to its owner.
+- **Inheriting.** When the focused window closes, the keyboard is offered to its owner. If it has none, or if it's moved away, it's offered to the visible window that had it last. So is a keyboard that nobody has, at a close or a move in the visible family that had it last. No other family's close or move sends the keyboard anywhere. That window takes it, or the dialog that it's waiting for does, exactly when it has had the keyboard before, or it's the owner and the user was working in its family.
 - **Switching.** A workspace switch gives the keyboard to the window there that had it last, or else to the top one, or to the dialog that this is waiting for. No open window's turn is ever forgotten.
 - **Focus.** At most one window has the keyboard. It's open, on the visible workspace, and has no modal dialog.
 - **Blocked windows.** A click on one, or an activation that passes, gives the keyboard to the highest dialog that it's waiting for.

@@ -145,10 +145,10 @@ spec fn has_acted(before: Arbiter, after: Arbiter, time: Time) -> Bool {
     and after.actions.latest_time == max(before.actions.latest_time, time)
 }
 
-// Tells whether a request for the keyboard from the family of `id` deserves it.
+// Tells whether a request for the keyboard, for `id` or for a new dialog of it, deserves it.
 spec fn Arbiter.deserves_keyboard(self, id: WindowId, launch: Launch?) -> Bool {
   @workspace_of(id) == @workspace
-    and if launch is none { @trusts(id) } else { launch == @actions.awaited }
+    and if launch is none { @trusts(id) and @is_accepted(id) } else { launch == @actions.awaited }
 }
 
 // Tells whether the keyboard went to a window, or to the dialog that was blocking it, and their
@@ -202,7 +202,7 @@ internal spec fn Arbiter.is_accepted(self, id: WindowId) -> Bool {
   @used.has(id) or (@focused is some(focused) and @desktop.leads_to(id, focused, only_modal: false))
 }
 
-// Tells whether the family of `id` may take the keyboard without naming a launch.
+// Tells whether the user is working in the family of `id`. Its accepted windows need no launch.
 internal spec fn Arbiter.trusts(self, id: WindowId) -> Bool {
   @is_engaged and @focused is some(focused) and @desktop.is_kin(id, focused)
 }
@@ -336,7 +336,8 @@ export fn Arbiter.open_window(
 }
 
 // Reports a new dialog, which opens on its owner's workspace. A modal one blocks its owner. If it
-// names no launch, it gets the keyboard only if the user's latest action was in its own family.
+// names no launch, it gets the keyboard only if the user's latest action was in its own family,
+// and its owner isn't a dialog that's still held back.
 export fn Arbiter.open_dialog(
   edit self,
   id: WindowId,
@@ -387,15 +388,22 @@ export fn Arbiter.open_dialog(
 }
 
 // Reports that an open window wants the keyboard, as a browser does when it's sent a link. It's
-// judged as a new dialog is.
+// judged as a new dialog is, so a dialog that was held back can't get it without a launch.
 export fn Arbiter.activate(edit self, id: WindowId, launch: Launch?) -> Instructions fails Problem {
   claim succeeds == (old self).is_open(id)
   claim if succeeds { are_complete(result, old self, self) } else { identical(self, old self) }
   claim @actions == old @actions
-  claim if (old self).deserves_keyboard(id, launch) {
-    is_focused_for(old self, self, id) and @is_engaged and succeeds and result.attention is none
-  } else {
-    identical(self, old self)
+
+  // If it's refused, the window that would have got the keyboard asks for attention, unless it has
+  // the keyboard already.
+  claim if succeeds {
+    target = (old @desktop).input_target(id)
+    if (old self).deserves_keyboard(target, launch) {
+      is_focused_for(old self, self, id) and @is_engaged and result.attention is none
+    } else {
+      identical(self, old self)
+        and result.attention == if @focused == target { none } else { some(target) }
+    }
   }
 
   claim every other: WindowId {
@@ -405,17 +413,10 @@ export fn Arbiter.activate(edit self, id: WindowId, launch: Launch?) -> Instruct
     }
   }
 
-  // If it's refused, the window that would have got the keyboard asks for attention, unless it has
-  // the keyboard already.
-  claim if succeeds and not (old self).deserves_keyboard(id, launch) {
-    target = @desktop.input_target(id)
-    result.attention == if @focused == target { none } else { some(target) }
-  }
-
   if not @is_open(id) { fail :unknown_window }
 
   before = @snapshot()
-  attention = @answer_request(id, @follows_latest_action(id, launch))
+  attention = @answer_request(id, @follows_latest_action(@desktop.input_target(id), launch))
   @changes_since(before, attention)
 }
 
@@ -450,8 +451,11 @@ export fn Arbiter.close(edit self, id: WindowId) -> Instructions fails Problem {
     rest = (old @desktop).after_removing(id)
     used = without(old @used, id)
     if old @focused == id and (old @desktop.windows)[id].owner is some(owner) {
-      @focused
-        == if old @is_engaged { some(rest.input_target(owner)) } else { heir_of(rest, used, owner) }
+      if old @is_engaged and not rest.is_blocked(owner) {
+        @focused == owner
+      } else {
+        @focused == heir_of(rest, used, owner)
+      }
     } else {
       @focused == heir_of(rest, used, @last_visible(used))
     }
@@ -470,10 +474,10 @@ export fn Arbiter.close(edit self, id: WindowId) -> Instructions fails Problem {
   // A window that has nothing to do with the keyboard can't send it anywhere.
   claim if @focused != old @focused { (old self).is_kin_to_latest(id) }
 
-  // A late arrival doesn't inherit the keyboard, unless the user was working in its own family.
+  // A late arrival doesn't inherit the keyboard, unless the user was working in its own dialog.
   claim if @focused is some(heir) and @focused != old @focused {
     (old @used).has(heir)
-      or (old @is_engaged and old @focused == id and (old @desktop).is_kin(id, heir))
+      or (old @is_engaged and old @focused == id and (old @desktop.windows)[id].owner == heir)
   }
 
   if not @is_open(id) { fail :unknown_window }
@@ -487,9 +491,11 @@ export fn Arbiter.close(edit self, id: WindowId) -> Instructions fails Problem {
   @desktop.remove(id)
   prove keeps_order(old @desktop.stack, @desktop.stack)
 
-  // If the user was working in the dialog, whatever its family shows next follows from that.
+  // If the user was working in the dialog, they go on working in its owner, or in a dialog that
+  // blocks it. But that one may have been held back.
   if heir is some(owner) and @is_engaged {
-    @give_keyboard(owner)
+    target = @desktop.input_target(owner)
+    if target == owner or @used.has(target) { @give_keyboard(owner) }
   } else if was_involved {
     @fall_back(heir else @last_used())
   }
@@ -612,12 +618,17 @@ fn Arbiter.answer_request(edit self, id: WindowId, is_earned: Bool) -> WindowId?
   if @focused == target { none } else { target }
 }
 
-// Judges a request for the keyboard that comes from the family of `id`.
+// Judges a request for the keyboard, for `id` or for a new dialog of it.
 fn Arbiter.follows_latest_action(self, id: WindowId, launch: Launch?) -> Bool {
   proved require @is_open(id)
 
   if launch is some(named) { return @actions.is_awaited(named) }
-  @is_engaged and @is_in_focused_family(id)
+
+  // A dialog that was held back is in the family too, but the user hasn't chosen it.
+  focused = @focused else return false
+  @is_engaged
+    and @desktop.are_related(id, focused)
+    and (@used.has(id) or @desktop.owns(id, focused))
 }
 
 fn Arbiter.is_in_focused_family(self, id: WindowId) -> Bool {

@@ -180,6 +180,34 @@ test "a late dialog doesn't get the typing when the password's dialog times out"
   expect arbiter.close(dialog).focus == :clear
 }
 
+test "a late dialog needs no launch once the user has picked it or launched it again" {
+  var arbiter = typing_past_late_dialog(is_modal: false)
+  if each(false, true) {
+    expect arbiter.click(late_dialog, 23) == raised(late_dialog)
+  } else {
+    launch = arbiter.launch(23)
+    expect arbiter.activate(late_dialog, launch) == raised(late_dialog)
+  }
+
+  _ = arbiter.click(dialog, 24)
+  expect arbiter.activate(late_dialog, none) == raised(late_dialog)
+}
+
+test "working in a dialog accepts its owners, though they've never had the keyboard" {
+  var arbiter = working()
+  _ = arbiter.open_window(slow_app, 0, none)
+  _ = arbiter.open_dialog(late_dialog, slow_app, false, none)
+  _ = arbiter.open_dialog(dialog, late_dialog, false, none)
+  _ = arbiter.click(dialog, 20)
+
+  owner = each(slow_app, late_dialog)
+  match each("activate", "open", "close") {
+    "activate" => expect arbiter.activate(owner, none).focus == :give(owner)
+    "open" => expect arbiter.open_dialog(other_dialog, owner, true, none) == raised(other_dialog)
+    else => expect arbiter.close(dialog) == raised(late_dialog)
+  }
+}
+
 test "a late modal dialog leaves nobody with the keyboard, until the user clicks" {
   var arbiter = working()
   if each(false, true) { arbiter.act_outside(20) } else { _ = arbiter.launch(20) }
@@ -293,13 +321,19 @@ test "a dialog that follows another gets the keyboard, if it opens just after th
   expect arbiter.open_dialog(other_dialog, browser, true, none) == raised(other_dialog)
 }
 
-test "a dialog hands the keyboard to a waiting sibling only if the user was working there" {
+test "a dialog hands the keyboard to a waiting sibling only if that has had it" {
   var arbiter = working()
   _ = arbiter.open_dialog(dialog, browser, true, none)
   arbiter.act_outside(20)
   _ = arbiter.open_dialog(other_dialog, browser, true, none)
-  if each(false, true) {
-    arbiter.type_key(21)
+  was_picked = each(false, true)
+  if was_picked {
+    _ = arbiter.click(other_dialog, 21)
+    _ = arbiter.click(dialog, 22)
+  }
+
+  if each(false, true) { arbiter.type_key(23) } else { arbiter.act_outside(23) }
+  if was_picked {
     expect arbiter.close(dialog).focus == :give(other_dialog)
   } else {
     expect arbiter.close(dialog).focus == :clear

@@ -102,6 +102,14 @@ pub fn Desktop.are_related(self, a: WindowId, b: WindowId) -> Bool {
   @windows[a].main == @windows[b].main
 }
 
+// Tells whether `other` is the window `id`, or one of its dialogs at any depth.
+pub fn Desktop.owns(self, id: WindowId, other: WindowId) -> Bool {
+  proved require @windows.has(id) and @windows.has(other)
+  claim result == @leads_to(id, other, only_modal: false)
+
+  @with_dialogs(id, only_modal: false).has(other)
+}
+
 // Adds a main window just below the family of `in_use`, so that it doesn't cover what the user is
 // working on. If there's no such window, it goes on top.
 pub fn Desktop.add_window(edit self, id: WindowId, workspace: Workspace, in_use: WindowId?) {

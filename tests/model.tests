@@ -67,8 +67,13 @@ fn Model.is_current(self, launch: Launch) -> Bool {
     and @history[at + 1..].all(action => action.launch is not none and action.time < time)
 }
 
+// Tells whether a window has never had the keyboard, and the user isn't in one of its dialogs.
+fn Model.is_held_back(self, id: WindowId) -> Bool {
+  @pane(id).turn == 0 and not (@focus is some(focus) and @lineage(focus).has(id))
+}
+
 fn Model.is_earned(self, id: WindowId, launch: Launch?) -> Bool {
-  if launch is some(named) { @is_current(named) } else { @chosen.has(id) }
+  if launch is some(named) { @is_current(named) } else { @chosen.has(id) and not @is_held_back(id) }
 }
 
 fn Model.act(edit self, time: Time) {
@@ -133,7 +138,7 @@ fn Model.close(edit self, id: WindowId) {
   if @focus == id {
     @focus = none
     if closed.owner is some(owner) {
-      if @chosen.has(id) { @give(owner) } else { @inherit(owner) }
+      if @chosen.has(id) and @target(owner) == owner { @give(owner) } else { @inherit(owner) }
       return
     }
 
@@ -172,11 +177,11 @@ fn Model.take_in(edit self, event: Event, id: WindowId, launch: Launch?, time: T
       if not @has(owner) { fail Problem.unknown_owner }
       @panes.insert(@at(owner) + 1, Pane { id, workspace: @pane(owner).workspace, owner, is_modal })
       if @chosen.has(owner) { @chosen.push(id) }
-      is_earned = @is_earned(id, launch)
+      is_earned = @is_earned(owner, launch)
       if is_modal and @focus == owner { @focus = none }
       return @request(id, is_earned)
     }
-    :activate => return @request(id, @is_earned(id, launch))
+    :activate => return @request(id, @is_earned(@target(id), launch))
     :click => if @is_visible(id) { @choose(id) } else { fail Problem.hidden_window }
     :close => @close(id)
     :switch(workspace) => {
