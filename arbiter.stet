@@ -116,12 +116,12 @@ spec fn keeps_families_apart(before: Desktop, after: Desktop) -> Bool {
 }
 
 // Tells whether a compositor that was in step with `before` is in step with `after`, once it has
-// followed the instructions.
+// followed the instructions, and was told nothing that it knew.
 spec fn are_complete(instructions: Instructions, before: Arbiter, after: Arbiter) -> Bool {
   instructions.restack == (after.stack() != before.stack()) and match instructions.focus {
     :keep => after.focus() == before.focus()
-    :give(id) => after.focus() == id
-    :clear => after.focus() is none
+    :give(id) => after.focus() == id and before.focus() != id
+    :clear => after.focus() is none and before.focus() is not none
   }
 }
 
@@ -268,6 +268,10 @@ export fn Arbiter.act_outside(edit self, time: Time) {
 export fn Arbiter.click(edit self, id: WindowId, time: Time) -> Instructions fails Problem {
   claim has_acted(old self, self, time) and @is_engaged == succeeds
   claim succeeds == ((old self).workspace_of(id) == @workspace)
+  claim if fails {
+    if @is_open(id) { fails :hidden_window } else { fails :unknown_window }
+  }
+
   claim if succeeds { are_complete(result, old self, self) } else { looks_the_same(old self, self) }
   claim if succeeds {
     is_focused_for(old self, self, id) and result.attention is none
@@ -290,7 +294,7 @@ export fn Arbiter.open_window(
   workspace: Workspace,
   launch: Launch?,
 ) -> Instructions fails Problem {
-  claim fails == (old self).is_open(id)
+  claim if (old self).is_open(id) { fails :already_open } else { succeeds }
   claim if succeeds { are_complete(result, old self, self) } else { identical(self, old self) }
   claim @actions == old @actions
   claim if succeeds {
@@ -346,6 +350,10 @@ export fn Arbiter.open_dialog(
   launch: Launch?,
 ) -> Instructions fails Problem {
   claim fails == ((old self).is_open(id) or not (old self).is_open(owner))
+  claim if fails {
+    if @is_open(id) { fails :already_open } else { fails :unknown_owner }
+  }
+
   claim if succeeds { are_complete(result, old self, self) } else { identical(self, old self) }
   claim @actions == old @actions
   claim if succeeds { @is_engaged == (old @is_engaged or @focused == id) }
@@ -390,7 +398,7 @@ export fn Arbiter.open_dialog(
 // Reports that an open window wants the keyboard, as a browser does when it's sent a link. It's
 // judged as a new dialog is, so a dialog that was held back can't get it without a launch.
 export fn Arbiter.activate(edit self, id: WindowId, launch: Launch?) -> Instructions fails Problem {
-  claim succeeds == (old self).is_open(id)
+  claim if (old self).is_open(id) { succeeds } else { fails :unknown_window }
   claim if succeeds { are_complete(result, old self, self) } else { identical(self, old self) }
   claim @actions == old @actions
 
@@ -424,7 +432,8 @@ export fn Arbiter.activate(edit self, id: WindowId, launch: Launch?) -> Instruct
 // that goes to its owner, or else to the visible window that had it last. Its dialogs stay open,
 // and pass to its owner.
 export fn Arbiter.close(edit self, id: WindowId) -> Instructions fails Problem {
-  claim succeeds == (old self).is_open(id) and not @is_open(id)
+  claim if (old self).is_open(id) { succeeds } else { fails :unknown_window }
+  claim not @is_open(id)
   claim if succeeds { are_complete(result, old self, self) } else { identical(self, old self) }
   claim @actions == old @actions
   claim if old @focused is some(focused) and focused != id { @focused == focused }
@@ -534,7 +543,7 @@ export fn Arbiter.switch_workspace(edit self, workspace: Workspace, time: Time) 
 // so report the click or the key that caused it too.
 export fn Arbiter.move_to_workspace(edit self, id: WindowId, workspace: Workspace) -> Instructions
     fails Problem {
-  claim succeeds == (old self).is_open(id)
+  claim if (old self).is_open(id) { succeeds } else { fails :unknown_window }
   claim if succeeds { are_complete(result, old self, self) } else { identical(self, old self) }
   claim @actions == old @actions
   claim if succeeds { @workspace_of(id) == workspace and result.attention is none }
