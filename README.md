@@ -79,16 +79,15 @@ These hold for every sequence of reports.
 - **Dialogs.** Each is above its owner, and on the same workspace. It keeps that owner until that closes, and then passes to the owner's owner, if there is one. Unrelated windows never become one family. The stack has each open window once, and nothing else.
 - **Workspaces.** A main window is on the workspace that it was opened on, until its family is moved. A move takes that family and no other window, and only a switch changes which workspace is visible.
 - **Raising.** A window that gets the keyboard comes to the front with its family, and for as long as it has the keyboard, only its own dialogs are above it. A main window that's held back goes just below the main window in use, or on top if nobody has the keyboard. A dialog that's held back goes just above its owner.
-- **Order.** No event changes the relative order of windows outside the family that then has the keyboard. Nothing is reordered at all, unless the keyboard moves or there's a click, an activation or a switch.
+- **Order.** No event changes the relative order of windows outside the family that then has the keyboard. Inside it, the focused window and its dialogs may pass the rest, and that's all. Nothing is reordered at all, unless the keyboard moves or there's a click, an activation or a switch.
 - **Instructions.** `focus` and `restack` report every change to the keyboard and the stack, and nothing else. A refused report gets the right reason and changes nothing, except that a refused click still counts as an action.
 - **No panics,** except at three checks that are made at run time: two that an open window is in the stack, and one that there have been fewer than 2^63 launches. Running out of memory isn't covered.
 
 The proofs stop at the library's calls. They don't show that the compositor reports every action, gives a launch only to the application that it started, or follows the instructions.
 
 ## What's only tested
-- That an event leaves the rest of a raised family in its order. That's proved of one raise (core/desktop.stet), but not of whole events.
-- The C interface, its callers and the example above, which test/hosts.sh builds and runs.
+The C interface, its callers and the example above, which test/hosts.sh builds and runs.
 
-Examples and random sessions against a plain model (tests/model.tests) check the first. The sessions have up to 24 windows, with any ids and workspace numbers.
+Examples and random sessions against a plain model (tests/model.tests) check the proved rules too. The sessions have up to 24 windows, with any ids and workspace numbers.
 
 NOTES.md has the open questions and the smaller rules.

@@ -87,6 +87,8 @@ pub type Arbiter {
   claim every pub method except [switch_workspace] { @workspace == old @workspace }
   // Only the family that has the keyboard ever changes its place in the stack.
   claim every pub method { keeps_bystanders_in_order(old self, self) }
+  // Within that family, the focused window and its dialogs pass the rest, and that's all.
+  claim every pub method { keeps_family_in_order(old self, self) }
   // Even that family stays where it is, unless it gets the keyboard or is asked for again.
   claim every pub method except [click, activate, switch_workspace] {
     if @focused == old @focused { keeps_order(old @desktop.stack, @desktop.stack) }
@@ -103,6 +105,14 @@ spec fn keeps_bystanders_in_order(before: Arbiter, after: Arbiter) -> Bool {
   every a: WindowId, b: WindowId {
     if is_bystander(before, after, a) and is_bystander(before, after, b) {
       after.desktop.stack.is_below(a, b) == before.desktop.stack.is_below(a, b)
+    }
+  }
+}
+
+spec fn keeps_family_in_order(before: Arbiter, after: Arbiter) -> Bool {
+  every a: WindowId, b: WindowId {
+    if after.focused is some(focused) and after.desktop.are_on_one_side(focused, a, b) {
+      not (before.desktop.stack.is_below(a, b) and after.desktop.stack.is_below(b, a))
     }
   }
 }
@@ -610,6 +620,7 @@ fn Arbiter.answer_request(edit self, id: WindowId, is_earned: Bool) -> WindowId?
   }
 
   claim if @focused is some(target) and @focused != old @focused { @desktop.is_in_front(target) }
+  claim keeps_bystanders_in_order(old self, self) and keeps_family_in_order(old self, self)
   claim if not (old @desktop).is_blocked(id) {
     if is_earned and (old self).is_visible(id) {
       @focused == id
@@ -662,7 +673,7 @@ fn Arbiter.give_keyboard(edit self, id: WindowId) {
     and (old @desktop).is_kin(id, target)
     and @desktop.is_in_front(target)
   claim without(@used, @focused) == without(old @used, @focused)
-  claim keeps_bystanders_in_order(old self, self)
+  claim keeps_bystanders_in_order(old self, self) and keeps_family_in_order(old self, self)
 
   target = @desktop.input_target(id)
   @desktop.raise(target)
@@ -683,7 +694,7 @@ fn Arbiter.fall_back(edit self, candidate: WindowId?) {
   }
 
   claim without(@used, @focused) == without(old @used, @focused)
-  claim keeps_bystanders_in_order(old self, self)
+  claim keeps_bystanders_in_order(old self, self) and keeps_family_in_order(old self, self)
 
   if @focused is none and candidate is some(id) and @used.has(@desktop.input_target(id)) {
     @give_keyboard(id)

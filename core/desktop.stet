@@ -86,6 +86,11 @@ pub spec fn Desktop.is_in_front(self, id: WindowId) -> Bool {
   }
 }
 
+// Tells whether two windows are in the family of `id`, and both or neither are below it.
+pub spec fn Desktop.are_on_one_side(self, id: WindowId, a: WindowId, b: WindowId) -> Bool {
+  @is_kin(id, a) and @is_kin(id, b) and @stack.is_below(a, id) == @stack.is_below(b, id)
+}
+
 // Tells whether `after` is `before` with one more window, and no other change.
 pub spec fn is_opened(before: Desktop, after: Desktop, id: WindowId) -> Bool {
   is_added(before.stack, after.stack, id) and every other: WindowId {
@@ -265,6 +270,11 @@ pub fn Desktop.raise(edit self, id: WindowId) {
     }
   }
 
+  // So within the family, those that end up below `id` keep their order, and so do the rest.
+  claim every a: WindowId, b: WindowId {
+    if @are_on_one_side(id, a, b) { @stack.is_below(a, b) == (old @stack).is_below(a, b) }
+  }
+
   @stack.lift(@family(id))
 
   // What's above a main window is now its family, whose owners all lead back to it.
@@ -275,7 +285,11 @@ pub fn Desktop.raise(edit self, id: WindowId) {
   }
 
   prove if @windows[id].owner is none { @is_uncovered(id) }
-  if @windows[id].owner is not none { @stack.lift(@with_dialogs(id, only_modal: false)) }
+  if @windows[id].owner is not none {
+    dialogs = @with_dialogs(id, only_modal: false)
+    @stack.lift(dialogs)
+    prove every other, _ in @windows { @stack.is_below(other, id) == not dialogs.has(other) }
+  }
 }
 
 // Returns the window that takes input on behalf of this one. That's the window itself, unless it's
