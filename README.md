@@ -54,24 +54,24 @@ A *family* is a main window with its dialogs, at any depth. You choose the windo
 
 Those from `click` on return instructions, which own no memory:
 - **`focus`** says to keep the keyboard where it is, give it to a window, or clear it.
-- **`restack`** says to read `stack()` again. That lists all workspaces' windows from the bottom up, and is good until the next report. `workspace_of(id)` says which to show.
+- **`restack`** says to read `stack()` again. That lists all workspaces' windows from the bottom up, and is good until the next report. `workspace_of(id)` says which to show. A move or a switch can change that with no `restack`, so read it again after each.
 - **`attention`** names a window that was held back. Mark it until it's focused or closed.
 
 The compositor has to do its part:
-- Take times from one monotonic clock that doesn't wrap, and never from a client. Report presses and not releases, and report the click or the key before the launch that it causes, with the same time.
+- Take times from one monotonic clock that doesn't wrap, and never from a client. Report presses and not releases, and report the click or the key before the launch that it causes, with the same time. Use a fine clock, since a key in that same tick counts as the cause if it's reported before the launch.
 - A launch is a guessable number. Give clients a random token that you map to it, and make one for a client only if that client received the input. Likewise, check that a client may name a dialog's owner.
-- Use an arbiter on one thread at a time. Running out of memory aborts the process, unless you use the header's `arbiter_TRY`.
+- Use an arbiter on one thread at a time. Running out of memory aborts the process, unless you use the header's `arbiter_TRY`. Even then the arbiter is lost, so make a new one and report the windows again.
 
 A key costs a few nanoseconds. Other events take time in proportion to the number of windows, which came to under 0.4 ms with 5,000 of them.
 
 ## What's proved
 These hold for every sequence of reports.
 - **No stolen typing.** A new main window gets the keyboard exactly when it opens on the visible workspace with the launch that's the user's latest action. Otherwise the keyboard stays put, and the window goes below the focused one and asks for attention. A dialog or an activation that names a launch has to pass the same test. Any later action ends a launch for good.
-- **Requests that name no launch.** Such a dialog or activation passes exactly when the user's latest action was in its family or brought the keyboard there, the keyboard hasn't left that family since, and it isn't for a window that's still held back, or a new dialog of one.
+- **Requests that name no launch.** Such a dialog or activation passes exactly when the user's latest action was in its family or brought the keyboard there, and the keyboard hasn't left that family since, unless the next rule stops it. So an application's own dialog can still interrupt typing in that application.
 - **Held back until picked.** A window that was refused the keyboard as it opened stays *held back* until it first gets it, except while one of its own dialogs has it. Only a click, a workspace switch or the latest launch gives the keyboard to such a window, and only that launch gives it to a dialog that opens on one.
-- **Only where the user chose.** A key, a click or a switch chooses the family that it's in or arrives at, and a launch chooses the families that name it. Dialogs that open on a chosen window are chosen too, and each action replaces the choice. No other window ever gets the keyboard, except to have it back at a close or a move. proved.stet works the choice out from the reports, and not from the arbiter's own record of it.
+- **Only where the user chose.** A key, a click or a switch chooses the family that it's in or arrives at, and a launch chooses the families that name it. Dialogs that open on a chosen window are chosen too, and each action replaces the choice. No other window ever gets the keyboard, except to have it back at a close or a move. proved.stet works the choice out from the reports, and only asks the arbiter for the focus, the families and the latest launch.
 - **No stealing afterward.** When a window closes or moves, the keyboard goes only to one that has had it before, or else from a closing dialog that the user was working in to its owner.
-- **Inheriting.** When the focused window closes, the keyboard is offered to its owner. If it has none, or if it's moved away, it's offered to the visible window that had it last. So is a keyboard that nobody has, at a close or a move in the visible family that had it last. No other family's close or move sends the keyboard anywhere. That window takes it, or the dialog that it's waiting for does, exactly when it has had the keyboard before, or it's the owner and the user was working in its family.
+- **Inheriting.** When the focused window closes, the keyboard is offered to its owner. If it has none, or if it's moved away, it's offered to the visible window that had it last. That window takes it, or the dialog that it's waiting for does, exactly when it has had the keyboard before, or it's the owner and the user was working in its family. While nobody has the keyboard, it's offered again only at a close or a move in the family that had it last, of those that are visible before or after.
 - **Switching.** A workspace switch gives the keyboard to the window there that had it last, or else to the top one, or to the dialog that this is waiting for. No open window's turn is ever forgotten.
 - **Focus.** At most one window has the keyboard. It's open, on the visible workspace, and has no modal dialog.
 - **Blocked windows.** A click on one, or an activation that passes, gives the keyboard to the highest dialog that it's waiting for.
@@ -82,6 +82,8 @@ These hold for every sequence of reports.
 - **Order.** No event changes the relative order of windows outside the family that then has the keyboard. Inside it, the focused window and its dialogs may pass the rest, and that's all. Nothing is reordered at all, unless the keyboard moves or there's a click, an activation or a switch.
 - **Instructions.** `focus` and `restack` report every change to the keyboard and the stack, and nothing else. A refused report gets the right reason and changes nothing, except that a refused click still counts as an action.
 - **No panics,** except at three checks that are made at run time: two that an open window is in the stack, and one that there have been fewer than 2^63 launches. Running out of memory isn't covered.
+
+The generated header lists the `every pub method` claims as not proved. `stet prove --list-claims -v` shows that they are, for each method.
 
 The proofs stop at the library's calls. They don't show that the compositor reports every action, gives a launch only to the application that it started, or follows the instructions.
 
