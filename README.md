@@ -59,6 +59,7 @@ Those from `click` on return instructions, which own no memory:
 
 The compositor has to do its part:
 - Take times from one monotonic clock that doesn't wrap, and never from a client. Report presses and not releases, and report the click or the key before the launch that it causes, with the same time. Use a fine clock, since a key in that same tick counts as the cause if it's reported before the launch.
+- Keep that clock sound, because the arbiter never forgets the greatest time that it's been given. After one time far in the future, every launch with an earlier time is over from the start, so its windows, dialogs and activations only ask for attention. Keys, clicks and switches still work, since they count in the order that they're reported. To recover, make a new arbiter and report the windows again.
 - A launch is a guessable number. Give clients a random token that you map to it, and make one for a client only if that client received the input. Likewise, check that a client may name a dialog's owner.
 - Use an arbiter on one thread at a time. Running out of memory aborts the process, unless you use the header's `arbiter_TRY`. Even then the arbiter is lost, so make a new one and report the windows again.
 
@@ -92,4 +93,4 @@ The C interface, its callers and the example above, which test/hosts.sh builds a
 
 Examples and random sessions against a plain model (tests/model.tests) check the proved rules too. The sessions have up to 24 windows, with any ids and workspace numbers.
 
-NOTES.md has the open questions and the smaller rules.
+NOTES.md has the rules that must always hold, and the smaller ones.

@@ -119,6 +119,17 @@ test "of two keys or clicks, the one that's reported last is the latest, whateve
   expect arbiter.open_dialog(other_dialog, browser, false, none) == held_back(other_dialog)
 }
 
+test "after one time far in the future, a launch only gets attention, but a click works" {
+  var arbiter = working()
+  arbiter.type_key(Time.max_value())
+  arbiter.act_outside(20)
+  launch = arbiter.launch(20)
+  expect arbiter.open_window(slow_app, 0, launch) == held_back(slow_app)
+  expect arbiter.open_dialog(dialog, browser, false, launch) == held_back(dialog)
+  expect arbiter.activate(editor, launch) == Instructions { ..nothing, attention: editor }
+  expect arbiter.click(slow_app, 21) == raised(slow_app)
+}
+
 test "a dialog may follow from an action in its sibling" {
   var arbiter = working()
   _ = arbiter.open_dialog(dialog, browser, false, none)
@@ -432,6 +443,13 @@ test "going to a workspace whose windows are all new focuses the top one, or its
   _ = arbiter.open_window(5, 1, none)
   _ = arbiter.open_dialog(dialog, 5, true, none)
   expect arbiter.switch_workspace(1, 20) == raised(dialog)
+}
+
+test "going back to a workspace focuses a late dialog that blocks the window last used there" {
+  var arbiter = working()
+  _ = arbiter.switch_workspace(1, 20)
+  expect arbiter.open_dialog(late_dialog, browser, true, none) == held_back(late_dialog)
+  expect arbiter.switch_workspace(0, 21).focus == :give(late_dialog)
 }
 
 test "moving a dialog moves its family, and the keyboard stays behind" {
