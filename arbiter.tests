@@ -236,6 +236,94 @@ test "a click on a blocked window goes to its innermost dialog" {
   expect arbiter.stack() == [browser, editor, dialog, other_dialog]
 }
 
+// By time 10, the user has launched window 1, which has the keyboard.
+fn working_in_one() -> Arbiter {
+  var arbiter = Arbiter.new(0)
+  launch = arbiter.launch(10)
+  _ = arbiter.open_window(1, 0, launch)
+  arbiter
+}
+
+test "a late question goes in front of the progress dialog, and answers for their owner" {
+  var arbiter = working_in_one()
+  _ = arbiter.open_dialog(2, 1, true, none)
+  launch = arbiter.launch(20)
+  _ = arbiter.open_window(3, 0, launch)
+  expect arbiter.open_dialog(4, 1, true, none) == held_back(4)
+  expect arbiter.focus() == 3 and arbiter.stack() == [1, 2, 4, 3]
+
+  expect arbiter.click(1, 21) == raised(4)
+  expect arbiter.stack() == [3, 1, 2, 4]
+  expect arbiter.close(4) == raised(2)
+}
+
+// Window 2 has arrived behind 1, and has opened the modal dialogs 3 and 4.
+fn two_late_dialogs() -> Arbiter {
+  var arbiter = working_in_one()
+  _ = arbiter.open_window(2, 0, none)
+  _ = arbiter.open_dialog(3, 2, true, none)
+  _ = arbiter.open_dialog(4, 2, true, none)
+  arbiter
+}
+
+test "of two late modal dialogs, the newer answers first, and the older stays held back" {
+  var arbiter = two_late_dialogs()
+  expect arbiter.stack() == [2, 3, 4, 1]
+  expect arbiter.activate(2, none) == Instructions { ..nothing, attention: 4 }
+  expect arbiter.click(2, 20) == raised(4)
+  expect arbiter.stack() == [1, 2, 3, 4]
+  expect arbiter.close(4).focus == :clear
+}
+
+test "an older dialog that the user picked answers for its owner" {
+  var arbiter = two_late_dialogs()
+  for id in [u64(3), 1, 2] { _ = arbiter.click(id, 20) }
+  expect arbiter.focus() == 3 and arbiter.stack() == [1, 2, 4, 3]
+}
+
+test "a hidden dialog passes its owner's dialogs at any depth, and no others" {
+  var arbiter = working_in_one()
+  _ = arbiter.open_window(2, 5, none)
+  _ = arbiter.open_dialog(3, 2, true, none)
+  _ = arbiter.open_dialog(4, 3, true, none)
+  expect arbiter.open_dialog(5, 2, false, none) == held_back(5)
+  expect arbiter.focus() == 1 and arbiter.stack() == [2, 3, 4, 5, 1]
+  expect arbiter.open_dialog(6, 3, false, none) == held_back(6)
+  expect arbiter.stack() == [2, 3, 4, 6, 5, 1]
+}
+
+test "a late dialog stays below the sibling that has the keyboard, and that one's dialogs" {
+  var arbiter = working_in_one()
+  _ = arbiter.open_dialog(2, 1, false, none)
+  _ = arbiter.open_dialog(3, 1, true, none)
+  launch = arbiter.launch(20)
+  arbiter.type_key(21)
+  _ = arbiter.open_dialog(4, 3, false, launch)
+  _ = arbiter.open_dialog(5, 1, true, launch)
+  _ = arbiter.open_dialog(6, 1, true, launch)
+  expect arbiter.focus() == 3 and arbiter.stack() == [1, 2, 5, 6, 3, 4]
+}
+
+test "the focused window's own late dialogs stack in the order that they open" {
+  var arbiter = working_in_one()
+  launch = Launch { number: 1 }
+  arbiter.type_key(20)
+  for id in [u64(2), 3] { _ = arbiter.open_dialog(id, 1, false, launch) }
+  expect arbiter.focus() == 1 and arbiter.stack() == [1, 2, 3]
+
+  for id in [u64(4), 5] { _ = arbiter.open_dialog(id, 1, true, launch) }
+  expect arbiter.focus() is none and arbiter.stack() == [1, 2, 3, 4, 5]
+  expect arbiter.click(1, 21) == Instructions { ..nothing, focus: :give(5) }
+}
+
+test "so do the late dialogs of the focused window's dialog" {
+  var arbiter = working_in_one()
+  arbiter.act_outside(20)
+  _ = arbiter.open_dialog(2, 1, false, none)
+  for id in [u64(3), 4] { _ = arbiter.open_dialog(id, 2, true, none) }
+  expect arbiter.focus() == 1 and arbiter.stack() == [1, 2, 3, 4]
+}
+
 test "an owner can have the keyboard below a dialog that isn't modal" {
   var arbiter = working()
   _ = arbiter.open_dialog(dialog, browser, false, none)
