@@ -384,6 +384,18 @@ export fn Arbiter.open_dialog(
     }
   }
 
+  // It's never buried. Its owner's older dialogs are all behind it, except for one that has the
+  // keyboard, and that one's own.
+  claim every other, _ in old @desktop.windows {
+    if succeeds and (old @desktop).leads_to(owner, other, only_modal: false) {
+      @desktop.stack.is_below(other, id)
+        or (@focused is some(focused)
+          and focused != owner
+          and (old @desktop).leads_to(owner, focused, only_modal: false)
+          and (old @desktop).leads_to(focused, other, only_modal: false))
+    }
+  }
+
   claim if succeeds and @focused != id { @desktop.stack.is_just_below(owner, id) }
   claim every other: WindowId {
     if succeeds and @trusts(other) {
