@@ -1,7 +1,7 @@
 # Notes
 
 ## Open questions
-None.
+- **Should a close or a switch bring an older modal dialog back in front of a late one?** Both give the keyboard to the window that had it last, and raise that. So after `launch, open 1 0 1, modal 2 1, launch, open 3 0 2, modal 4 1, close 3`, the progress dialog 2 covers the question 4 again. The alternative is that a switch focuses 4, and a close leaves nobody with the keyboard.
 
 ## Rules that must always hold
 1. A new window takes my keyboard only if I haven't acted elsewhere since launching it.
@@ -12,6 +12,8 @@ None.
 6. A compositor that follows the instructions agrees with the arbiter about focus and stacking.
 7. My typing never goes to a window that's covered, except by its own dialogs.
 8. A window stays on the workspace where it opened, until its family is moved.
+9. A dialog that's just opened is in front of all its owner's older dialogs, except the one that I'm typing in and that one's own dialogs.
+10. A late dialog never takes my typing, and never covers the window that I'm typing in unless it belongs to that window.
 
 ## Other rules
 - A window that names no launch and isn't a dialog never takes the keyboard as it opens, even on an empty desktop.
@@ -22,7 +24,8 @@ None.
 - A held-back dialog waits until it's picked or launched again, even where that costs a click. So a shortcut that names no launch can't focus a palette that has never had the keyboard, and dismissing a modal dialog doesn't focus a held-back one behind it.
 - A late modal dialog on the focused window leaves nobody with the keyboard, and asks for attention. That includes an error box that names no launch, just after the user has launched something.
 - A window that gets the keyboard is raised with its family, which keeps its order, except that the window and its own dialogs go to the front.
-- A main window that's held back goes just below the family in use, or on top if nobody has the keyboard. A dialog that's held back goes just above its owner.
+- A main window that's held back goes just below the family in use, or on top if nobody has the keyboard.
+- A dialog that's held back, on any workspace, goes just above the highest of its owner and that owner's dialogs, at any depth. The focused window and its dialogs are left out, unless the new dialog is one of them.
 - A modal dialog blocks only its own owner. Whatever would focus a blocked window focuses the highest dialog that it's waiting for, and a request for attention names that dialog too.
 - The arbiter never switches workspaces. A hidden window can only ask for attention, even in a launched activation. A click on it is refused, so a task bar reports the switch first.
 - A workspace switch focuses the window there that had the keyboard last, or else the top one. So it may focus a late arrival, if that blocks the window last used there, or if no window there has had the keyboard.

@@ -396,7 +396,11 @@ export fn Arbiter.open_dialog(
     }
   }
 
-  claim if succeeds and @focused != id { @desktop.stack.is_just_below(owner, id) }
+  // If it's held back, it goes no higher than that takes.
+  claim if succeeds and @focused != id {
+    desktop.is_placed_as_dialog(old @desktop, @desktop, id, owner, in_use: @focused)
+  }
+
   claim every other: WindowId {
     if succeeds and @trusts(other) {
       (launch is not none and launch == @awaited() and @is_kin(other, id))
@@ -410,10 +414,28 @@ export fn Arbiter.open_dialog(
   before = @snapshot()
   is_earned = @follows_latest_action(owner, launch)
   if is_modal and @focused == owner { @focused = none }
-  @desktop.add_dialog(id, owner, is_modal)
+  @desktop.add_dialog(id, owner, is_modal, in_use: @focused)
   prove not @desktop.is_blocked(id) and @focused != id
   prove (is_earned and @is_visible(id)) == (old self).deserves_keyboard(owner, launch)
+  prove every _, window in @desktop.windows { window.owner != id }
   attention = @answer_request(id, is_earned)
+  prove if @focused == id { @desktop.stack.is_on_top(id) } by {
+    desktop.nothing_else_covers(@desktop, id)
+  }
+
+  prove every other, _ in old @desktop.windows {
+    if (old @desktop).leads_to(owner, other, only_modal: false)
+        and not (old @desktop).is_passed_by_dialog(other, owner, in_use: @focused) {
+      @focused is some(focused)
+        and focused != owner
+        and (old @desktop).leads_to(owner, focused, only_modal: false)
+    }
+  } by {
+    if @focused is some(focused) {
+      desktop.owners_form_a_chain(old @desktop, owner, focused, other)
+    }
+  }
+
   @changes_since(before, attention)
 }
 

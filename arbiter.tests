@@ -244,17 +244,36 @@ fn working_in_one() -> Arbiter {
   arbiter
 }
 
-test "a late question goes in front of the progress dialog, and answers for their owner" {
+// Window 1 shows the modal progress dialog 2, and the user has gone to work in 3.
+fn away_from_progress_dialog() -> Arbiter {
   var arbiter = working_in_one()
   _ = arbiter.open_dialog(2, 1, true, none)
   launch = arbiter.launch(20)
   _ = arbiter.open_window(3, 0, launch)
+  arbiter
+}
+
+test "a late question goes in front of the progress dialog, and answers for their owner" {
+  var arbiter = away_from_progress_dialog()
   expect arbiter.open_dialog(4, 1, true, none) == held_back(4)
   expect arbiter.focus() == 3 and arbiter.stack() == [1, 2, 4, 3]
 
   expect arbiter.click(1, 21) == raised(4)
   expect arbiter.stack() == [3, 1, 2, 4]
   expect arbiter.close(4) == raised(2)
+}
+
+test "a close or a switch goes back to the dialog that had the keyboard, past a late question" {
+  var arbiter = away_from_progress_dialog()
+  _ = arbiter.open_dialog(4, 1, true, none)
+  if each(false, true) {
+    expect arbiter.close(3) == raised(2)
+    expect arbiter.stack() == [1, 4, 2]
+  } else {
+    _ = arbiter.move_to_workspace(1, 5)
+    expect arbiter.switch_workspace(5, 21) == raised(2)
+    expect arbiter.stack() == [3, 1, 4, 2]
+  }
 }
 
 // Window 2 has arrived behind 1, and has opened the modal dialogs 3 and 4.

@@ -91,6 +91,36 @@ pub spec fn Desktop.are_on_one_side(self, id: WindowId, a: WindowId, b: WindowId
   @is_kin(id, a) and @is_kin(id, b) and @stack.is_below(a, id) == @stack.is_below(b, id)
 }
 
+// Tells whether a new dialog of `owner` has to go above `other`. That's so of the owner and its
+// dialogs, but not of `in_use` and its dialogs, unless the new one is among those.
+pub spec fn Desktop.is_passed_by_dialog(
+  self,
+  other: WindowId,
+  owner: WindowId,
+  in_use: WindowId?,
+) -> Bool {
+  @leads_to(owner, other, only_modal: false)
+    and if in_use is some(front) and @leads_to(front, other, only_modal: false) {
+      @leads_to(front, owner, only_modal: false)
+    }
+}
+
+// Tells whether the new dialog `id` is just above the highest of the windows that it has to pass.
+pub spec fn is_placed_as_dialog(
+  before: Desktop,
+  after: Desktop,
+  id: WindowId,
+  owner: WindowId,
+  in_use: WindowId?,
+) -> Bool {
+  (every other, _ in before.windows {
+    if before.is_passed_by_dialog(other, owner, in_use) { after.stack.is_below(other, id) }
+  })
+    and any other, _ in before.windows {
+      before.is_passed_by_dialog(other, owner, in_use) and after.stack.is_just_below(other, id)
+    }
+}
+
 // Tells whether `after` is `before` with one more window, and no other change.
 pub spec fn is_opened(before: Desktop, after: Desktop, id: WindowId) -> Bool {
   is_added(before.stack, after.stack, id) and every other: WindowId {
@@ -136,15 +166,75 @@ pub fn Desktop.add_window(edit self, id: WindowId, workspace: Workspace, in_use:
   @windows[id] = Window { workspace, main: id }
 }
 
-// Adds a dialog just above its owner, so that it doesn't cover the owner's other dialogs.
-pub fn Desktop.add_dialog(edit self, id: WindowId, owner: WindowId, is_modal: Bool) {
+// Adds a dialog just above the highest of its owner and that one's dialogs. If one of those dialogs
+// is `in_use`, it's left out with its own, so that what the user is working on isn't covered.
+pub fn Desktop.add_dialog(
+  edit self,
+  id: WindowId,
+  owner: WindowId,
+  is_modal: Bool,
+  in_use: WindowId?,
+) {
   proved require not @windows.has(id) and @windows.has(owner)
   claim is_opened(old self, self, id)
   claim @windows.get(id) == Window { ..(old @windows)[owner], owner, is_modal }
-  claim @stack.is_just_below(owner, id)
+  claim is_placed_as_dialog(old self, self, id, owner, in_use)
+  claim if in_use is some(front) and (old @windows).has(front) and (old self).is_uncovered(front) {
+    @is_uncovered(front)
+  }
 
-  @stack.add_above(id, owner)
+  neighbor = @highest_to_pass(owner, in_use)
+  @stack.add_above(id, neighbor)
   @windows[id] = Window { ..@windows[owner], owner, is_modal }
+}
+
+// Returns the highest of the windows that a new dialog of `owner` has to go above.
+fn Desktop.highest_to_pass(self, owner: WindowId, in_use: WindowId?) -> WindowId {
+  proved require @windows.has(owner)
+  claim @windows.has(result) and @is_passed_by_dialog(result, owner, in_use)
+  claim every other, _ in @windows {
+    if @is_passed_by_dialog(other, owner, in_use) {
+      other == result or @stack.is_below(other, result)
+    }
+  }
+
+  claim result == owner or @stack.is_below(owner, result)
+  claim if in_use is some(front) and @windows.has(front) and @is_uncovered(front) {
+    @stack.is_below(result, front) or owner == front or @stack.is_below(front, owner)
+  } by {
+    if in_use is some(front) {
+      only_dialogs_cover(self, front, result)
+      dialogs_are_above(self, front, owner, only_modal: false)
+    }
+  }
+
+  prove every other, _ in @windows {
+    if in_use is some(front)
+        and @leads_to(owner, other, only_modal: false)
+        and @leads_to(front, other, only_modal: false) {
+      @leads_to(front, owner, only_modal: false)
+        != (front != owner and @leads_to(owner, front, only_modal: false))
+    }
+  } by {
+    if in_use is some(front) {
+      owners_form_a_chain(self, owner, front, other)
+      dialogs_are_above(self, front, owner, only_modal: false)
+      dialogs_are_above(self, owner, front, only_modal: false)
+    }
+  }
+
+  var passed = @with_dialogs(owner, only_modal: false)
+  if in_use is some(front) and front != owner and passed.has(front) {
+    spared = @with_dialogs(front, only_modal: false)
+    passed.retain(other => not spared.has(other))
+  }
+
+  prove passed.has(owner)
+  prove every other, _ in @windows {
+    passed.has(other) == @is_passed_by_dialog(other, owner, in_use)
+  }
+
+  @stack.highest(passed)
 }
 
 // Removes a window. Its dialogs pass to its owner, which they block only if it did too. If it has
@@ -304,8 +394,7 @@ pub fn Desktop.input_target(self, id: WindowId) -> WindowId {
     if @stack.is_below(result, other) { not @leads_to(id, other, only_modal: true) }
   }
 
-  chain = @with_dialogs(id, only_modal: true)
-  @stack.ids.last_where(other => chain.has(other)) else panic("an open window is in the stack")
+  @stack.highest(@with_dialogs(id, only_modal: true))
 }
 
 fn Desktop.family(self, id: WindowId) -> Set<WindowId> {
@@ -316,8 +405,8 @@ fn Desktop.family(self, id: WindowId) -> Set<WindowId> {
   Set.of(@stack.ids.filter(other => @windows[other].main == main))
 }
 
-// Returns a window with its dialogs, at any depth. One pass finds them all, since an owner is
-// always below its dialogs.
+// Returns a window with its dialogs, at any depth. One pass up from it finds them all, since an
+// owner is always below its dialogs.
 fn Desktop.with_dialogs(self, id: WindowId, only_modal: Bool) -> Set<WindowId> {
   proved require @windows.has(id)
   claim result.has(id)
@@ -335,8 +424,14 @@ fn Desktop.with_dialogs(self, id: WindowId, only_modal: Bool) -> Set<WindowId> {
     every other in result { other == id }
   }
 
+  prove every other in @stack.ids {
+    if @leads_to(id, other, only_modal) { other == id or @stack.is_below(id, other) }
+  } by {
+    dialogs_are_above(self, id, other, only_modal)
+  }
+
   var found = Set.of([id])
-  for at, other in @stack.ids {
+  for at in @stack.height(id)..@stack.ids.size {
     invariant found.has(id)
     invariant every i in 0..at {
       found.has(@stack.ids[i]) == @leads_to(id, @stack.ids[i], only_modal)
@@ -357,6 +452,7 @@ fn Desktop.with_dialogs(self, id: WindowId, only_modal: Bool) -> Set<WindowId> {
       every member in found { member == id }
     }
 
+    other = @stack.ids[at]
     window = @windows[other]
     if window.owner is some(owner) and found.has(owner) and (window.is_modal or not only_modal) {
       found.add(other)
@@ -368,4 +464,52 @@ fn Desktop.with_dialogs(self, id: WindowId, only_modal: Bool) -> Set<WindowId> {
 
 spec fn hangs_from(window: Window, owners: Set<WindowId>, only_modal: Bool) -> Bool {
   window.owner is some(owner) and owners.has(owner) and (window.is_modal or not only_modal)
+}
+
+proof fn dialogs_are_above(desktop: Desktop, id: WindowId, other: WindowId, only_modal: Bool) {
+  decreases desktop.stack.ids.find(other) else 0
+  claim if desktop.leads_to(id, other, only_modal) {
+    other == id or desktop.stack.is_below(id, other)
+  }
+
+  if desktop.windows.get(other) is some(window) and window.owner is some(owner) {
+    dialogs_are_above(desktop, id, owner, only_modal)
+  }
+}
+
+// What's above an uncovered window is one of its dialogs.
+proof fn only_dialogs_cover(desktop: Desktop, id: WindowId, other: WindowId) {
+  decreases desktop.stack.ids.find(other) else 0
+  claim if desktop.is_uncovered(id) and desktop.stack.is_below(id, other) {
+    desktop.leads_to(id, other, only_modal: false)
+      and any _, window in desktop.windows { window.owner == id }
+  }
+
+  if desktop.windows.get(other) is some(window) and window.owner is some(owner) {
+    only_dialogs_cover(desktop, id, owner)
+  }
+}
+
+// So an uncovered window that has no dialogs is on top.
+pub proof fn nothing_else_covers(desktop: Desktop, id: WindowId) {
+  require desktop.windows.has(id), desktop.is_uncovered(id)
+  require every _, window in desktop.windows { window.owner != id }
+  claim desktop.stack.is_on_top(id)
+
+  prove every other in desktop.stack.ids { not desktop.stack.is_below(id, other) } by {
+    only_dialogs_cover(desktop, id, other)
+  }
+}
+
+// Of two windows that lead to the same dialog, one leads to the other.
+pub proof fn owners_form_a_chain(desktop: Desktop, a: WindowId, b: WindowId, id: WindowId) {
+  decreases desktop.stack.ids.find(id) else 0
+  claim if desktop.leads_to(a, id, only_modal: false)
+      and desktop.leads_to(b, id, only_modal: false) {
+    desktop.leads_to(a, b, only_modal: false) or desktop.leads_to(b, a, only_modal: false)
+  }
+
+  if desktop.windows.get(id) is some(window) and window.owner is some(owner) {
+    owners_form_a_chain(desktop, a, b, owner)
+  }
 }

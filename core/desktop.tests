@@ -2,14 +2,24 @@
 fn sample(is_modal: Bool) -> Desktop {
   var desktop = Desktop.new()
   for id in [u64(1), 2, 3] { desktop.add_window(id, 0, in_use: none) }
-  desktop.add_dialog(12, 1, is_modal)
-  desktop.add_dialog(11, 1, is_modal)
-  desktop.add_dialog(111, 11, is_modal)
+  desktop.add_dialog(11, 1, is_modal, in_use: none)
+  desktop.add_dialog(12, 1, is_modal, in_use: none)
+  desktop.add_dialog(111, 11, is_modal, in_use: none)
   desktop
 }
 
-test "a dialog is added just above its owner" {
+test "a dialog is added just above the highest of its owner and that one's dialogs" {
   expect sample(false).stack.ids == [1, 11, 111, 12, 2, 3]
+}
+
+test "a dialog follows a raised sibling past other windows, unless that sibling is in use" {
+  var desktop = sample(false)
+  desktop.raise(111)
+  desktop.add_dialog(112, 11, false, in_use: 111)
+  expect desktop.stack.ids == [2, 3, 1, 11, 112, 12, 111]
+
+  desktop.add_dialog(113, 11, false, in_use: 1)
+  expect desktop.stack.ids == [2, 3, 1, 11, 112, 12, 111, 113]
 }
 
 test "a window is added below the whole family that's in use" {
@@ -42,14 +52,14 @@ test "input goes to the highest dialog that a window is waiting for" {
 
 test "a modal dialog blocks only its own owner" {
   var desktop = sample(false)
-  desktop.add_dialog(121, 12, true)
+  desktop.add_dialog(121, 12, true, in_use: none)
   expect desktop.input_target(12) == 121
   expect desktop.input_target(1) == 1
 }
 
 test "a removed dialog's dialogs pass to its owner, and don't begin to block it" {
   var desktop = sample(false)
-  desktop.add_dialog(121, 12, true)
+  desktop.add_dialog(121, 12, true, in_use: none)
   desktop.remove(12)
   expect desktop.windows[121].owner == 1 and desktop.input_target(1) == 1
 }

@@ -66,6 +66,10 @@ pub fn Stack.add_below(edit self, id: WindowId, neighbor: WindowId) {
 pub fn Stack.add_above(edit self, id: WindowId, neighbor: WindowId) {
   proved require not @ids.has(id) and @ids.has(neighbor)
   claim is_added(old self, self, id) and @is_just_below(neighbor, id)
+  claim every other in old @ids {
+    @is_below(other, id) == (other == neighbor or (old self).is_below(other, neighbor))
+      and @is_below(id, other) == (old self).is_below(neighbor, other)
+  }
 
   @ids.insert(@height(neighbor) + 1, id)
 }
@@ -92,6 +96,16 @@ pub fn Stack.lift(edit self, lifted: Set<WindowId>) {
   @ids = @ids.filter(id => not lifted.has(id)) + @ids.filter(id => lifted.has(id))
 }
 
-fn Stack.height(self, id: WindowId) -> Size {
+pub fn Stack.highest(self, among: Set<WindowId>) -> WindowId {
+  proved require any id in among { @ids.has(id) }
+  claim among.has(result) and @ids.has(result)
+  claim every id in @ids {
+    if @is_below(result, id) { not among.has(id) } else { id == result or @is_below(id, result) }
+  }
+
+  @ids.last_where(id => among.has(id)) else panic("one of the windows is in the stack")
+}
+
+pub fn Stack.height(self, id: WindowId) -> Size {
   @ids.find(id) else panic("a neighbor is in the stack")
 }

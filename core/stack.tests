@@ -14,6 +14,11 @@ test "removing a window leaves the others in order" {
   expect stack.ids == [4, 3, 2]
 }
 
+test "the highest of some windows goes by the stack, and not by their ids" {
+  stack = Stack { ids: [5, 1, 4, 2, 3] }
+  expect stack.highest(Set.of([4, 2, 5])) == 2
+}
+
 test "lifted windows keep their order, and so do the rest" {
   var stack = Stack { ids: [5, 1, 4, 2, 3] }
   stack.lift(Set.of([2, 5]))

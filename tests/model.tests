@@ -58,6 +58,17 @@ fn Model.target(self, id: WindowId) -> WindowId {
   awaited[awaited.size - 1].id
 }
 
+// A dialog goes just above the highest of its owner and that one's dialogs. Unless it's one of the
+// focused window's own, that window and its dialogs are left out.
+fn Model.place_for_dialog(self, owner: WindowId) -> Int {
+  var older = @panes.filter(pane => @lineage(pane.id).has(owner))
+  if @focus is some(focus) and not @lineage(owner).has(focus) {
+    older.retain(pane => not @lineage(pane.id).has(focus))
+  }
+
+  @at(older[older.size - 1].id) + 1
+}
+
 // A launch is current if nothing before it has a later time, and all that came after it is
 // launches with earlier times.
 fn Model.is_current(self, launch: Launch) -> Bool {
@@ -175,7 +186,8 @@ fn Model.take_in(edit self, event: Event, id: WindowId, launch: Launch?, time: T
     }
     :open_dialog(owner, is_modal) => {
       if not @has(owner) { fail Problem.unknown_owner }
-      @panes.insert(@at(owner) + 1, Pane { id, workspace: @pane(owner).workspace, owner, is_modal })
+      at = @place_for_dialog(owner)
+      @panes.insert(at, Pane { id, workspace: @pane(owner).workspace, owner, is_modal })
       if @chosen.has(owner) { @chosen.push(id) }
       is_earned = @is_earned(owner, launch)
       if is_modal and @focus == owner { @focus = none }

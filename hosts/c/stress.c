@@ -88,6 +88,26 @@ static void deep_dialogs(void) {
   report("close a nested dialog", WINDOWS);
 }
 
+// The user is in one dialog of the window that's left, and its late ones line up below that.
+static void late_dialogs(void) {
+  const int main_window = WINDOWS - 1, in_use = 2 * WINDOWS;
+  arbiter_LaunchOrNone named = launch();
+  CHECK(gives(arbiter_Arbiter_open_dialog(&arbiter, id(in_use), id(main_window), true, named), in_use));
+  arbiter_Arbiter_type_key(&arbiter, ++now);
+  for (int i = main_window + 1; i < in_use; i++) {
+    arbiter_Arbiter_open_dialog(&arbiter, id(i), id(main_window), true, named);
+    CHECK(has_keyboard(in_use));
+  }
+  report("open a late dialog", WINDOWS);
+
+  arbiter_U64Slice stack = arbiter_Arbiter_stack(&arbiter);
+  CHECK(stack.size == WINDOWS + 2);
+  for (int i = main_window; i <= in_use; i++) CHECK(stack.data[i - main_window] == id(i));
+
+  for (int i = main_window + 1; i <= in_use; i++) arbiter_Arbiter_close(&arbiter, id(i));
+  CHECK(has_keyboard(main_window));
+}
+
 // A workspace's number uses its high bits too. The late window is hidden until the user goes there.
 static void far_workspace(void) {
   const int main_window = WINDOWS - 1, late = 0;
@@ -110,6 +130,7 @@ int main(void) {
   began = clock();
   many_windows();
   deep_dialogs();
+  late_dialogs();
   far_workspace();
   CHECK(arbiter_Arbiter_stack(&arbiter).size == 1);
   arbiter_drop_Arbiter(&arbiter);
