@@ -22,6 +22,23 @@ for line in 'wave' 'click' 'click -1' 'click 4294967296' 'open 1 2 3 4' ' '; do
   test "$(cat "$out/error")" = "line 1 isn't an event"
 done
 
+# Runs the compositor on the caller's input and output, and checks its status and its complaint.
+ends_with() {
+  status=0
+  "$out/compositor" 2> "$out/error" || status=$?
+  if [ "$status" != "$1" ] || ! echo "$2" | cmp -s - "$out/error"; then
+    echo "expected $1 and '$2', but got $status and '$(cat "$out/error")'" >&2
+    return 1
+  fi
+}
+
+echo launch | ends_with 1 "can't write the output: No space left on device" > /dev/full
+ends_with 1 "can't read the input: Is a directory" < .
+
+# The plain end of the input isn't a failure.
+"$out/compositor" < /dev/null > "$out/printed" 2>&1
+test ! -s "$out/printed"
+
 # Callers copy README.md's example.
 sed -n '/^```c$/,/^```$/p' README.md | grep -v '^```' > "$out/example.c"
 compile "$out/example.c" -o "$out/example"
