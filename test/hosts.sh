@@ -25,7 +25,7 @@ done
 # Runs the compositor on the caller's input and output, and checks its status and its complaint.
 ends_with() {
   status=0
-  "$out/compositor" 2> "$out/error" || status=$?
+  timeout 20 "$out/compositor" 2> "$out/error" || status=$?
   if [ "$status" != "$1" ] || ! echo "$2" | cmp -s - "$out/error"; then
     echo "expected $1 and '$2', but got $status and '$(cat "$out/error")'" >&2
     return 1
@@ -34,6 +34,36 @@ ends_with() {
 
 echo launch | ends_with 1 "can't write the output: No space left on device" > /dev/full
 ends_with 1 "can't read the input: Is a directory" < .
+
+# Lost output is reported however it's lost: at the last flush or an earlier one, in a session that
+# never ends, or ahead of a line that isn't an event.
+mkfifo "$out/pipe"
+head -c 1024 /dev/zero > "$out/large"
+for session in 'echo launch' 'yes launch | head -n 1000' 'yes launch' 'yes "#"' 'echo launch; echo wave'; do
+  sh -c "$session" | ends_with 1 "can't write the output: No space left on device" > /dev/full
+  sh -c "$session" | ends_with 1 "can't write the output: Bad file descriptor" >&-
+  sh -c "$session" | (
+    exec 3<> "$out/pipe" > "$out/pipe" 3<&-  # This leaves the pipe with no reader.
+    ends_with 1 "can't write the output: Broken pipe"
+  )
+  sh -c "$session" | (
+    ulimit -f 1
+    ends_with 1 "can't write the output: File too large" >> "$out/large"
+  )
+done
+
+# A read may fail after any byte. The whole lines before it are carried out, and a part of one never
+# is, since "open 12" isn't an event and "close 1" is the wrong one.
+printf 'open 12 0\nclose 12\n' > "$out/session"
+for size in $(seq 0 "$(wc -c < "$out/session")"); do
+  {
+    head -c "$size" "$out/session" >&0
+    dd iflag=nonblock count=0 status=none  # Now a read fails when the pipe is empty.
+    ends_with 1 "can't read the input: Resource temporarily unavailable" > "$out/printed"
+  } <> "$out/pipe"
+  whole_lines=$(head -c "$size" "$out/session" | wc -l)
+  head -n "$whole_lines" "$out/session" | "$out/compositor" | diff - "$out/printed"
+done
 
 # The plain end of the input isn't a failure.
 "$out/compositor" < /dev/null > "$out/printed" 2>&1
