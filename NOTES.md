@@ -33,3 +33,4 @@
 - While nobody has the keyboard, it's offered again to the visible window that had it last, but only when a window of that family closes or moves. If that window itself goes, the next in turn gets the offer.
 - A closed window's dialogs pass to its owner, and block that only if both were modal. A closed main window's dialogs become main windows.
 - A dialog's owner and modality are fixed when it opens. There's no minimizing as such: move the window to a workspace that's never shown.
+- In the toy compositor, a closed pipe is a failed write. Lost output gives 1 even if a line wasn't an event, and a line that a failed read cuts short isn't carried out.

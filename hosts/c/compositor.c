@@ -4,8 +4,13 @@
 //   launch                    open ID WORKSPACE [LAUNCH]    click ID    switch WORKSPACE
 //   type                      dialog ID OWNER [LAUNCH]      close ID    move ID WORKSPACE
 //   outside                   modal ID OWNER [LAUNCH]       activate ID [LAUNCH]
+//
+// It exits with 0 at the end of the input, 1 if a read or a write fails, and otherwise 2 at a line
+// that isn't an event.
 #define _POSIX_C_SOURCE 200809L
+#include <errno.h>
 #include <inttypes.h>
+#include <signal.h>
 #include <stdio.h>
 #include <stdlib.h>
 #include <string.h>
@@ -113,22 +118,39 @@ static bool handle(Compositor *self, const Event *event, uint64_t time) {
 }
 
 int main(void) {
+  // These would end the program without a word, in place of a failed write.
+  signal(SIGPIPE, SIG_IGN);
+  signal(SIGXFSZ, SIG_IGN);
+
   Compositor compositor = {0};
   arbiter_Arbiter_new(0, &compositor.arbiter);
 
   char *line = NULL;
   size_t capacity = 0;
-  int status = 0;
-  for (uint64_t time = 1; status == 0 && getline(&line, &capacity, stdin) >= 0; time++) {
+  uint64_t time = 0;
+  bool is_understood = true;
+  while (is_understood && !ferror(stdout) && getline(&line, &capacity, stdin) >= 0) {
+    if (ferror(stdin)) break;  // This is only a part of a line.
+
+    time++;
     line[strcspn(line, "\r\n")] = '\0';
-    puts(line);
+    if (puts(line) == EOF) break;
     if (line[0] == '\0' || line[0] == '#') continue;
 
     Event event;
-    if (!parse(line, &event) || !handle(&compositor, &event, time)) {
-      fprintf(stderr, "line %" PRIu64 " isn't an event\n", time);
-      status = 2;
-    }
+    is_understood = parse(line, &event) && handle(&compositor, &event, time);
+  }
+
+  int read_error = errno, status = 0;
+  if (ferror(stdout) || fflush(stdout) == EOF) {
+    perror("can't write the output");
+    status = 1;
+  } else if (!is_understood) {
+    fprintf(stderr, "line %" PRIu64 " isn't an event\n", time);
+    status = 2;
+  } else if (!feof(stdin)) {  // ferror may miss a line that's too long for memory.
+    fprintf(stderr, "can't read the input: %s\n", strerror(read_error));
+    status = 1;
   }
 
   free(line);

@@ -134,4 +134,5 @@ int main(void) {
   far_workspace();
   CHECK(arbiter_Arbiter_stack(&arbiter).size == 1);
   arbiter_drop_Arbiter(&arbiter);
+  CHECK(fflush(stdout) == 0 && !ferror(stdout));
 }
