@@ -1,7 +1,7 @@
 # Notes
 
 ## Open questions
-- **Should a close or a switch bring an older modal dialog back in front of a late one?** Both give the keyboard to the window that had it last, and raise that. So after `launch, open 1 0 1, modal 2 1, launch, open 3 0 2, modal 4 1, close 3`, the progress dialog 2 covers the question 4 again. The alternative is that a switch focuses 4, and a close leaves nobody with the keyboard.
+None.
 
 ## Rules that must always hold
 1. A new window takes my keyboard only if I haven't acted elsewhere since launching it.
@@ -34,6 +34,7 @@
 - A workspace switch focuses the visible window there that had the keyboard last, or else the top visible one. So it may focus a late arrival, if that blocks the window last used there, or if no visible window there has had the keyboard.
 - When the focused window closes, the keyboard goes to its owner. If it has none, or if the focused window is moved away or minimized, it goes to the visible window that had it last. If the window that would get it has never had it, nobody does, unless it's the owner of a dialog that the user was working in.
 - While nobody has the keyboard, it's offered again to the visible window that had it last, but only when a window of that family closes, moves or is minimized. If that window itself goes, the next in turn gets the offer.
+- A close or a switch returns to the dialog that had the keyboard last, even past a late one, which keeps its attention mark.
 - A closed window's dialogs pass to its owner, and block that only if both were modal. A closed main window's dialogs become main windows.
 - A dialog's owner and modality are fixed when it opens.
 - Minimizing takes a window's whole family, on any workspace, and isn't a user's action. An unknown window is refused. A visible family hands the keyboard on exactly as if it had moved to another workspace.
