@@ -1,5 +1,5 @@
-// The open windows: who owns which, where they are, and how they stack. It knows nothing about the
-// keyboard or the user.
+// The open windows: who owns which, where they are, how they stack, and which are minimized. It
+// knows nothing about the keyboard or the user.
 //
 // A *family* is a main window with its dialogs, their dialogs, and so on.
 
@@ -18,7 +18,16 @@ pub data Window {
   is_modal: Bool = false,
 }
 
-pub type Desktop { pub readonly windows: Map<WindowId, Window>, pub readonly stack: Stack }
+// What minimized a window.
+pub type Cause = request | show_desktop
+
+pub type Desktop {
+  pub readonly windows: Map<WindowId, Window>,
+  pub readonly stack: Stack,
+  // This is apart from `windows`, so that an event can tell whether it changed without visiting
+  // every window.
+  pub readonly minimized: Map<WindowId, Cause>,
+}
   // The stack has exactly the open windows.
   claim every id: WindowId { @stack.ids.has(id) == @windows.has(id) }
   // A dialog is above its owner, and on the same workspace.
@@ -33,6 +42,9 @@ pub type Desktop { pub readonly windows: Map<WindowId, Window>, pub readonly sta
   claim every id, _ in @windows { knows_its_main(@windows, id) }
   // A main window is the lowest of its family.
   claim every id, window in @windows { window.main == id or @stack.is_below(window.main, id) }
+  // Only open windows are minimized, and a family is minimized as one, for one cause.
+  claim every id, _ in @minimized { @windows.has(id) }
+  claim every id, window in @windows { @minimized.get(id) == @minimized.get(window.main) }
 
 spec fn knows_its_main(windows: Map<WindowId, Window>, id: WindowId) -> Bool {
   window = windows.get(id) else return false
@@ -128,7 +140,9 @@ pub spec fn is_opened(before: Desktop, after: Desktop, id: WindowId) -> Bool {
   }
 }
 
-pub fn Desktop.new() -> Desktop { Desktop { windows: Map(), stack: Stack.new() } }
+pub fn Desktop.new() -> Desktop {
+  Desktop { windows: Map(), stack: Stack.new(), minimized: Map() }
+}
 
 // Tells whether two open windows are of one family.
 pub fn Desktop.are_related(self, a: WindowId, b: WindowId) -> Bool {
@@ -168,6 +182,7 @@ pub fn Desktop.add_window(edit self, id: WindowId, workspace: Workspace, in_use:
 
 // Adds a dialog just above the highest of its owner and that one's dialogs. If one of those dialogs
 // is `in_use`, it's left out with its own, so that what the user is working on isn't covered.
+// It's minimized if its owner is.
 pub fn Desktop.add_dialog(
   edit self,
   id: WindowId,
@@ -186,6 +201,7 @@ pub fn Desktop.add_dialog(
   neighbor = @highest_to_pass(owner, in_use)
   @stack.add_above(id, neighbor)
   @windows[id] = Window { ..@windows[owner], owner, is_modal }
+  if @minimized.get(owner) is some(cause) { @minimized[id] = cause }
 }
 
 // Returns the highest of the windows that a new dialog of `owner` has to go above.
@@ -253,6 +269,7 @@ pub fn Desktop.remove(edit self, id: WindowId) {
   removed = @windows[id]
   @stack.remove(id)
   @windows.swap_remove(id)
+  @minimized.swap_remove(id)
 
   // This goes from the bottom up, so that an owner is corrected before its dialogs are.
   for at, other in @stack.ids {
@@ -337,6 +354,35 @@ pub fn Desktop.move_family(edit self, id: WindowId, workspace: Workspace) {
   for _, edit window in @windows {
     if window.main == main { window.workspace = workspace }
   }
+}
+
+// Minimizes a window's whole family by request, even if it was minimized already.
+pub fn Desktop.minimize_family(edit self, id: WindowId) {
+  proved require @windows.has(id)
+  claim identical(@windows, old @windows) and @stack == old @stack
+  claim every other: WindowId {
+    @minimized.get(other)
+      == if @is_kin(id, other) { some(Cause.request) } else { (old @minimized).get(other) }
+  }
+
+  main = @windows[id].main
+  for other, window in @windows {
+    if window.main == main { @minimized[other] = :request }
+  }
+}
+
+// Restores a window's whole family, if it's minimized.
+pub fn Desktop.restore_family(edit self, id: WindowId) {
+  proved require @windows.has(id)
+  claim identical(@windows, old @windows) and @stack == old @stack
+  claim every other: WindowId {
+    @minimized.get(other) == if @is_kin(id, other) { none } else { (old @minimized).get(other) }
+  }
+
+  if not @minimized.has(id) { return }
+
+  main = @windows[id].main
+  @minimized.retain((other, _) => @windows[other].main != main)
 }
 
 // Brings a window's family to the front, and the window and its own dialogs to the front of that.

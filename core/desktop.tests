@@ -81,3 +81,34 @@ test "a removed main window's dialogs become separate families" {
   desktop.raise(111)
   expect desktop.stack.ids == [12, 2, 3, 1, 11, 111]
 }
+
+fn Desktop.minimized_ids(self) -> List<WindowId> { @stack.ids.filter(id => @minimized.has(id)) }
+
+test "any member minimizes or restores its whole family, and no other" {
+  var desktop = sample(false)
+  desktop.minimize_family(each(1, 12, 111))
+  desktop.minimize_family(3)
+  expect desktop.minimized_ids() == [1, 11, 111, 12, 3]
+
+  desktop.restore_family(each(1, 12, 111))
+  expect desktop.minimized_ids() == [3] and desktop.stack.ids == [1, 11, 111, 12, 2, 3]
+}
+
+test "a dialog is added minimized if its owner is" {
+  var desktop = sample(false)
+  desktop.minimize_family(2)
+  desktop.add_dialog(21, 2, false, in_use: none)
+  desktop.add_dialog(31, 3, false, in_use: none)
+  expect desktop.minimized_ids() == [2, 21]
+}
+
+test "a removed main window's dialogs stay minimized, and its id doesn't" {
+  var desktop = sample(false)
+  desktop.minimize_family(1)
+  desktop.remove(1)
+  desktop.add_window(1, 0, in_use: none)
+  expect desktop.minimized_ids() == [11, 111, 12]
+
+  desktop.restore_family(111)
+  expect desktop.minimized_ids() == [12]
+}
