@@ -7,7 +7,7 @@ pub module
 must only panic explicitly
 
 import ./core/actions { Actions }
-import ./core/desktop { Desktop, Window }
+import ./core/desktop { Cause, Desktop, Window }
 import ./core/stack { keeps_order }
 
 pub type WindowId = stack.WindowId
@@ -25,6 +25,8 @@ pub data Instructions {
   restack: Bool,
   // A window that was refused the keyboard, and should be marked as wanting attention.
   attention: WindowId?,
+  // Whether the set of minimized windows has changed. If so, ask again which are.
+  minimized_changed: Bool = false,
 }
 
 // Why a report was refused.
@@ -47,6 +49,7 @@ pub type Arbiter {
   claim if @focused is some(id) {
     @desktop.windows.get(id) is some(window)
       and window.workspace == @workspace
+      and not @desktop.minimized.has(id)
       and not @desktop.is_blocked(id)
   }
   // Typing never goes to a window that's covered, except by its own dialogs.
@@ -175,15 +178,20 @@ spec fn without(ids: [WindowId], left_out: WindowId?) -> [WindowId] {
 
 // Returns the last window of a list that's open and on the screen.
 spec fn Arbiter.last_visible(self, ids: [WindowId]) -> WindowId? {
-  last_on(@desktop.windows, @workspace, ids)
+  last_on(@desktop.windows, @desktop.minimized, @workspace, ids)
 }
 
 spec fn last_on(
   windows: Map<WindowId, Window>,
+  minimized: Map<WindowId, Cause>,
   workspace: Workspace,
   ids: [WindowId],
 ) -> WindowId? {
-  ids.last_where(id => windows.get(id) is some(window) and window.workspace == workspace)
+  ids.last_where(
+    id => windows.get(id) is some(window)
+      and window.workspace == workspace
+      and not minimized.has(id)
+  )
 }
 
 // Returns who inherits a keyboard that's offered to `candidate`. That's the window itself or the
@@ -242,6 +250,9 @@ export fn Arbiter.workspace_of(self, id: WindowId) -> Workspace? {
   @desktop.windows.get(id)?.workspace
 }
 
+// Tells whether a window is minimized. One that isn't open is not.
+export fn Arbiter.is_minimized(self, id: WindowId) -> Bool { @desktop.minimized.has(id) }
+
 // Reports that the user asked for an application or a window. `time` is that of the click or the
 // key that did it, which has to be reported first.
 export fn Arbiter.launch(edit self, time: Time) -> Launch {
@@ -273,8 +284,9 @@ export fn Arbiter.act_outside(edit self, time: Time) {
   @is_engaged = false
 }
 
-// Reports a click on a window, or on its entry in a task bar. If the window is blocked, its dialog
-// gets the keyboard. A click counts as the user's latest action even if it's refused.
+// Reports a click on a window, or on its entry in a task bar, which restores its family if that's
+// minimized. If the window is blocked, its dialog gets the keyboard. A click counts as the user's
+// latest action even if it's refused.
 export fn Arbiter.click(edit self, id: WindowId, time: Time) -> Instructions fails Problem {
   claim has_acted(old self, self, time) and @is_engaged == succeeds
   claim succeeds == ((old self).workspace_of(id) == @workspace)
@@ -289,7 +301,7 @@ export fn Arbiter.click(edit self, id: WindowId, time: Time) -> Instructions fai
 
   @act_outside(time)
   if not @is_open(id) { fail :unknown_window }
-  if not @is_visible(id) { fail :hidden_window }
+  if not @is_here(id) { fail :hidden_window }
 
   before = @snapshot()
   @give_keyboard(id)
@@ -351,7 +363,8 @@ export fn Arbiter.open_window(
 
 // Reports a new dialog, which opens on its owner's workspace. A modal one blocks its owner. If it
 // names no launch, it gets the keyboard only if the user's latest action was in its own family,
-// and its owner isn't a dialog that's still held back.
+// and its owner isn't a dialog that's still held back. If its family is minimized, the latest
+// launch restores that, and otherwise it opens minimized too.
 export fn Arbiter.open_dialog(
   edit self,
   id: WindowId,
@@ -416,7 +429,7 @@ export fn Arbiter.open_dialog(
   if is_modal and @focused == owner { @focused = none }
   @desktop.add_dialog(id, owner, is_modal, in_use: @focused)
   prove not @desktop.is_blocked(id) and @focused != id
-  prove (is_earned and @is_visible(id)) == (old self).deserves_keyboard(owner, launch)
+  prove (is_earned and @is_here(id)) == (old self).deserves_keyboard(owner, launch)
   prove every _, window in @desktop.windows { window.owner != id }
   attention = @answer_request(id, is_earned)
   prove if @focused == id { @desktop.stack.is_on_top(id) } by {
@@ -440,7 +453,8 @@ export fn Arbiter.open_dialog(
 }
 
 // Reports that an open window wants the keyboard, as a browser does when it's sent a link. It's
-// judged as a new dialog is, so a dialog that was held back can't get it without a launch.
+// judged as a new dialog is, so a dialog that was held back can't get it without a launch. Nor can
+// a minimized window, whose family is restored if it does.
 export fn Arbiter.activate(edit self, id: WindowId, launch: Launch?) -> Instructions fails Problem {
   claim if (old self).is_open(id) { succeeds } else { fails :unknown_window }
   claim if succeeds { are_complete(result, old self, self) } else { identical(self, old self) }
@@ -557,13 +571,12 @@ export fn Arbiter.close(edit self, id: WindowId) -> Instructions fails Problem {
 }
 
 // Reports that the user has switched to a workspace. The keyboard goes to the window there that had
-// it last, or else to the top one.
+// it last, or else to the top one, passing over those that are minimized.
 export fn Arbiter.switch_workspace(edit self, workspace: Workspace, time: Time) -> Instructions {
   claim has_acted(old self, self, time) and @workspace == workspace
   claim are_complete(result, old self, self) and result.attention is none
   claim @is_engaged == (@focused is not none)
-  claim (@focused is not none)
-    == any _, window in @desktop.windows { window.workspace == workspace }
+  claim (@focused is not none) == any id, _ in @desktop.windows { @is_visible(id) }
 
   claim if @last_visible(old @used) is some(latest) {
     is_focused_for(old self, self, latest)
@@ -584,7 +597,7 @@ export fn Arbiter.switch_workspace(edit self, workspace: Workspace, time: Time) 
 
 // Reports that a window has moved to a workspace, with its whole family. If that hides the window
 // with the keyboard, it goes to the visible one that had it last. This isn't an action by the user,
-// so report the click or the key that caused it too.
+// so report the click or the key that caused it too. A minimized family stays minimized.
 export fn Arbiter.move_to_workspace(edit self, id: WindowId, workspace: Workspace) -> Instructions
     fails Problem {
   claim if (old self).is_open(id) { succeeds } else { fails :unknown_window }
@@ -630,24 +643,45 @@ export fn Arbiter.move_to_workspace(edit self, id: WindowId, workspace: Workspac
   @changes_since(before)
 }
 
-// The claims above use these two, so each is tied to what a compositor can see.
+// Reports that a window was minimized, with its whole family, on any workspace. The keyboard is
+// handed on as if they had moved away. This isn't an action by the user, so report the click or the
+// key that caused it first.
+export fn Arbiter.minimize(edit self, id: WindowId) -> Instructions fails Problem {
+  if not @is_open(id) { fail :unknown_window }
+
+  before = @snapshot()
+  was_involved = @is_in_latest_family(id)
+  if @is_in_focused_family(id) { @focused = none }
+  @desktop.minimize_family(id)
+  if was_involved { @fall_back(@last_used()) }
+  @changes_since(before)
+}
+
+// The claims above use these three, so each is tied to what a compositor can see.
 fn Arbiter.is_open(self, id: WindowId) -> Bool {
   claim result == @stack().has(id)
 
   @desktop.windows.has(id)
 }
 
-fn Arbiter.is_visible(self, id: WindowId) -> Bool {
+// Tells whether a window is on the visible workspace, even if it's minimized.
+fn Arbiter.is_here(self, id: WindowId) -> Bool {
   claim result == (@workspace_of(id) == @workspace)
 
   @desktop.windows.get(id) is some(window) and window.workspace == @workspace
+}
+
+fn Arbiter.is_visible(self, id: WindowId) -> Bool {
+  claim result == (@workspace_of(id) == @workspace and not @is_minimized(id))
+
+  @is_here(id) and not @is_minimized(id)
 }
 
 // Gives a window the keyboard if it has earned it. If not, returns the window that should ask for
 // attention.
 fn Arbiter.answer_request(edit self, id: WindowId, is_earned: Bool) -> WindowId? {
   proved require @is_open(id)
-  claim if is_earned and (old self).is_visible(id) {
+  claim if is_earned and (old self).is_here(id) {
     is_focused_for(old self, self, id) and @is_engaged and result is none
   } else {
     identical(self, old self)
@@ -656,14 +690,14 @@ fn Arbiter.answer_request(edit self, id: WindowId, is_earned: Bool) -> WindowId?
   claim if @focused is some(target) and @focused != old @focused { @desktop.is_in_front(target) }
   claim keeps_bystanders_in_order(old self, self) and keeps_family_in_order(old self, self)
   claim if not (old @desktop).is_blocked(id) {
-    if is_earned and (old self).is_visible(id) {
+    if is_earned and (old self).is_here(id) {
       @focused == id
     } else {
       result == if @focused == id { none } else { some(id) }
     }
   }
 
-  if is_earned and @is_visible(id) {
+  if is_earned and @is_here(id) {
     @give_keyboard(id)
     return none
   }
@@ -698,10 +732,10 @@ fn Arbiter.is_in_latest_family(self, id: WindowId) -> Bool {
   @last_used() is some(latest) and @desktop.are_related(id, latest)
 }
 
-// Gives the keyboard to a window, or to the dialog that blocks it. That's raised too, so that
-// typing never goes to a window that another family covers.
+// Gives the keyboard to a window, or to the dialog that blocks it. That's restored and raised too,
+// so that typing never goes to a window that's minimized, or that another family covers.
 fn Arbiter.give_keyboard(edit self, id: WindowId) {
-  proved require @is_visible(id)
+  proved require @is_here(id)
   claim is_focused_for(old self, self, id) and @is_engaged
   claim @focused is some(target)
     and (old @desktop).is_kin(id, target)
@@ -710,6 +744,7 @@ fn Arbiter.give_keyboard(edit self, id: WindowId) {
   claim keeps_bystanders_in_order(old self, self) and keeps_family_in_order(old self, self)
 
   target = @desktop.input_target(id)
+  @desktop.restore_family(target)
   @desktop.raise(target)
   @focused = target
   @is_engaged = true
@@ -743,9 +778,11 @@ fn Arbiter.last_used(self) -> WindowId? {
 }
 
 // What the compositor was last told.
-type Snapshot { focused: WindowId?, stack: List<WindowId> }
+type Snapshot { focused: WindowId?, stack: List<WindowId>, minimized: Map<WindowId, Cause> }
 
-fn Arbiter.snapshot(self) -> Snapshot { Snapshot { focused: @focused, stack: @desktop.stack.ids } }
+fn Arbiter.snapshot(self) -> Snapshot {
+  Snapshot { focused: @focused, stack: @desktop.stack.ids, minimized: @desktop.minimized }
+}
 
 // Instructions are worked out from the state, so that no event can forget one.
 fn Arbiter.changes_since(self, before: Snapshot, attention: WindowId? = none) -> Instructions {
@@ -755,5 +792,9 @@ fn Arbiter.changes_since(self, before: Snapshot, attention: WindowId? = none) ->
     none => :clear
   }
 
-  Instructions { focus, restack: @desktop.stack.ids != before.stack, attention }
+  // A change of cause is nothing to the compositor.
+  minimized_changed = before.minimized.any((id, _) => not @is_minimized(id))
+    or @desktop.minimized.any((id, _) => not before.minimized.has(id))
+
+  Instructions { focus, restack: @desktop.stack.ids != before.stack, attention, minimized_changed }
 }

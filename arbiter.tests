@@ -585,3 +585,85 @@ test "an activation never changes the workspace" {
   launch = arbiter.launch(20)
   expect arbiter.activate(editor, launch) == Instructions { ..nothing, attention: editor }
 }
+
+fn Arbiter.minimized(self) -> List<WindowId> { @stack().filter(id => @is_minimized(id)) }
+
+// Adds the flag that the set of minimized windows has changed.
+fn flagged(instructions: Instructions) -> Instructions {
+  Instructions { ..instructions, minimized_changed: true }
+}
+
+test "a family is minimized by any member, and a click on any member restores it" {
+  var arbiter = working()
+  _ = arbiter.open_dialog(dialog, browser, true, none)
+  expect arbiter.minimize(each(dialog, browser)) == flagged(raised(editor))
+  expect arbiter.stack() == [browser, dialog, editor] and arbiter.minimized() == [browser, dialog]
+  expect arbiter.minimize(browser) == nothing
+
+  expect arbiter.click(each(dialog, browser), 20) == flagged(raised(dialog))
+  expect arbiter.stack() == [editor, browser, dialog] and arbiter.minimized() == []
+}
+
+test "only the latest launch restores a family, and its other dialogs open minimized" {
+  var arbiter = working()
+  _ = arbiter.minimize(browser)
+  late = arbiter.launch(20)
+  arbiter.type_key(21)
+  expect arbiter.focus() == editor
+  expect arbiter.activate(browser, late) == Instructions { ..nothing, attention: browser }
+  expect arbiter.activate(browser, none) == Instructions { ..nothing, attention: browser }
+  expect arbiter.open_dialog(dialog, browser, true, each(none, some(late)))
+    == flagged(held_back(dialog))
+  expect arbiter.stack() == [browser, dialog, editor] and arbiter.minimized() == [browser, dialog]
+
+  launch = arbiter.launch(22)
+  expect arbiter.activate(browser, launch) == flagged(raised(dialog))
+  expect arbiter.stack() == [editor, browser, dialog] and arbiter.minimized() == []
+}
+
+test "inheriting and switching pass over a minimized window" {
+  var arbiter = working_in_one()
+  _ = arbiter.open_window(2, 0, none)
+  expect arbiter.minimize(1) == flagged(Instructions { ..nothing, focus: :clear })
+  expect arbiter.stack() == [2, 1]
+
+  _ = arbiter.switch_workspace(1, 20)
+  expect arbiter.click(1, 21) fails :hidden_window
+  expect arbiter.switch_workspace(0, 22) == raised(2)
+  expect arbiter.close(2) == Instructions { focus: :clear, restack: true, attention: none }
+  expect arbiter.minimized() == [1]
+  expect arbiter.minimize(9) fails :unknown_window
+}
+
+test "a minimized main window's dialogs stay minimized when it closes, and come back one by one" {
+  var arbiter = working_in_one()
+  for id in [u64(2), 3] { _ = arbiter.open_dialog(id, 1, false, none) }
+  _ = arbiter.minimize(1)
+  expect arbiter.close(1) == flagged(Instructions { ..nothing, restack: true })
+  expect arbiter.minimized() == [2, 3] and not arbiter.is_minimized(1)
+
+  expect arbiter.move_to_workspace(2, 1) == nothing
+  expect arbiter.switch_workspace(1, 20) == nothing
+  expect arbiter.switch_workspace(0, 21) == nothing
+
+  launch = arbiter.launch(22)
+  expect arbiter.open_dialog(4, 3, false, launch) == flagged(raised(4))
+  expect arbiter.stack() == [2, 3, 4] and arbiter.minimized() == [2]
+}
+
+test "even the latest launch doesn't restore a family on another workspace" {
+  var arbiter = working()
+  _ = arbiter.move_to_workspace(editor, 1)
+  expect arbiter.minimize(editor) == flagged(nothing)
+  launch = arbiter.launch(20)
+  expect arbiter.activate(editor, launch) == Instructions { ..nothing, attention: editor }
+  expect arbiter.open_dialog(dialog, editor, false, launch) == flagged(held_back(dialog))
+  expect arbiter.minimized() == [editor, dialog] and arbiter.workspace_of(editor) == 1
+}
+
+test "a window that inherits from a minimized one can't pass the keyboard to a new dialog" {
+  var arbiter = working()
+  arbiter.type_key(20)
+  _ = arbiter.minimize(browser)
+  expect arbiter.open_dialog(dialog, editor, false, none) == held_back(dialog)
+}

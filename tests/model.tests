@@ -11,6 +11,7 @@ data Pane {
   is_modal: Bool = false,
   // When it last got the keyboard. This is 0 if it never has.
   turn: Int = 0,
+  is_minimized: Bool = false,
 }
 
 data Action { time: Time, launch: Launch? = none }
@@ -33,7 +34,12 @@ fn Model.at(self, id: WindowId) -> Int {
 }
 
 fn Model.pane(self, id: WindowId) -> Pane { @panes[@at(id)] }
-fn Model.is_visible(self, id: WindowId) -> Bool { @pane(id).workspace == @workspace }
+fn Model.is_here(self, id: WindowId) -> Bool { @pane(id).workspace == @workspace }
+fn Model.is_visible(self, id: WindowId) -> Bool { @is_here(id) and not @pane(id).is_minimized }
+
+fn Model.minimized(self) -> List<WindowId> {
+  @panes.filter(pane => pane.is_minimized).map(pane => pane.id).sorted()
+}
 
 // Returns a window, its owner, that one's owner, and so on.
 fn Model.lineage(self, id: WindowId) -> List<WindowId> {
@@ -117,7 +123,14 @@ fn Model.choose(edit self, id: WindowId) {
   @chosen = @focused_family()
 }
 
-fn Model.request(edit self, id: WindowId, is_earned: Bool) -> WindowId? {
+fn Model.set_minimized(edit self, id: WindowId, is_minimized: Bool) {
+  @panes = @panes.map(pane => {
+    if @main(pane.id) == @main(id) { Pane { ..pane, is_minimized } } else { pane }
+  })
+}
+
+fn Model.request(edit self, id: WindowId, launch: Launch?, is_earned: Bool) -> WindowId? {
+  if launch is some(named) and @is_current(named) and @is_here(id) { @set_minimized(id, false) }
   if is_earned and @is_visible(id) { @choose(id) }
   if @focus == @target(id) { none } else { @target(id) }
 }
@@ -168,6 +181,7 @@ type Event =
   | close
   | switch(Workspace)
   | move(Workspace)
+  | minimize
 
 // Returns the window that asks for attention.
 fn Model.take_in(edit self, event: Event, id: WindowId, launch: Launch?, time: Time) -> WindowId? {
@@ -182,23 +196,27 @@ fn Model.take_in(edit self, event: Event, id: WindowId, launch: Launch?, time: T
     :open_window(workspace) => {
       at = if @focus is some(focus) { @at(@main(focus)) } else { @panes.size }
       @panes.insert(at, Pane { id, workspace })
-      return @request(id, @is_earned(id, launch))
+      return @request(id, launch, @is_earned(id, launch))
     }
     :open_dialog(owner, is_modal) => {
       if not @has(owner) { fail Problem.unknown_owner }
       at = @place_for_dialog(owner)
-      @panes.insert(at, Pane { id, workspace: @pane(owner).workspace, owner, is_modal })
+      @panes.insert(at, Pane { ..@pane(owner), id, owner, is_modal, turn: 0 })
       if @chosen.has(owner) { @chosen.push(id) }
       is_earned = @is_earned(owner, launch)
       if is_modal and @focus == owner { @focus = none }
-      return @request(id, is_earned)
+      return @request(id, launch, is_earned)
     }
-    :activate => return @request(id, @is_earned(@target(id), launch))
-    :click => if @is_visible(id) { @choose(id) } else { fail Problem.hidden_window }
+    :activate => return @request(id, launch, @is_earned(@target(id), launch))
+    :click => {
+      if not @is_here(id) { fail Problem.hidden_window }
+      @set_minimized(id, false)
+      @choose(id)
+    }
     :close => @close(id)
     :switch(workspace) => {
       (@workspace, @focus) = (workspace, none)
-      top = @panes.last_where(pane => pane.workspace == workspace)?.id
+      top = @panes.last_where(pane => @is_visible(pane.id))?.id
       if (@last_used() else top) is some(found) { @choose(found) }
     }
     :move(workspace) => {
@@ -209,6 +227,15 @@ fn Model.take_in(edit self, event: Event, id: WindowId, launch: Launch?, time: T
 
       if @focus is some(focus) and not @is_visible(focus) { @focus = none }
       if had_last_turn or @had_last_turn(id) { @inherit(@last_used()) }
+    }
+    // The family is moved away, and put back once it's minimized.
+    :minimize => {
+      home = @pane(id).workspace
+      _ = @take_in(:move(@workspace +% 1), id, none, time)
+      @set_minimized(id, true)
+      @panes = @panes.map(pane => {
+        if @main(pane.id) == @main(id) { Pane { ..pane, workspace: home } } else { pane }
+      })
     }
   }
 
@@ -230,24 +257,26 @@ fn report(
     :close => real.close(id)
     :switch(workspace) => real.switch_workspace(workspace, time)
     :move(workspace) => real.move_to_workspace(id, workspace)
+    :minimize => real.minimize(id)
   }
 }
 
 // What a session's events can name. Most of them are on `home`, where it starts.
-data World { ids: List<WindowId>, home: Workspace, elsewhere: List<Workspace> }
+data World { ids: List<WindowId>, home: Workspace, elsewhere: List<Workspace>, minimizes: Bool }
 
 fn World.random_id(self, edit rng: random.Rng) -> WindowId { @ids[rng.below(@ids.size)] }
 
 fn World.random_event(self, edit rng: random.Rng) -> Event {
   workspace = if rng.below(4) == 0 { @elsewhere[rng.below(@elsewhere.size)] } else { @home }
-  match rng.below(16) {
+  match rng.below(if @minimizes { 18 } else { 16 }) {
     0..=1 => :open_window(workspace)
     2..=7 => :open_dialog(@random_id(edit rng), rng.below(2) == 0)
     8..=9 => :activate
     10..=11 => :click
     12..=13 => :close
     14 => :switch(workspace)
-    else => :move(workspace)
+    15 => :move(workspace)
+    else => :minimize
   }
 }
 
@@ -260,6 +289,7 @@ fn compare(
   time: Time,
 ) {
   (old_focus, old_stack) = (model.focus, model.panes.map(pane => pane.id))
+  old_minimized = model.minimized()
   attention = model.take_in(event, id, launch, time) catch expected {
     _ = report(edit real, event, id, launch, time) catch problem {
       expect problem == expected
@@ -276,6 +306,7 @@ fn compare(
   instructions = report(edit real, event, id, launch, time)
   expect instructions.attention == attention
   expect instructions.restack == (model.panes.map(pane => pane.id) != old_stack)
+  expect instructions.minimized_changed == (model.minimized() != old_minimized)
   match instructions.focus {
     :keep => expect model.focus == old_focus
     :give(given) => expect model.focus == given and old_focus != given
@@ -326,6 +357,7 @@ fn run_session(seed: u32, world: World, crowd: Size) {
     expect real.focus() == model.focus
     expect real.stack() == model.panes.map(pane => pane.id)
     expect model.panes.all(pane => real.workspace_of(pane.id) == pane.workspace)
+    expect world.ids.filter(id => real.is_minimized(id)).sorted() == model.minimized()
 
     // Nothing covers the window with the keyboard, apart from its own dialogs.
     if model.focus is some(focus) {
@@ -336,7 +368,11 @@ fn run_session(seed: u32, world: World, crowd: Size) {
 
 // With so few ids, they're often reused, and events often name one that isn't open.
 test "the arbiter agrees with the model through a session" (seed: u32) {
-  run_session(seed, World { ids: [0, 1, 2, 3, 4, 5, 6], home: 0, elsewhere: [1] }, crowd: 0)
+  run_session(
+    seed,
+    World { ids: [0, 1, 2, 3, 4, 5, 6], home: 0, elsewhere: [1], minimizes: each(false, true) },
+    crowd: 0,
+  )
 }
 
 test "they agree on a crowded desktop, whatever its ids and workspaces are" (
@@ -348,7 +384,12 @@ test "they agree on a crowded desktop, whatever its ids and workspaces are" (
   ids = List.filled_by(24, i => first_id +% (u64(i) << 59))
   run_session(
     seed,
-    World { ids, home, elsewhere: [other, home +% 1, Workspace.max_value()] },
+    World {
+      ids,
+      home,
+      elsewhere: [other, home +% 1, Workspace.max_value()],
+      minimizes: each(false, true),
+    },
     crowd: 12,
   )
 }
