@@ -589,9 +589,7 @@ export fn Arbiter.switch_workspace(edit self, workspace: Workspace, time: Time) 
   before = @snapshot()
   @focused = none
   @workspace = workspace
-  chosen = @last_used() else @desktop.stack.ids.last_where(id => @is_visible(id))
-  prove chosen == (@last_visible(@used) else @last_visible(@stack()))
-  if chosen is some(id) { @give_keyboard(id) }
+  @arrive()
   @changes_since(before)
 }
 
@@ -645,7 +643,7 @@ export fn Arbiter.move_to_workspace(edit self, id: WindowId, workspace: Workspac
 
 // Reports that a window was minimized, with its whole family, on any workspace. The keyboard is
 // handed on as if they had moved away. This isn't an action by the user, so report the click or the
-// key that caused it first.
+// key that caused it first. Show Desktop won't restore them, even if it had hidden them already.
 export fn Arbiter.minimize(edit self, id: WindowId) -> Instructions fails Problem {
   if not @is_open(id) { fail :unknown_window }
 
@@ -654,6 +652,24 @@ export fn Arbiter.minimize(edit self, id: WindowId) -> Instructions fails Proble
   if @is_in_focused_family(id) { @focused = none }
   @desktop.minimize_family(id)
   if was_involved { @fall_back(@last_used()) }
+  @changes_since(before)
+}
+
+// Reports that the user pressed Show Desktop. If any window is visible, they're all minimized, and
+// nobody has the keyboard. Otherwise this workspace's windows that Show Desktop minimized are
+// restored, and the keyboard goes as at a switch.
+export fn Arbiter.show_desktop(edit self, time: Time) -> Instructions {
+  @act_outside(time)
+
+  before = @snapshot()
+  @focused = none
+  if @top_visible() is not none {
+    @desktop.minimize_workspace(@workspace)
+  } else {
+    @desktop.restore_workspace(@workspace)
+    @arrive()
+  }
+
   @changes_since(before)
 }
 
@@ -752,6 +768,13 @@ fn Arbiter.give_keyboard(edit self, id: WindowId) {
   @used.push(target)
 }
 
+// Gives the keyboard to the visible window that had it last, or else to the top one, as the user
+// has just brought these windows into view.
+fn Arbiter.arrive(edit self) {
+  chosen = @last_used() else @top_visible()
+  if chosen is some(id) { @give_keyboard(id) }
+}
+
 // If nobody has the keyboard, gives it back to a window. The user didn't ask for that, so it never
 // goes to one that hasn't had it before, or a late arrival would get the typing after all.
 fn Arbiter.fall_back(edit self, candidate: WindowId?) {
@@ -775,6 +798,12 @@ fn Arbiter.last_used(self) -> WindowId? {
   claim result == @last_visible(@used)
 
   @used.last_where(id => @is_visible(id))
+}
+
+fn Arbiter.top_visible(self) -> WindowId? {
+  claim result == @last_visible(@stack())
+
+  @desktop.stack.ids.last_where(id => @is_visible(id))
 }
 
 // What the compositor was last told.

@@ -667,3 +667,84 @@ test "a window that inherits from a minimized one can't pass the keyboard to a n
   _ = arbiter.minimize(browser)
   expect arbiter.open_dialog(dialog, editor, false, none) == held_back(dialog)
 }
+
+test "Show Desktop hides and restores this workspace, but not a window that was minimized itself" {
+  var arbiter = working()
+  launch = arbiter.launch(20)
+  _ = arbiter.open_window(3, 0, launch)
+  _ = arbiter.open_window(4, 1, none)
+  expect arbiter.minimize(1) == flagged(nothing)
+  expect arbiter.stack() == [1, 2, 4, 3]
+
+  expect arbiter.show_desktop(21) == flagged(Instructions { ..nothing, focus: :clear })
+  expect arbiter.minimized() == [1, 2, 3]
+  expect arbiter.show_desktop(22) == flagged(Instructions { ..nothing, focus: :give(3) })
+  expect arbiter.minimized() == [1]
+}
+
+test "Show Desktop ends a launch, and restores what it hid however many presses ago" {
+  var arbiter = working_in_one()
+  launch = arbiter.launch(20)
+  _ = arbiter.show_desktop(21)
+  expect arbiter.open_window(2, 0, launch) == held_back(2)
+  expect arbiter.minimized() == [1]
+
+  expect arbiter.show_desktop(22) == flagged(nothing)
+  expect arbiter.minimized() == [1, 2]
+  expect arbiter.show_desktop(23) == flagged(raised(1))
+  expect arbiter.stack() == [2, 1] and arbiter.minimized() == []
+}
+
+test "Show Desktop restores a family where it now is, unless it has been minimized itself since" {
+  var arbiter = working()
+  launch = arbiter.launch(20)
+  _ = arbiter.open_window(3, 0, launch)
+  _ = arbiter.show_desktop(21)
+  expect arbiter.minimize(3) == nothing
+  expect arbiter.move_to_workspace(1, 1) == nothing
+  expect arbiter.open_dialog(4, 2, false, none) == flagged(held_back(4))
+  expect arbiter.minimized() == [1, 2, 4, 3]
+
+  expect arbiter.show_desktop(22) == flagged(raised(2))
+  expect arbiter.stack() == [1, 3, 2, 4] and arbiter.minimized() == [1, 3]
+
+  _ = arbiter.switch_workspace(1, 23)
+  expect arbiter.show_desktop(24) == flagged(raised(1))
+  expect arbiter.stack() == [3, 2, 4, 1] and arbiter.minimized() == [3]
+}
+
+test "Show Desktop ends a launch even with nothing to do, and minimizing doesn't" {
+  var arbiter = Arbiter.new(0)
+  late = arbiter.launch(10)
+  expect arbiter.show_desktop(11) == nothing
+  expect arbiter.open_window(1, 0, late) == held_back(1)
+
+  launch = arbiter.launch(12)
+  _ = arbiter.minimize(1)
+  expect arbiter.activate(1, launch) == flagged(Instructions { ..nothing, focus: :give(1) })
+}
+
+test "restoring a family forgets how it was minimized" {
+  var arbiter = working()
+  _ = arbiter.minimize(editor)
+  _ = arbiter.click(editor, 20)
+  for time in [u64(21), 22] { _ = arbiter.show_desktop(time) }
+  expect arbiter.minimized() == [] and arbiter.focus() == editor
+}
+
+test "a dialog that outlives its main window comes back whenever that would have" {
+  var arbiter = working()
+  _ = arbiter.open_dialog(dialog, browser, true, none)
+  _ = arbiter.open_dialog(other_dialog, editor, true, none)
+  _ = arbiter.minimize(editor)
+  _ = arbiter.show_desktop(20)
+  for id in [editor, browser] { _ = arbiter.close(id) }
+  expect arbiter.show_desktop(21).focus == :give(dialog)
+  expect arbiter.minimized() == [other_dialog]
+}
+
+test "the family that Show Desktop gives the keyboard to needs no launch, as after a switch" {
+  var arbiter = working()
+  for time in [u64(20), 21] { _ = arbiter.show_desktop(time) }
+  expect arbiter.open_dialog(dialog, browser, false, none) == raised(dialog)
+}

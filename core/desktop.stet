@@ -385,6 +385,38 @@ pub fn Desktop.restore_family(edit self, id: WindowId) {
   @minimized.retain((other, _) => @windows[other].main != main)
 }
 
+// Minimizes a workspace's windows for Show Desktop. Those that already are keep their cause.
+pub fn Desktop.minimize_workspace(edit self, workspace: Workspace) {
+  claim identical(@windows, old @windows) and @stack == old @stack
+  claim every id, window in @windows {
+    @minimized.get(id)
+      == if window.workspace == workspace and not (old @minimized).has(id) {
+        some(Cause.show_desktop)
+      } else {
+        (old @minimized).get(id)
+      }
+  }
+
+  for id, window in @windows {
+    if window.workspace == workspace and not @minimized.has(id) { @minimized[id] = :show_desktop }
+  }
+}
+
+// Restores those of a workspace's windows that Show Desktop minimized.
+pub fn Desktop.restore_workspace(edit self, workspace: Workspace) {
+  claim identical(@windows, old @windows) and @stack == old @stack
+  claim every id, window in @windows {
+    @minimized.get(id)
+      == if window.workspace == workspace and (old @minimized).get(id) == Cause.show_desktop {
+        none
+      } else {
+        (old @minimized).get(id)
+      }
+  }
+
+  @minimized.retain((id, cause) => cause != :show_desktop or @windows[id].workspace != workspace)
+}
+
 // Brings a window's family to the front, and the window and its own dialogs to the front of that.
 pub fn Desktop.raise(edit self, id: WindowId) {
   proved require @windows.has(id)

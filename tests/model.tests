@@ -12,6 +12,8 @@ data Pane {
   // When it last got the keyboard. This is 0 if it never has.
   turn: Int = 0,
   is_minimized: Bool = false,
+  // Whether Show Desktop would restore it. This means nothing unless it's minimized.
+  is_swept: Bool = false,
 }
 
 data Action { time: Time, launch: Launch? = none }
@@ -125,7 +127,7 @@ fn Model.choose(edit self, id: WindowId) {
 
 fn Model.set_minimized(edit self, id: WindowId, is_minimized: Bool) {
   @panes = @panes.map(pane => {
-    if @main(pane.id) == @main(id) { Pane { ..pane, is_minimized } } else { pane }
+    if @main(pane.id) == @main(id) { Pane { ..pane, is_minimized, is_swept: false } } else { pane }
   })
 }
 
@@ -182,13 +184,14 @@ type Event =
   | switch(Workspace)
   | move(Workspace)
   | minimize
+  | show_desktop
 
 // Returns the window that asks for attention.
 fn Model.take_in(edit self, event: Event, id: WindowId, launch: Launch?, time: Time) -> WindowId? {
-  if event is :click | :switch(_) { @act(time) }
+  if event is :click | :switch(_) | :show_desktop { @act(time) }
   if event is :open_window(_) | :open_dialog(_, _) {
     if @has(id) { fail Problem.already_open }
-  } else if event is not :switch(_) and not @has(id) {
+  } else if event is not :switch(_) | :show_desktop and not @has(id) {
     fail Problem.unknown_window
   }
 
@@ -237,6 +240,22 @@ fn Model.take_in(edit self, event: Event, id: WindowId, launch: Launch?, time: T
         if @main(pane.id) == @main(id) { Pane { ..pane, workspace: home } } else { pane }
       })
     }
+    :show_desktop => if @panes.any(pane => @is_visible(pane.id)) {
+      @focus = none
+      @panes = @panes.map(pane => {
+        if @is_visible(pane.id) {
+          Pane { ..pane, is_minimized: true, is_swept: true }
+        } else {
+          pane
+        }
+      })
+    } else {
+      for pane in @panes.filter(pane => pane.is_swept and @is_here(pane.id)) {
+        @set_minimized(pane.id, false)
+      }
+
+      _ = @take_in(:switch(@workspace), id, none, time)
+    }
   }
 
   none
@@ -258,6 +277,7 @@ fn report(
     :switch(workspace) => real.switch_workspace(workspace, time)
     :move(workspace) => real.move_to_workspace(id, workspace)
     :minimize => real.minimize(id)
+    :show_desktop => real.show_desktop(time)
   }
 }
 
@@ -268,7 +288,7 @@ fn World.random_id(self, edit rng: random.Rng) -> WindowId { @ids[rng.below(@ids
 
 fn World.random_event(self, edit rng: random.Rng) -> Event {
   workspace = if rng.below(4) == 0 { @elsewhere[rng.below(@elsewhere.size)] } else { @home }
-  match rng.below(if @minimizes { 18 } else { 16 }) {
+  match rng.below(if @minimizes { 20 } else { 16 }) {
     0..=1 => :open_window(workspace)
     2..=7 => :open_dialog(@random_id(edit rng), rng.below(2) == 0)
     8..=9 => :activate
@@ -276,7 +296,8 @@ fn World.random_event(self, edit rng: random.Rng) -> Event {
     12..=13 => :close
     14 => :switch(workspace)
     15 => :move(workspace)
-    else => :minimize
+    16..=17 => :minimize
+    else => :show_desktop
   }
 }
 
