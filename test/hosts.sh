@@ -10,12 +10,14 @@ compile() {
   cc -std=gnu11 -O2 -Wall -Wextra -Werror -iquote "$out" "$@" "$out/libarbiter.a" -pthread
 }
 
-# The session's indented lines are what the compositor should print for the others.
+# A session's indented lines are what the compositor should print for the others.
 compile hosts/c/compositor.c -o "$out/compositor"
-grep -v '^ ' hosts/c/session.txt | "$out/compositor" > "$out/printed"
-diff hosts/c/session.txt "$out/printed"
+for session in hosts/c/session.txt test/sessions/*.txt; do
+  grep -v '^ ' "$session" | "$out/compositor" > "$out/printed"
+  diff "$session" "$out/printed"
+done
 
-for line in 'wave' 'click' 'click -1' 'click 4294967296' 'open 1 2 3 4' ' '; do
+for line in 'wave' 'click' 'click -1' 'click 4294967296' 'open 1 2 3 4' 'minimize' 'desktop 1' ' '; do
   status=0
   echo "$line" | "$out/compositor" > /dev/null 2> "$out/error" || status=$?
   test "$status" = 2

@@ -4,6 +4,7 @@
 //   launch                    open ID WORKSPACE [LAUNCH]    click ID    switch WORKSPACE
 //   type                      dialog ID OWNER [LAUNCH]      close ID    move ID WORKSPACE
 //   outside                   modal ID OWNER [LAUNCH]       activate ID [LAUNCH]
+//   desktop                   minimize ID
 //
 // It exits with 0 at the end of the input, 1 if a read or a write fails, and otherwise 2 at a line
 // that isn't an event.
@@ -23,6 +24,18 @@ typedef struct {
   arbiter_U64OrNone keyboard;
 } Compositor;
 
+static void print_minimized(Compositor *self) {
+  arbiter_U64Slice stack = arbiter_Arbiter_stack(&self->arbiter);
+  bool has_any = false;
+  printf("  minimized:");
+  for (size_t i = 0; i < stack.size; i++) {
+    if (!arbiter_Arbiter_is_minimized(&self->arbiter, stack.data[i])) continue;
+    printf(" %" PRIu64, stack.data[i]);
+    has_any = true;
+  }
+  puts(has_any ? "" : " none");
+}
+
 static void follow(Compositor *self, arbiter_Instructions instructions) {
   if (instructions.restack) {
     // This points into the arbiter, and is good until the next report.
@@ -31,6 +44,8 @@ static void follow(Compositor *self, arbiter_Instructions instructions) {
     for (size_t i = 0; i < stack.size; i++) printf(" %" PRIu64, stack.data[i]);
     printf("\n");
   }
+
+  if (instructions.minimized_changed) print_minimized(self);
 
   if (instructions.focus.kind == arbiter_FocusChange_give) {
     self->keyboard = (arbiter_U64OrNone){.is_some = true, .value = instructions.focus.give};
@@ -111,6 +126,10 @@ static bool handle(Compositor *self, const Event *event, uint64_t time) {
     follow(self, arbiter_Arbiter_switch_workspace(arbiter, first, time));
   } else if (is(event, "move", 2, 2)) {
     follow_unless_refused(self, arbiter_Arbiter_move_to_workspace(arbiter, first, second));
+  } else if (is(event, "minimize", 1, 1)) {
+    follow_unless_refused(self, arbiter_Arbiter_minimize(arbiter, first));
+  } else if (is(event, "desktop", 0, 0)) {
+    follow(self, arbiter_Arbiter_show_desktop(arbiter, time));
   } else {
     return false;
   }
