@@ -42,6 +42,34 @@ static void report(const char *what, int count) {
   began = clock();
 }
 
+static int count_minimized(void) {
+  arbiter_U64Slice stack = arbiter_Arbiter_stack(&arbiter);
+  int count = 0;
+  for (size_t i = 0; i < stack.size; i++) count += arbiter_Arbiter_is_minimized(&arbiter, stack.data[i]);
+  return count;
+}
+
+// The windows are stacked with 0 on top, and are left that way.
+static void minimize_many_windows(void) {
+  for (int i = 0; i < 100; i++) {
+    arbiter_Instructions hidden = arbiter_Arbiter_show_desktop(&arbiter, ++now);
+    CHECK(hidden.minimized_changed && !hidden.restack && hidden.focus.kind == arbiter_FocusChange_clear);
+    if (i == 0) CHECK(count_minimized() == WINDOWS);
+    arbiter_Instructions back = arbiter_Arbiter_show_desktop(&arbiter, ++now);
+    CHECK(back.minimized_changed && !back.restack && has_keyboard(0));
+  }
+  report("show the desktop", 200);
+  CHECK(count_minimized() == 0);
+
+  for (int i = 0; i < WINDOWS - 1; i++) CHECK(gives(arbiter_Arbiter_minimize(&arbiter, id(i)), i + 1));
+  report("minimize a window", WINDOWS - 1);
+  CHECK(count_minimized() == WINDOWS - 1);
+
+  for (int i = WINDOWS - 2; i >= 0; i--) CHECK(gives(arbiter_Arbiter_click(&arbiter, id(i), ++now), i));
+  report("restore a window", WINDOWS - 1);
+  CHECK(count_minimized() == 0);
+}
+
 static void many_windows(void) {
   for (int i = 0; i < WINDOWS; i++) {
     CHECK(gives(arbiter_Arbiter_open_window(&arbiter, id(i), 0, launch()), i));
@@ -65,6 +93,8 @@ static void many_windows(void) {
   }
   report("switch workspaces", 200);
 
+  minimize_many_windows();
+
   for (int i = 0; i < WINDOWS - 1; i++) CHECK(gives(arbiter_Arbiter_close(&arbiter, id(i)), i + 1));
   report("close a window", WINDOWS - 1);
 }
@@ -83,6 +113,14 @@ static void deep_dialogs(void) {
     CHECK(gives(arbiter_Arbiter_move_to_workspace(&arbiter, id(innermost), 0), innermost));
   }
   report("move the whole family", 200);
+
+  for (int i = 0; i < 100; i++) {
+    arbiter_Arbiter_minimize(&arbiter, id(innermost));
+    CHECK(arbiter_Arbiter_is_minimized(&arbiter, id(main_window)));
+    CHECK(gives(arbiter_Arbiter_click(&arbiter, id(main_window), ++now), innermost));
+  }
+  report("minimize or restore it", 200);
+  CHECK(count_minimized() == 0);
 
   for (int i = innermost; i > main_window; i--) CHECK(gives(arbiter_Arbiter_close(&arbiter, id(i)), i - 1));
   report("close a nested dialog", WINDOWS);
