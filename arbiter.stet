@@ -86,6 +86,14 @@ pub type Arbiter {
   claim every pub method except [open_window, open_dialog, close, move_to_workspace] {
     identical(@desktop.windows, old @desktop.windows)
   }
+  // A window and its dialogs are minimized together, and come back together.
+  claim every id, window in @desktop.windows {
+    if window.owner is some(owner) { @desktop.minimized.has(id) == @desktop.minimized.has(owner) }
+  }
+  // No other report minimizes or restores a window, or changes whether Show Desktop would.
+  claim every pub method except [click, open_dialog, activate, close, minimize, show_desktop] {
+    keeps_minimized(old self, self)
+  }
   // The arbiter never switches workspaces by itself.
   claim every pub method except [switch_workspace] { @workspace == old @workspace }
   // Only the family that has the keyboard ever changes its place in the stack.
@@ -131,11 +139,14 @@ spec fn keeps_families_apart(before: Desktop, after: Desktop) -> Bool {
 // Tells whether a compositor that was in step with `before` is in step with `after`, once it has
 // followed the instructions, and was told nothing that it knew.
 spec fn are_complete(instructions: Instructions, before: Arbiter, after: Arbiter) -> Bool {
-  instructions.restack == (after.stack() != before.stack()) and match instructions.focus {
-    :keep => after.focus() == before.focus()
-    :give(id) => after.focus() == id and before.focus() != id
-    :clear => after.focus() is none and before.focus() is not none
-  }
+  instructions.restack == (after.stack() != before.stack())
+    and instructions.minimized_changed
+      == (any id: WindowId { after.is_minimized(id) != before.is_minimized(id) })
+    and match instructions.focus {
+      :keep => after.focus() == before.focus()
+      :give(id) => after.focus() == id and before.focus() != id
+      :clear => after.focus() is none and before.focus() is not none
+    }
 }
 
 // Tells whether the screen and the keyboard are as they were.
@@ -149,6 +160,20 @@ spec fn looks_the_same(before: Arbiter, after: Arbiter) -> Bool {
 spec fn leaves_others_in_place(before: Arbiter, after: Arbiter, id: WindowId) -> Bool {
   every other: WindowId {
     other == id or after.workspace_of(other) == before.workspace_of(other)
+  }
+}
+
+// Returns what minimized a window, or none if it isn't minimized.
+spec fn Arbiter.cause_of(self, id: WindowId) -> Cause? { @desktop.minimized.get(id) }
+
+spec fn keeps_minimized(before: Arbiter, after: Arbiter) -> Bool {
+  identical(after.desktop.minimized, before.desktop.minimized)
+}
+
+// Tells whether the family of `id` isn't minimized now, and every other window is as it was.
+spec fn restores_family(before: Arbiter, after: Arbiter, id: WindowId) -> Bool {
+  every other: WindowId {
+    after.cause_of(other) == if after.is_kin(id, other) { none } else { before.cause_of(other) }
   }
 }
 
@@ -170,6 +195,16 @@ spec fn is_focused_for(before: Arbiter, after: Arbiter, id: WindowId) -> Bool {
   before.is_open(id)
     and after.focused == before.desktop.input_target(id)
     and after.desktop.is_in_front(id)
+}
+
+// Tells whether the keyboard went to the window now visible that had it last, or else to the top
+// one. With no such window, nobody has it.
+spec fn has_arrived(before: Arbiter, after: Arbiter) -> Bool {
+  if (after.last_visible(before.used) else after.last_visible(before.stack())) is some(id) {
+    is_focused_for(before, after, id)
+  } else {
+    after.focused is none and after.stack() == before.stack()
+  }
 }
 
 spec fn without(ids: [WindowId], left_out: WindowId?) -> [WindowId] {
@@ -234,6 +269,7 @@ spec fn trusts_no_more(before: Arbiter, after: Arbiter) -> Bool {
 // Starts with no windows, and with `workspace` on the screen.
 export fn Arbiter.new(workspace: Workspace) -> Arbiter {
   claim result.workspace == workspace and result.stack().is_empty() and result.focus() is none
+  claim every id: WindowId { not result.is_minimized(id) }
   claim result.actions.awaited is none and result.actions.latest_time == 0 and not result.is_engaged
 
   Arbiter { desktop: Desktop.new(), actions: Actions.new(), workspace }
@@ -296,7 +332,9 @@ export fn Arbiter.click(edit self, id: WindowId, time: Time) -> Instructions fai
 
   claim if succeeds { are_complete(result, old self, self) } else { looks_the_same(old self, self) }
   claim if succeeds {
-    is_focused_for(old self, self, id) and result.attention is none
+    is_focused_for(old self, self, id)
+      and restores_family(old self, self, id)
+      and result.attention is none
   }
 
   @act_outside(time)
@@ -397,6 +435,17 @@ export fn Arbiter.open_dialog(
     }
   }
 
+  // If it gets the keyboard, its family is restored. Otherwise it's minimized just as its owner is.
+  claim if succeeds {
+    if @focused == id {
+      restores_family(old self, self, id)
+    } else {
+      every other: WindowId {
+        @cause_of(other) == (old self).cause_of(if other == id { owner } else { other })
+      }
+    }
+  }
+
   // It's never buried. Its owner's older dialogs are all behind it, except for one that has the
   // keyboard, and that one's own.
   claim every other, _ in old @desktop.windows {
@@ -428,12 +477,19 @@ export fn Arbiter.open_dialog(
   is_earned = @follows_latest_action(owner, launch)
   if is_modal and @focused == owner { @focused = none }
   @desktop.add_dialog(id, owner, is_modal, in_use: @focused)
+  prove keeps_order(old @desktop.stack, @desktop.stack)
   prove not @desktop.is_blocked(id) and @focused != id
   prove (is_earned and @is_here(id)) == (old self).deserves_keyboard(owner, launch)
   prove every _, window in @desktop.windows { window.owner != id }
+  spec added = self
   attention = @answer_request(id, is_earned)
+  prove @focused == id or identical(self, added)
   prove if @focused == id { @desktop.stack.is_on_top(id) } by {
     desktop.nothing_else_covers(@desktop, id)
+  }
+
+  prove every other, _ in old @desktop.windows {
+    if @focused == id { @desktop.stack.is_below(other, id) }
   }
 
   prove every other, _ in old @desktop.windows {
@@ -465,7 +521,10 @@ export fn Arbiter.activate(edit self, id: WindowId, launch: Launch?) -> Instruct
   claim if succeeds {
     target = (old @desktop).input_target(id)
     if (old self).deserves_keyboard(target, launch) {
-      is_focused_for(old self, self, id) and @is_engaged and result.attention is none
+      is_focused_for(old self, self, id)
+        and restores_family(old self, self, id)
+        and @is_engaged
+        and result.attention is none
     } else {
       identical(self, old self)
         and result.attention == if @focused == target { none } else { some(target) }
@@ -497,6 +556,9 @@ export fn Arbiter.close(edit self, id: WindowId) -> Instructions fails Problem {
   claim if old @focused is some(focused) and focused != id { @focused == focused }
   claim if succeeds { result.attention is none }
   claim leaves_others_in_place(old self, self, id)
+  claim every other: WindowId {
+    other == id or @cause_of(other) == (old self).cause_of(other)
+  }
 
   // Its dialogs pass to its owner, and block that only if both were modal. No others change hands.
   claim every other, earlier in old @desktop.windows {
@@ -577,12 +639,7 @@ export fn Arbiter.switch_workspace(edit self, workspace: Workspace, time: Time) 
   claim are_complete(result, old self, self) and result.attention is none
   claim @is_engaged == (@focused is not none)
   claim (@focused is not none) == any id, _ in @desktop.windows { @is_visible(id) }
-
-  claim if @last_visible(old @used) is some(latest) {
-    is_focused_for(old self, self, latest)
-  } else if @last_visible((old self).stack()) is some(top) {
-    is_focused_for(old self, self, top)
-  }
+  claim has_arrived(old self, self)
 
   @act_outside(time)
 
@@ -645,6 +702,29 @@ export fn Arbiter.move_to_workspace(edit self, id: WindowId, workspace: Workspac
 // handed on as if they had moved away. This isn't an action by the user, so report the click or the
 // key that caused it first. Show Desktop won't restore them, even if it had hidden them already.
 export fn Arbiter.minimize(edit self, id: WindowId) -> Instructions fails Problem {
+  claim if (old self).is_open(id) { succeeds } else { fails :unknown_window }
+  claim if succeeds { are_complete(result, old self, self) } else { identical(self, old self) }
+  claim @actions == old @actions
+  claim if succeeds { result.attention is none }
+  claim every other: WindowId {
+    @cause_of(other)
+      == if @is_kin(id, other) { some(Cause.request) } else { (old self).cause_of(other) }
+  }
+
+  // The keyboard is handed on only from the visible family that has it, or had it last.
+  claim @focused
+    == if (old self).is_kin_to_latest(id) {
+      heir_of((old @desktop).after_minimizing(id), old @used, @last_visible(old @used))
+    } else {
+      old @focused
+    }
+
+  claim if @focused is some(heir) and @focused != old @focused { (old @used).has(heir) }
+  claim trusts_no_more(old self, self)
+  claim if @focused is not none {
+    @is_engaged == (old @is_engaged and @focused == old @focused)
+  }
+
   if not @is_open(id) { fail :unknown_window }
 
   before = @snapshot()
@@ -659,6 +739,29 @@ export fn Arbiter.minimize(edit self, id: WindowId) -> Instructions fails Proble
 // nobody has the keyboard. Otherwise this workspace's windows that Show Desktop minimized are
 // restored, and the keyboard goes as at a switch.
 export fn Arbiter.show_desktop(edit self, time: Time) -> Instructions {
+  spec hides = any id, _ in old @desktop.windows { (old self).is_visible(id) }
+
+  claim has_acted(old self, self, time)
+  claim are_complete(result, old self, self) and result.attention is none
+  claim @is_engaged == (@focused is not none)
+  claim if hides {
+    @focused is none and @stack() == (old self).stack()
+  } else {
+    has_arrived(old self, self)
+  }
+
+  claim every id: WindowId {
+    earlier = (old self).cause_of(id)
+    @cause_of(id)
+      == if (old self).is_visible(id) {
+        some(Cause.show_desktop)
+      } else if not hides and @is_here(id) and earlier == Cause.show_desktop {
+        none
+      } else {
+        earlier
+      }
+  }
+
   @act_outside(time)
 
   before = @snapshot()
@@ -698,7 +801,10 @@ fn Arbiter.is_visible(self, id: WindowId) -> Bool {
 fn Arbiter.answer_request(edit self, id: WindowId, is_earned: Bool) -> WindowId? {
   proved require @is_open(id)
   claim if is_earned and (old self).is_here(id) {
-    is_focused_for(old self, self, id) and @is_engaged and result is none
+    is_focused_for(old self, self, id)
+      and restores_family(old self, self, id)
+      and @is_engaged
+      and result is none
   } else {
     identical(self, old self)
   }
@@ -752,7 +858,8 @@ fn Arbiter.is_in_latest_family(self, id: WindowId) -> Bool {
 // so that typing never goes to a window that's minimized, or that another family covers.
 fn Arbiter.give_keyboard(edit self, id: WindowId) {
   proved require @is_here(id)
-  claim is_focused_for(old self, self, id) and @is_engaged
+  claim is_focused_for(old self, self, id) and restores_family(old self, self, id) and @is_engaged
+  claim (old self).is_minimized(id) or keeps_minimized(old self, self)
   claim @focused is some(target)
     and (old @desktop).is_kin(id, target)
     and @desktop.is_in_front(target)
@@ -771,6 +878,13 @@ fn Arbiter.give_keyboard(edit self, id: WindowId) {
 // Gives the keyboard to the visible window that had it last, or else to the top one, as the user
 // has just brought these windows into view.
 fn Arbiter.arrive(edit self) {
+  proved require @focused is none and not @is_engaged
+  claim has_arrived(old self, self) and keeps_minimized(old self, self)
+  claim @is_engaged == (@focused is not none)
+  claim if @focused is some(id) { @desktop.is_in_front(id) }
+  claim without(@used, @focused) == without(old @used, @focused)
+  claim keeps_bystanders_in_order(old self, self) and keeps_family_in_order(old self, self)
+
   chosen = @last_used() else @top_visible()
   if chosen is some(id) { @give_keyboard(id) }
 }
@@ -779,6 +893,7 @@ fn Arbiter.arrive(edit self) {
 // goes to one that hasn't had it before, or a late arrival would get the typing after all.
 fn Arbiter.fall_back(edit self, candidate: WindowId?) {
   proved require if candidate is some(id) { @is_visible(id) }
+  claim keeps_minimized(old self, self)
   claim @focused == (old @focused else heir_of(old @desktop, old @used, candidate))
   claim if @focused == old @focused { identical(self, old self) } else { not @is_engaged }
   claim if @focused is some(heir) and @focused != old @focused {
@@ -821,9 +936,13 @@ fn Arbiter.changes_since(self, before: Snapshot, attention: WindowId? = none) ->
     none => :clear
   }
 
-  // A change of cause is nothing to the compositor.
-  minimized_changed = before.minimized.any((id, _) => not @is_minimized(id))
-    or @desktop.minimized.any((id, _) => not before.minimized.has(id))
-
+  minimized_changed = differ_in_windows(before.minimized, @desktop.minimized)
   Instructions { focus, restack: @desktop.stack.ids != before.stack, attention, minimized_changed }
+}
+
+// A change of cause is nothing to the compositor, so this compares only the windows.
+fn differ_in_windows(a: Map<WindowId, Cause>, b: Map<WindowId, Cause>) -> Bool {
+  claim result == any id: WindowId { a.has(id) != b.has(id) }
+
+  a.any((id, _) => not b.has(id)) or b.any((id, _) => not a.has(id))
 }

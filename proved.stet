@@ -37,6 +37,8 @@ pub type Report =
   | activate(WindowId, Launch?)
   | close(WindowId)
   | move_to_workspace(WindowId, Workspace)
+  | minimize(WindowId)
+  | show_desktop(Time)
 
 // An arbiter, and the windows that the user's latest action chose. The arbiter keeps no such list.
 // It's worked out from the reports, so a slip in when the arbiter trusts a family can't be in it.
@@ -51,21 +53,39 @@ pub fn Session.new(workspace: Workspace) -> Session {
 
 pub fn Session.take_in(edit self, report: Report) {
   // Whatever has happened so far, the keyboard only goes to a window that the user chose, or, at a
-  // close or a move, back to one that has had it.
+  // close, a move or a minimizing, back to one that has had it.
   claim if @seat.focus() is some(id) and @seat.focus() != (old @seat).focus() {
     @chosen.has(id)
-      or (report is :close(_) | :move_to_workspace(_, _) and (old @seat).has_had_keyboard(id))
+      or (report is :close(_) | :move_to_workspace(_, _) | :minimize(_)
+        and (old @seat).has_had_keyboard(id))
   }
 
   // A late arrival may be in the chosen family too. Until the user picks it or launches it again,
   // the keyboard goes neither to it nor to a dialog that it opens.
   claim if @seat.focus() is some(id) and @seat.focus() != (old @seat).focus() {
     match report {
-      :click(_, _) | :switch_workspace(_, _) => true
+      :click(_, _) | :switch_workspace(_, _) | :show_desktop(_) => true
       :open_window(_, _, launch) | :open_dialog(_, _, _, launch) | :activate(_, launch)
         if launch is not none and launch == (old @seat).awaited() => true
       :open_dialog(_, owner, _, _) => (old @seat).is_accepted(owner)
       else => (old @seat).is_accepted(id)
+    }
+  }
+
+  // The keyboard is never in a minimized window.
+  claim if @seat.focus() is some(id) { not @seat.is_minimized(id) }
+
+  // A minimized window comes back only by Show Desktop, or by a click or the latest launch in its
+  // own family.
+  claim every id: WindowId {
+    if (old @seat).is_minimized(id) and @seat.stack().has(id) and not @seat.is_minimized(id) {
+      match report {
+        :show_desktop(_) => true
+        :click(clicked, _) => (old @seat).is_kin(id, clicked)
+        :open_dialog(_, named, _, launch) | :activate(named, launch) =>
+          launch is not none and launch == (old @seat).awaited() and (old @seat).is_kin(id, named)
+        else => false
+      }
     }
   }
 
@@ -86,7 +106,7 @@ spec fn chosen_after(
 ) -> [WindowId] {
   match report {
     // Each action replaces the last. A launch that's reported too late isn't the latest.
-    :type_key(_) | :switch_workspace(_, _) => family(after, after.focus())
+    :type_key(_) | :switch_workspace(_, _) | :show_desktop(_) => family(after, after.focus())
     :click(id, _) => family(after, id)
     :act_outside(_) => []
     :launch(_) => if after.awaited() == before.awaited() { chosen } else { [] }
@@ -95,7 +115,7 @@ spec fn chosen_after(
     :open_window(id, _, launch) | :open_dialog(id, _, _, launch) | :activate(id, launch)
       if launch is not none and launch == before.awaited() => chosen + family(after, id)
     :open_dialog(id, owner, _, _) => if chosen.has(owner) { chosen + [id] } else { chosen }
-    :open_window(_, _, _) | :activate(_, _) | :move_to_workspace(_, _) => chosen
+    :open_window(_, _, _) | :activate(_, _) | :move_to_workspace(_, _) | :minimize(_) => chosen
     // A later window with the same id is a stranger.
     :close(id) => chosen.filter(other => other != id)
   }
@@ -127,5 +147,7 @@ fn send(edit seat: Arbiter, report: Report) {
     :activate(id, launch) => _ = seat.activate(id, launch)
     :close(id) => _ = seat.close(id)
     :move_to_workspace(id, workspace) => _ = seat.move_to_workspace(id, workspace)
+    :minimize(id) => _ = seat.minimize(id)
+    :show_desktop(time) => _ = seat.show_desktop(time)
   }
 }

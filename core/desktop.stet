@@ -3,7 +3,7 @@
 //
 // A *family* is a main window with its dialogs, their dialogs, and so on.
 
-import ./stack { Stack, WindowId, is_added }
+import ./stack { Stack, WindowId, is_added, keeps_order }
 
 // The compositor's own number for a workspace.
 pub type Workspace = u32
@@ -165,6 +165,7 @@ pub fn Desktop.add_window(edit self, id: WindowId, workspace: Workspace, in_use:
   proved require not @windows.has(id), if in_use is some(front) { @windows.has(front) }
   claim is_opened(old self, self, id)
   claim @windows.get(id) == Window { workspace, main: id }
+  claim identical(@minimized, old @minimized)
   claim if in_use is some(front) {
     @stack.is_below(id, front) and @stack.is_just_below(id, @windows[front].main)
   } else {
@@ -191,8 +192,12 @@ pub fn Desktop.add_dialog(
   in_use: WindowId?,
 ) {
   proved require not @windows.has(id) and @windows.has(owner)
-  claim is_opened(old self, self, id)
+  claim is_opened(old self, self, id) and keeps_order(old @stack, @stack)
   claim @windows.get(id) == Window { ..(old @windows)[owner], owner, is_modal }
+  claim every other: WindowId {
+    @minimized.get(other) == (old @minimized).get(if other == id { owner } else { other })
+  }
+
   claim is_placed_as_dialog(old self, self, id, owner, in_use)
   claim if in_use is some(front) and (old @windows).has(front) and (old self).is_uncovered(front) {
     @is_uncovered(front)
@@ -263,6 +268,10 @@ pub fn Desktop.remove(edit self, id: WindowId) {
       and is_handed_down(earlier, window, id, (old @windows)[id])
   }
 
+  claim every other: WindowId {
+    other == id or @minimized.get(other) == (old @minimized).get(other)
+  }
+
   // A family may fall apart, but no window joins another.
   claim every other, window in @windows { (old self).is_kin(other, window.main) }
 
@@ -317,7 +326,7 @@ pub fn Desktop.remove(edit self, id: WindowId) {
   }
 }
 
-// These two let a claim name the desktop that's left, before anything is raised on it.
+// These three let a claim name the desktop that's left, before anything is raised on it.
 pub spec fn Desktop.after_removing(self, id: WindowId) -> Desktop {
   var rest = self
   if @windows.has(id) { rest.remove(id) }
@@ -328,6 +337,12 @@ pub spec fn Desktop.after_moving(self, id: WindowId, workspace: Workspace) -> De
   var moved = self
   if @windows.has(id) { moved.move_family(id, workspace) }
   moved
+}
+
+pub spec fn Desktop.after_minimizing(self, id: WindowId) -> Desktop {
+  var hidden = self
+  if @windows.has(id) { hidden.minimize_family(id) }
+  hidden
 }
 
 // Tells whether `after` is what `before` should become when the window `id` is removed.
@@ -367,6 +382,15 @@ pub fn Desktop.minimize_family(edit self, id: WindowId) {
 
   main = @windows[id].main
   for other, window in @windows {
+    invariant every key: WindowId {
+      @minimized.get(key)
+        == if @windows.get(key) is some(member) and member.main == main and not _rest.has(key) {
+          some(Cause.request)
+        } else {
+          (old @minimized).get(key)
+        }
+    }
+
     if window.main == main { @minimized[other] = :request }
   }
 }
@@ -378,6 +402,8 @@ pub fn Desktop.restore_family(edit self, id: WindowId) {
   claim every other: WindowId {
     @minimized.get(other) == if @is_kin(id, other) { none } else { (old @minimized).get(other) }
   }
+
+  claim (old @minimized).has(id) or identical(self, old self)
 
   if not @minimized.has(id) { return }
 
@@ -397,7 +423,20 @@ pub fn Desktop.minimize_workspace(edit self, workspace: Workspace) {
       }
   }
 
+  proof families_share_workspaces(self)
   for id, window in @windows {
+    invariant every key: WindowId {
+      @minimized.get(key)
+        == if @windows.get(key) is some(member)
+            and member.workspace == workspace
+            and not _rest.has(key)
+            and not (old @minimized).has(key) {
+              some(Cause.show_desktop)
+            } else {
+              (old @minimized).get(key)
+            }
+    }
+
     if window.workspace == workspace and not @minimized.has(id) { @minimized[id] = :show_desktop }
   }
 }
@@ -414,6 +453,7 @@ pub fn Desktop.restore_workspace(edit self, workspace: Workspace) {
       }
   }
 
+  proof families_share_workspaces(self)
   @minimized.retain((id, cause) => cause != :show_desktop or @windows[id].workspace != workspace)
 }
 
@@ -542,6 +582,25 @@ fn Desktop.with_dialogs(self, id: WindowId, only_modal: Bool) -> Set<WindowId> {
 
 spec fn hangs_from(window: Window, owners: Set<WindowId>, only_modal: Bool) -> Bool {
   window.owner is some(owner) and owners.has(owner) and (window.is_modal or not only_modal)
+}
+
+proof fn families_share_workspaces(desktop: Desktop) {
+  claim every id, window in desktop.windows {
+    desktop.windows.get(window.main) is some(main) and main.workspace == window.workspace
+  } by {
+    is_with_its_main(desktop, id)
+  }
+}
+
+proof fn is_with_its_main(desktop: Desktop, id: WindowId) {
+  decreases desktop.stack.ids.find(id) else 0
+  claim if desktop.windows.get(id) is some(window) {
+    desktop.windows.get(window.main) is some(main) and main.workspace == window.workspace
+  }
+
+  if desktop.windows.get(id) is some(window) and window.owner is some(owner) {
+    is_with_its_main(desktop, owner)
+  }
 }
 
 proof fn dialogs_are_above(desktop: Desktop, id: WindowId, other: WindowId, only_modal: Bool) {
