@@ -509,8 +509,8 @@ export fn Arbiter.open_dialog(
 }
 
 // Reports that an open window wants the keyboard, as a browser does when it's sent a link. It's
-// judged as a new dialog is, so a dialog that was held back can't get it without a launch. Nor can
-// a minimized window, whose family is restored if it does.
+// judged as a new dialog is, so a dialog that was held back can't get it without a launch. A
+// minimized window needs the latest launch too, which restores its family.
 export fn Arbiter.activate(edit self, id: WindowId, launch: Launch?) -> Instructions fails Problem {
   claim if (old self).is_open(id) { succeeds } else { fails :unknown_window }
   claim if succeeds { are_complete(result, old self, self) } else { identical(self, old self) }
