@@ -78,7 +78,7 @@ These hold for every sequence of reports.
 - **No stealing afterward.** When a window closes, moves or is minimized, the keyboard goes only to one that has had it before, or else from a closing dialog that the user was working in to its owner.
 - **Inheriting.** When the focused window closes, the keyboard is offered to its owner. If it has none, or if it's moved away or minimized, it's offered to the visible window that had it last. That window takes it, or the dialog that it's waiting for does, exactly when it has had the keyboard before, or it's the owner and the user was working in its family. While nobody has the keyboard, it's offered again only when a window closes, moves or is minimized in the family that had it last, of those that are visible before or after.
 - **Switching.** A workspace switch gives the keyboard to the visible window there that had it last, or else to the top visible one, or to the dialog that this is waiting for. No open window's turn is ever forgotten.
-- **Minimizing.** `minimize` takes the whole family and no other window, and doesn't end a launch. A window and its dialogs are always minimized together. A move leaves them so, and so does the close of their owner. A new main window is never minimized, and a dialog that's held back is exactly when its owner is.
+- **Minimizing.** `minimize` takes the whole family and no other window, and doesn't end a launch. A window and its dialogs are always minimized together. A move leaves them so, and so does the close of their owner. A main window never opens minimized. A dialog does exactly when it's held back and its owner is minimized.
 - **Restoring.** A minimized window comes back only by Show Desktop, or by a click or the latest launch in its own family. On the visible workspace those two always restore the whole family, and no other window.
 - **Show Desktop.** It's always an action. If any window is visible, it minimizes just those, nobody has the keyboard, and the stack stays as it is. Otherwise it restores just the windows on this workspace that it minimized, and the keyboard goes as at a switch. That leaves out a family that `minimize` has named since, and takes in a dialog that has opened minimized with one of them.
 - **Focus.** At most one window has the keyboard. It's open, on the visible workspace, not minimized, and has no modal dialog.
