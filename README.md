@@ -67,7 +67,7 @@ The compositor has to do its part:
 - A launch is a guessable number. Give clients a random token that you map to it, and make one for a client only if that client received the input. Likewise, check that a client may name a dialog's owner.
 - Use an arbiter on one thread at a time. Running out of memory aborts the process, unless you use the header's `arbiter_TRY`. Even then the arbiter is lost, so make a new one and report the windows again.
 
-A key costs a few nanoseconds. Other events take time in proportion to the number of windows, which came to about 0.4 ms or less with 5,000 of them.
+A key costs a few nanoseconds. Other events take time in proportion to the number of windows, which averaged about 0.4 ms or less with 5,000 of them.
 
 ## What's proved
 These hold for every sequence of reports.
