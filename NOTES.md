@@ -1,7 +1,7 @@
 # Notes
 
 ## Open questions
-None.
+- **What should lowering a dialog do?** The ticket sends any window to the very bottom, but that would put a dialog below its owner, and rule 4 outranks it. For now, a dialog goes only as far as just above its owner, so that no other window moves and the keyboard stays. That's often where it is already. But if it or one of its own dialogs has the keyboard, its main window is lowered in its place, since otherwise the keyboard would come straight back and Alt-Escape would stick there. The other choice is always to lower the whole family, as minimizing does, but then lowering a palette would take the keyboard from its document.
 
 ## Rules that must always hold
 1. A new window takes my keyboard only if I haven't acted elsewhere since launching it.
@@ -17,6 +17,8 @@ None.
 11. A minimized window never has my keyboard, and comes back only by my click, my latest launch or Show Desktop.
 12. A window and its dialogs are minimized together, and come back together.
 13. A compositor that follows the instructions agrees with the arbiter about which windows are minimized.
+14. Lowering a window never gives my keyboard to one that hasn't had it before.
+15. Lowering a window never reshuffles the unrelated ones, except to bring forward the family that gets the keyboard.
 
 ## Other rules
 - A window that names no launch and isn't a dialog never takes the keyboard as it opens, even on an empty desktop.
@@ -42,5 +44,7 @@ None.
 - On the visible workspace, a family is restored by a click on any of its windows, or by an activation or a new dialog that names the latest launch. The keyboard and the raising then go as for a visible family. Any other activation only asks for attention. Any other new dialog opens minimized, is held back and placed as usual, and asks for attention.
 - Show Desktop is always a user's action, and affects only the visible workspace. If any window is visible, it minimizes them all, leaves the stack alone, and nobody has the keyboard. Otherwise it restores every family there that Show Desktop minimized, whenever and wherever that was, and the keyboard goes as at a switch. With none to restore, nothing else happens.
 - Show Desktop doesn't restore a family that was minimized by its own report, even one that came while Show Desktop had it hidden. Restoring a family forgets how it was minimized. A dialog that opens minimized, or outlives its main window, comes back whenever its owner would have.
+- Lowering sends a main window, on any workspace, to the very bottom of the stack, with its dialogs just above it in their present order. A lowered dialog takes its own dialogs along too, and the open question says how far. They all keep their workspace and their turn for the keyboard, and stay minimized if they were. It isn't a user's action, and never asks for attention. An unknown window is refused.
+- Lowering leaves the keyboard where it is, even with nobody, unless a lowered window has it. Then nothing changes at all if no other window is visible. Otherwise the highest other visible window that has had the keyboard picks the family, and the keyboard is offered to the window there that had it last, which inherits it as after minimizing. If there's no such window, or it can't inherit, nobody has the keyboard.
 - The instructions' flag is set exactly when the set of minimized windows has changed, including by one opening or closing. The toy compositor then lists those of all workspaces from the bottom up, after any restack line and before any focus line.
 - In the toy compositor, a closed pipe is a failed write. Lost output gives 1 even if a line wasn't an event, and a line that a failed read cuts short isn't carried out.
