@@ -500,6 +500,16 @@ pub fn Desktop.raise(edit self, id: WindowId) {
   }
 }
 
+// Sends a window as far back as it can go, with its own dialogs just above it. That's the very
+// bottom for a main window, and just above its owner for a dialog.
+pub fn Desktop.lower(edit self, id: WindowId) {
+  proved require @windows.has(id)
+
+  lowered = @with_dialogs(id, only_modal: false)
+  floor = if @windows[id].owner is some(owner) { @stack.height(owner) + 1 } else { 0 }
+  @stack.lift(Set.of(@stack.ids[floor..].filter(other => not lowered.has(other))))
+}
+
 // Returns the window that takes input on behalf of this one. That's the window itself, unless it's
 // blocked, and otherwise the highest of the dialogs that it's waiting for.
 pub fn Desktop.input_target(self, id: WindowId) -> WindowId {

@@ -40,6 +40,33 @@ test "raising a dialog brings its family, and passes its sibling" {
   expect desktop.stack.ids == [2, 3, 1, 12, 11, 111]
 }
 
+test "a lowered main window goes to the bottom, with its dialogs in their order" {
+  var desktop = sample(each(false, true))
+  desktop.raise(11)
+  desktop.lower(1)
+  expect desktop.stack.ids == [1, 12, 11, 111, 2, 3]
+  desktop.lower(3)
+  expect desktop.stack.ids == [3, 1, 12, 11, 111, 2]
+}
+
+test "a lowered dialog stops just above its owner, and takes only its own dialogs" {
+  var desktop = sample(each(false, true))
+  desktop.raise(11)
+  desktop.lower(111)
+  expect desktop.stack.ids == [2, 3, 1, 12, 11, 111]
+  desktop.lower(11)
+  expect desktop.stack.ids == [2, 3, 1, 11, 111, 12]
+}
+
+test "lowering gathers a family that has another's window in its midst" {
+  var desktop = sample(false)
+  desktop.raise(111)
+  desktop.remove(1)
+  expect desktop.stack.ids == [2, 3, 11, 12, 111]
+  desktop.lower(11)
+  expect desktop.stack.ids == [11, 111, 2, 3, 12]
+}
+
 test "input goes to the highest dialog that a window is waiting for" {
   var desktop = sample(true)
   expect desktop.input_target(1) == 12
