@@ -776,6 +776,27 @@ export fn Arbiter.show_desktop(edit self, time: Time) -> Instructions {
   @changes_since(before)
 }
 
+// Reports that a window, on any workspace, is to go to the back with its own dialogs. A dialog
+// stops just above its owner, unless it takes the keyboard along, and then its whole family goes.
+// The keyboard passes to the highest other visible family that has had it. If it would have to pass
+// and no other window is visible, nothing changes. This isn't an action by the user.
+export fn Arbiter.lower(edit self, id: WindowId) -> Instructions fails Problem {
+  if not @is_open(id) { fail :unknown_window }
+
+  before = @snapshot()
+  takes_keyboard = @focused is some(focused) and @desktop.owns(id, focused)
+  if not takes_keyboard {
+    @desktop.lower(id)
+  } else if @desktop.stack.ids.any(other => @is_visible_stranger(id, other)) {
+    candidate = @next_in_round(id)
+    @focused = none
+    @desktop.lower(@desktop.windows[id].main)
+    @fall_back(candidate)
+  }
+
+  @changes_since(before)
+}
+
 // The claims above use these three, so each is tied to what a compositor can see.
 fn Arbiter.is_open(self, id: WindowId) -> Bool {
   claim result == @stack().has(id)
@@ -919,6 +940,23 @@ fn Arbiter.top_visible(self) -> WindowId? {
   claim result == @last_visible(@stack())
 
   @desktop.stack.ids.last_where(id => @is_visible(id))
+}
+
+// Tells whether `other` is visible, and isn't in the family of `id`.
+fn Arbiter.is_visible_stranger(self, id: WindowId, other: WindowId) -> Bool {
+  proved require @is_open(id)
+
+  @is_visible(other) and not @desktop.are_related(id, other)
+}
+
+// Returns the window that's offered the keyboard when the family of `id` is lowered. The stack
+// picks its family, since going by turns would bounce between two applications.
+fn Arbiter.next_in_round(self, id: WindowId) -> WindowId? {
+  proved require @is_open(id)
+
+  used = Set.of(@used)  // Searching the list for each held-back window would be quadratic.
+  highest = try @stack().last_where(other => used.has(other) and @is_visible_stranger(id, other))
+  @used.last_where(other => @desktop.are_related(highest, other))
 }
 
 // What the compositor was last told.

@@ -748,3 +748,99 @@ test "the family that Show Desktop gives the keyboard to needs no launch, as aft
   for time in [u64(20), 21] { _ = arbiter.show_desktop(time) }
   expect arbiter.open_dialog(dialog, browser, false, none) == raised(dialog)
 }
+
+const restacked = Instructions { ..nothing, restack: true }
+
+// The user has launched the windows 1 to 3 in turn, and 3 has the keyboard.
+fn working_in_three() -> Arbiter {
+  var arbiter = working()
+  launch = arbiter.launch(10)
+  _ = arbiter.open_window(3, 0, launch)
+  arbiter
+}
+
+test "lowering the focused window again and again goes round all the applications" {
+  var arbiter = working_in_three()
+  expect arbiter.lower(3) == raised(2) and arbiter.stack() == [3, 1, 2]
+  expect arbiter.lower(2) == raised(1) and arbiter.stack() == [2, 3, 1]
+  expect arbiter.lower(1) == raised(3) and arbiter.stack() == [1, 2, 3]
+}
+
+test "lowering a background window leaves the keyboard alone" {
+  var arbiter = working_in_three()
+  expect arbiter.lower(2) == restacked and arbiter.stack() == [2, 1, 3]
+  expect arbiter.lower(2) == nothing
+  expect arbiter.lower(9) fails :unknown_window
+}
+
+test "after lowering, the next family's last used window only inherits the keyboard" {
+  var arbiter = working_in_one()
+  _ = arbiter.open_dialog(2, 1, false, none)
+  _ = arbiter.click(1, 20)
+  launch = arbiter.launch(21)
+  _ = arbiter.open_window(3, 0, launch)
+  _ = arbiter.open_dialog(4, 3, true, none)
+  expect arbiter.lower(3) == raised(1) and arbiter.stack() == [3, 4, 1, 2]
+  expect arbiter.open_dialog(5, 1, false, none) == held_back(5)
+}
+
+test "lowering passes over a held-back window, and the lowered one keeps its turn" {
+  var arbiter = working()
+  _ = arbiter.open_window(3, 0, none)
+  expect arbiter.lower(2) == raised(1) and arbiter.stack() == [2, 3, 1]
+  expect arbiter.close(1) == raised(2) and arbiter.stack() == [3, 2]
+}
+
+test "lowering leaves nobody with the keyboard if the other windows are all held back" {
+  var arbiter = working_in_one()
+  _ = arbiter.open_window(2, 0, none)
+  expect arbiter.lower(1) == Instructions { ..restacked, focus: :clear }
+  expect arbiter.stack() == [1, 2]
+  expect arbiter.lower(2) == restacked and arbiter.stack() == [2, 1]
+}
+
+test "lowering leaves nobody with the keyboard if the next window waits for a late dialog" {
+  var arbiter = working()
+  _ = arbiter.open_dialog(3, 1, true, none)
+  expect arbiter.lower(2) == Instructions { ..restacked, focus: :clear }
+  expect arbiter.stack() == [2, 1, 3]
+}
+
+test "the only visible window isn't lowered, but a hidden or minimized one is" {
+  var arbiter = working()
+  _ = arbiter.open_window(3, 1, none)
+  _ = arbiter.minimize(1)
+  expect arbiter.lower(2) == nothing
+  expect arbiter.lower(3) == restacked and arbiter.stack() == [3, 1, 2]
+  expect arbiter.lower(1) == restacked and arbiter.stack() == [1, 3, 2]
+  expect arbiter.minimized() == [1] and arbiter.workspace_of(3) == 1
+
+  // The user is still working in it.
+  expect arbiter.open_dialog(dialog, 2, false, none) == raised(dialog)
+}
+
+test "lowering doesn't end a launch" {
+  var arbiter = working()
+  launch = arbiter.launch(20)
+  _ = arbiter.lower(2)
+  expect arbiter.open_window(3, 0, launch) == raised(3) and arbiter.stack() == [2, 1, 3]
+}
+
+test "a lowered dialog stays above its owner, and the keyboard stays in their family" {
+  var arbiter = working()
+  for id in [dialog, other_dialog] { _ = arbiter.open_dialog(id, browser, false, none) }
+  _ = arbiter.click(browser, 20)
+  expect arbiter.lower(other_dialog) == restacked
+  expect arbiter.stack() == [editor, browser, other_dialog, dialog]
+  expect arbiter.lower(other_dialog) == nothing
+}
+
+test "a dialog that takes the keyboard along is lowered with its family, so the round goes on" {
+  var arbiter = working_in_three()
+  _ = arbiter.open_dialog(dialog, 3, each(false, true), none)
+  _ = arbiter.open_dialog(other_dialog, dialog, each(false, true), none)
+  expect arbiter.lower(each(dialog, other_dialog)) == raised(2)
+  expect arbiter.stack() == [3, dialog, other_dialog, 1, 2]
+  expect arbiter.lower(2) == raised(1)
+  expect arbiter.lower(1) == raised(other_dialog)
+}

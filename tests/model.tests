@@ -174,6 +174,24 @@ fn Model.close(edit self, id: WindowId) {
   if had_last_turn { @inherit(@last_used()) }
 }
 
+fn Model.lower(edit self, named: WindowId) {
+  had_keyboard = @focus is some(focus) and @lineage(focus).has(named)
+  id = if had_keyboard { @main(named) } else { named }
+  lowered = @panes.filter(pane => @lineage(pane.id).has(id))
+  rest = @panes.filter(pane => not lowered.has(pane))
+  visible = rest.filter(pane => @is_visible(pane.id))
+  if had_keyboard and visible.is_empty() { return }
+
+  owner = @pane(id).owner
+  at = (rest.find_where(pane => owner == pane.id) else -1) + 1
+  @panes = rest[..at] + lowered + rest[at..]
+  if not had_keyboard { return }
+
+  @focus = none
+  highest = visible.last_where(pane => pane.turn > 0) else return
+  @inherit(rest.filter(pane => @main(pane.id) == @main(highest.id)).max_by(pane => pane.turn)?.id)
+}
+
 // An event that's answered with instructions.
 type Event =
   | open_window(Workspace)
@@ -185,6 +203,7 @@ type Event =
   | move(Workspace)
   | minimize
   | show_desktop
+  | lower
 
 // Returns the window that asks for attention.
 fn Model.take_in(edit self, event: Event, id: WindowId, launch: Launch?, time: Time) -> WindowId? {
@@ -256,6 +275,7 @@ fn Model.take_in(edit self, event: Event, id: WindowId, launch: Launch?, time: T
 
       _ = @take_in(:switch(@workspace), id, none, time)
     }
+    :lower => @lower(id)
   }
 
   none
@@ -278,15 +298,24 @@ fn report(
     :move(workspace) => real.move_to_workspace(id, workspace)
     :minimize => real.minimize(id)
     :show_desktop => real.show_desktop(time)
+    :lower => real.lower(id)
   }
 }
 
 // What a session's events can name. Most of them are on `home`, where it starts.
-data World { ids: List<WindowId>, home: Workspace, elsewhere: List<Workspace>, minimizes: Bool }
+data World {
+  ids: List<WindowId>,
+  home: Workspace,
+  elsewhere: List<Workspace>,
+  minimizes: Bool,
+  lowers: Bool,
+}
 
 fn World.random_id(self, edit rng: random.Rng) -> WindowId { @ids[rng.below(@ids.size)] }
 
 fn World.random_event(self, edit rng: random.Rng) -> Event {
+  if @lowers and rng.below(4) == 0 { return :lower }
+
   workspace = if rng.below(4) == 0 { @elsewhere[rng.below(@elsewhere.size)] } else { @home }
   match rng.below(if @minimizes { 20 } else { 16 }) {
     0..=1 => :open_window(workspace)
@@ -391,7 +420,13 @@ fn run_session(seed: u32, world: World, crowd: Size) {
 test "the arbiter agrees with the model through a session" (seed: u32) {
   run_session(
     seed,
-    World { ids: [0, 1, 2, 3, 4, 5, 6], home: 0, elsewhere: [1], minimizes: each(false, true) },
+    World {
+      ids: [0, 1, 2, 3, 4, 5, 6],
+      home: 0,
+      elsewhere: [1],
+      minimizes: each(false, true),
+      lowers: each(false, true),
+    },
     crowd: 0,
   )
 }
@@ -410,6 +445,7 @@ test "they agree on a crowded desktop, whatever its ids and workspaces are" (
       home,
       elsewhere: [other, home +% 1, Workspace.max_value()],
       minimizes: each(false, true),
+      lowers: each(false, true),
     },
     crowd: 12,
   )
