@@ -17,7 +17,8 @@ for session in hosts/c/session.txt test/sessions/*.txt; do
   diff "$session" "$out/printed"
 done
 
-for line in 'wave' 'click' 'click -1' 'click 4294967296' 'open 1 2 3 4' 'minimize' 'desktop 1' ' '; do
+for line in 'wave' 'click' 'click -1' 'click 4294967296' 'open 1 2 3 4' 'minimize' 'desktop 1' \
+    'lower' 'lower 1 2' ' '; do
   status=0
   echo "$line" | "$out/compositor" > /dev/null 2> "$out/error" || status=$?
   test "$status" = 2

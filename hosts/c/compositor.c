@@ -4,7 +4,7 @@
 //   launch                    open ID WORKSPACE [LAUNCH]    click ID    switch WORKSPACE
 //   type                      dialog ID OWNER [LAUNCH]      close ID    move ID WORKSPACE
 //   outside                   modal ID OWNER [LAUNCH]       activate ID [LAUNCH]
-//   desktop                   minimize ID
+//   desktop                   minimize ID                   lower ID
 //
 // It exits with 0 at the end of the input, 1 if a read or a write fails, and otherwise 2 at a line
 // that isn't an event.
@@ -128,6 +128,8 @@ static bool handle(Compositor *self, const Event *event, uint64_t time) {
     follow_unless_refused(self, arbiter_Arbiter_move_to_workspace(arbiter, first, second));
   } else if (is(event, "minimize", 1, 1)) {
     follow_unless_refused(self, arbiter_Arbiter_minimize(arbiter, first));
+  } else if (is(event, "lower", 1, 1)) {
+    follow_unless_refused(self, arbiter_Arbiter_lower(arbiter, first));
   } else if (is(event, "desktop", 0, 0)) {
     follow(self, arbiter_Arbiter_show_desktop(arbiter, time));
   } else {
