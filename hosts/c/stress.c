@@ -70,6 +70,24 @@ static void minimize_many_windows(void) {
   CHECK(count_minimized() == 0);
 }
 
+// The windows are stacked with 0 on top, and are left that way.
+static void lower_many_windows(void) {
+  for (int i = 0; i < WINDOWS; i++) CHECK(gives(arbiter_Arbiter_lower(&arbiter, id(i)), (i + 1) % WINDOWS));
+  report("lower a window", WINDOWS);
+
+  // As many again are held back, just below the top one. Each lowering has to look past them all.
+  for (int i = WINDOWS; i < 2 * WINDOWS; i++) arbiter_Arbiter_open_window(&arbiter, id(i), 0, (arbiter_LaunchOrNone){0});
+  began = clock();
+  for (int i = 0; i < 100; i++) CHECK(gives(arbiter_Arbiter_lower(&arbiter, id(i)), i + 1));
+  report("lower past as many late", 100);
+
+  for (int i = WINDOWS; i < 2 * WINDOWS; i++) arbiter_Arbiter_close(&arbiter, id(i));
+
+  // The round reversed the windows' turns for the keyboard, so this puts those back too.
+  for (int i = WINDOWS - 1; i >= 0; i--) CHECK(gives(arbiter_Arbiter_click(&arbiter, id(i), ++now), i));
+  began = clock();
+}
+
 static void many_windows(void) {
   for (int i = 0; i < WINDOWS; i++) {
     CHECK(gives(arbiter_Arbiter_open_window(&arbiter, id(i), 0, launch()), i));
@@ -94,6 +112,7 @@ static void many_windows(void) {
   report("switch workspaces", 200);
 
   minimize_many_windows();
+  lower_many_windows();
 
   for (int i = 0; i < WINDOWS - 1; i++) CHECK(gives(arbiter_Arbiter_close(&arbiter, id(i)), i + 1));
   report("close a window", WINDOWS - 1);
@@ -121,6 +140,15 @@ static void deep_dialogs(void) {
   }
   report("minimize or restore it", 200);
   CHECK(count_minimized() == 0);
+
+  CHECK(gives(arbiter_Arbiter_open_window(&arbiter, id(0), 0, launch()), 0));
+  for (int i = 0; i < 100; i++) {
+    CHECK(gives(arbiter_Arbiter_lower(&arbiter, id(0)), innermost));
+    CHECK(gives(arbiter_Arbiter_lower(&arbiter, id(i % 2 ? innermost : main_window)), 0));
+    CHECK(arbiter_Arbiter_stack(&arbiter).data[0] == id(main_window));
+  }
+  report("lower it or its neighbor", 200);
+  CHECK(gives(arbiter_Arbiter_close(&arbiter, id(0)), innermost));
 
   for (int i = innermost; i > main_window; i--) CHECK(gives(arbiter_Arbiter_close(&arbiter, id(i)), i - 1));
   report("close a nested dialog", WINDOWS);
