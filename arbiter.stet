@@ -96,12 +96,13 @@ pub type Arbiter {
   }
   // The arbiter never switches workspaces by itself.
   claim every pub method except [switch_workspace] { @workspace == old @workspace }
-  // Only the family that has the keyboard ever changes its place in the stack.
-  claim every pub method { keeps_bystanders_in_order(old self, self) }
+  // Only the family that has the keyboard ever changes its place in the stack. `lower` is left out
+  // of these three, and has its own claims on the order.
+  claim every pub method except [lower] { keeps_bystanders_in_order(old self, self) }
   // Within that family, the focused window and its dialogs pass the rest, and that's all.
-  claim every pub method { keeps_family_in_order(old self, self) }
+  claim every pub method except [lower] { keeps_family_in_order(old self, self) }
   // Even that family stays where it is, unless it gets the keyboard or is asked for again.
-  claim every pub method except [click, activate, switch_workspace] {
+  claim every pub method except [click, activate, switch_workspace, lower] {
     if @focused == old @focused { keeps_order(old @desktop.stack, @desktop.stack) }
   }
 
@@ -243,6 +244,27 @@ spec fn heir_of(desktop: Desktop, used: [WindowId], candidate: WindowId?) -> Win
 // Tells whether `id` is in the family of the visible window that has the keyboard, or had it last.
 spec fn Arbiter.is_kin_to_latest(self, id: WindowId) -> Bool {
   @last_visible(@used) is some(latest) and @desktop.is_kin(id, latest)
+}
+
+// Returns the window that had the keyboard last, in the family of the highest visible window that
+// has had it and is unrelated to `id`.
+spec fn Arbiter.successor_of(self, id: WindowId) -> WindowId? {
+  highest = try @stack()
+    .last_where(other => @used.has(other) and @is_visible(other) and not @is_kin(id, other))
+
+  @used.last_where(other => @is_kin(highest, other))
+}
+
+// Tells whether the family of `id` is below every other window, in the order that it had.
+spec fn is_sent_to_back(before: Arbiter, after: Arbiter, id: WindowId) -> Bool {
+  every a, _ in before.desktop.windows {
+    every b, _ in before.desktop.windows {
+      if before.is_kin(id, a) {
+        after.desktop.stack.is_below(a, b)
+          == (not before.is_kin(id, b) or before.desktop.stack.is_below(a, b))
+      }
+    }
+  }
 }
 
 // These five let proved.stet speak of the private state.
@@ -781,6 +803,46 @@ export fn Arbiter.show_desktop(edit self, time: Time) -> Instructions {
 // The keyboard passes to the highest other visible family that has had it. If it would have to pass
 // and no other window is visible, nothing changes. This isn't an action by the user.
 export fn Arbiter.lower(edit self, id: WindowId) -> Instructions fails Problem {
+  spec had_keyboard =
+    old @focused is some(focused) and (old @desktop).leads_to(id, focused, only_modal: false)
+  spec is_alone = every other, _ in old @desktop.windows {
+    if (old self).is_visible(other) { (old self).is_kin(id, other) }
+  }
+
+  claim if (old self).is_open(id) { succeeds } else { fails :unknown_window }
+  claim if succeeds { are_complete(result, old self, self) } else { identical(self, old self) }
+  claim @actions == old @actions
+  claim if succeeds { result.attention is none }
+  claim if succeeds and not had_keyboard {
+    desktop.is_lowered(old @desktop, @desktop, id)
+      and identical(self, Arbiter { ..old self, desktop: @desktop })
+  }
+
+  claim if had_keyboard and is_alone { identical(self, old self) }
+  claim if succeeds and had_keyboard and not is_alone {
+    rest = (old @desktop).after_lowering(@desktop.windows[id].main)
+    @focused == heir_of(rest, old @used, (old self).successor_of(id))
+      and is_sent_to_back(old self, self, id)
+      and keeps_family_in_order(old self, self)
+      and (@focused is none or not @is_engaged)
+  }
+
+  claim trusts_no_more(old self, self)
+
+  // The keyboard never goes to a window that hasn't had it before.
+  claim if @focused is some(heir) and @focused != old @focused { (old @used).has(heir) }
+
+  // Unrelated windows are never reshuffled, except to bring forward a family that gets the
+  // keyboard.
+  claim every a: WindowId, b: WindowId {
+    if not @is_kin(id, a)
+        and not @is_kin(id, b)
+        and (@focused == old @focused
+          or (is_bystander(old self, self, a) and is_bystander(old self, self, b))) {
+      @desktop.stack.is_below(a, b) == (old @desktop.stack).is_below(a, b)
+    }
+  }
+
   if not @is_open(id) { fail :unknown_window }
 
   before = @snapshot()
@@ -791,7 +853,36 @@ export fn Arbiter.lower(edit self, id: WindowId) -> Instructions fails Problem {
     candidate = @next_in_round(id)
     @focused = none
     @desktop.lower(@desktop.windows[id].main)
+    spec lowered = self
+    prove is_sent_to_back(old self, self, id)
+    prove every a: WindowId, b: WindowId {
+      if not @is_kin(id, a) and not @is_kin(id, b) {
+        @desktop.stack.is_below(a, b) == (old @desktop.stack).is_below(a, b)
+      }
+    }
+
     @fall_back(candidate)
+    prove identical(@desktop.windows, old @desktop.windows)
+    prove if @focused is some(heir) { not @is_kin(id, heir) and @desktop.is_in_front(heir) }
+    prove every a, _ in @desktop.windows {
+      every b, _ in @desktop.windows {
+        if @is_kin(id, a) and @focused is some(heir) and @is_kin(heir, b) {
+          @desktop.stack.is_below(a, b)
+        }
+      }
+    }
+
+    prove every a, _ in @desktop.windows {
+      if @is_kin(id, a) { is_bystander(lowered, self, a) }
+    }
+
+    prove is_sent_to_back(old self, self, id)
+    prove keeps_family_in_order(old self, self)
+    prove old @focused is some(earlier) and @is_kin(id, earlier)
+    prove @focused != old @focused
+    prove every a: WindowId {
+      is_bystander(lowered, self, a) == is_bystander(old self, self, a)
+    }
   }
 
   @changes_since(before)
@@ -918,7 +1009,10 @@ fn Arbiter.fall_back(edit self, candidate: WindowId?) {
   claim @focused == (old @focused else heir_of(old @desktop, old @used, candidate))
   claim if @focused == old @focused { identical(self, old self) } else { not @is_engaged }
   claim if @focused is some(heir) and @focused != old @focused {
-    (old @used).has(heir) and @desktop.is_in_front(heir)
+    (old @used).has(heir)
+      and @desktop.is_in_front(heir)
+      and candidate is some(id)
+      and @is_kin(id, heir)
   }
 
   claim without(@used, @focused) == without(old @used, @focused)
@@ -945,6 +1039,7 @@ fn Arbiter.top_visible(self) -> WindowId? {
 // Tells whether `other` is visible, and isn't in the family of `id`.
 fn Arbiter.is_visible_stranger(self, id: WindowId, other: WindowId) -> Bool {
   proved require @is_open(id)
+  claim result == (@is_visible(other) and not @is_kin(id, other))
 
   @is_visible(other) and not @desktop.are_related(id, other)
 }
@@ -953,7 +1048,10 @@ fn Arbiter.is_visible_stranger(self, id: WindowId, other: WindowId) -> Bool {
 // picks its family, since going by turns would bounce between two applications.
 fn Arbiter.next_in_round(self, id: WindowId) -> WindowId? {
   proved require @is_open(id)
+  claim result == @successor_of(id)
+  claim if result is some(next) { @is_visible(next) and not @is_kin(id, next) }
 
+  proof desktop.families_share_workspaces(@desktop)
   used = Set.of(@used)  // Searching the list for each held-back window would be quadratic.
   highest = try @stack().last_where(other => used.has(other) and @is_visible_stranger(id, other))
   @used.last_where(other => @desktop.are_related(highest, other))

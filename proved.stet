@@ -39,6 +39,7 @@ pub type Report =
   | move_to_workspace(WindowId, Workspace)
   | minimize(WindowId)
   | show_desktop(Time)
+  | lower(WindowId)
 
 // An arbiter, and the windows that the user's latest action chose. The arbiter keeps no such list.
 // It's worked out from the reports, so a slip in when the arbiter trusts a family can't be in it.
@@ -53,10 +54,10 @@ pub fn Session.new(workspace: Workspace) -> Session {
 
 pub fn Session.take_in(edit self, report: Report) {
   // Whatever has happened so far, the keyboard only goes to a window that the user chose, or, at a
-  // close, a move or a minimizing, back to one that has had it.
+  // close, a move, a minimizing or a lowering, back to one that has had it.
   claim if @seat.focus() is some(id) and @seat.focus() != (old @seat).focus() {
     @chosen.has(id)
-      or (report is :close(_) | :move_to_workspace(_, _) | :minimize(_)
+      or (report is :close(_) | :move_to_workspace(_, _) | :minimize(_) | :lower(_)
         and (old @seat).has_had_keyboard(id))
   }
 
@@ -115,7 +116,8 @@ spec fn chosen_after(
     :open_window(id, _, launch) | :open_dialog(id, _, _, launch) | :activate(id, launch)
       if launch is not none and launch == before.awaited() => chosen + family(after, id)
     :open_dialog(id, owner, _, _) => if chosen.has(owner) { chosen + [id] } else { chosen }
-    :open_window(_, _, _) | :activate(_, _) | :move_to_workspace(_, _) | :minimize(_) => chosen
+    :open_window(_, _, _) | :activate(_, _) | :move_to_workspace(_, _) | :minimize(_) | :lower(_) =>
+      chosen
     // A later window with the same id is a stranger.
     :close(id) => chosen.filter(other => other != id)
   }
@@ -149,5 +151,6 @@ fn send(edit seat: Arbiter, report: Report) {
     :move_to_workspace(id, workspace) => _ = seat.move_to_workspace(id, workspace)
     :minimize(id) => _ = seat.minimize(id)
     :show_desktop(time) => _ = seat.show_desktop(time)
+    :lower(id) => _ = seat.lower(id)
   }
 }

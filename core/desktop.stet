@@ -133,6 +133,21 @@ pub spec fn is_placed_as_dialog(
     }
 }
 
+// Tells whether `id` and its dialogs have gone below every other window, except its owner and
+// what's under that. They keep their order, and so do the rest.
+pub spec fn is_lowered(before: Desktop, after: Desktop, id: WindowId) -> Bool {
+  every a, _ in before.windows {
+    every b, _ in before.windows {
+      if before.leads_to(id, a, only_modal: false) == before.leads_to(id, b, only_modal: false) {
+        after.stack.is_below(a, b) == before.stack.is_below(a, b)
+      } else if before.leads_to(id, b, only_modal: false) {
+        after.stack.is_below(a, b)
+          == (before.windows.get(id)?.owner is some(owner) and not before.stack.is_below(owner, a))
+      }
+    }
+  }
+}
+
 // Tells whether `after` is `before` with one more window, and no other change.
 pub spec fn is_opened(before: Desktop, after: Desktop, id: WindowId) -> Bool {
   is_added(before.stack, after.stack, id) and every other: WindowId {
@@ -326,7 +341,7 @@ pub fn Desktop.remove(edit self, id: WindowId) {
   }
 }
 
-// These three let a claim name the desktop that's left, before anything is raised on it.
+// These four let a claim name the desktop that's left, before anything is raised on it.
 pub spec fn Desktop.after_removing(self, id: WindowId) -> Desktop {
   var rest = self
   if @windows.has(id) { rest.remove(id) }
@@ -343,6 +358,12 @@ pub spec fn Desktop.after_minimizing(self, id: WindowId) -> Desktop {
   var hidden = self
   if @windows.has(id) { hidden.minimize_family(id) }
   hidden
+}
+
+pub spec fn Desktop.after_lowering(self, id: WindowId) -> Desktop {
+  var lowered = self
+  if @windows.has(id) { lowered.lower(id) }
+  lowered
 }
 
 // Tells whether `after` is what `before` should become when the window `id` is removed.
@@ -504,10 +525,57 @@ pub fn Desktop.raise(edit self, id: WindowId) {
 // bottom for a main window, and just above its owner for a dialog.
 pub fn Desktop.lower(edit self, id: WindowId) {
   proved require @windows.has(id)
+  claim identical(@windows, old @windows) and identical(@minimized, old @minimized)
+  claim is_lowered(old self, self, id)
+  claim every a: WindowId, b: WindowId {
+    if not @is_kin(id, a) and not @is_kin(id, b) {
+      @stack.is_below(a, b) == (old @stack).is_below(a, b)
+    }
+  }
+
+  claim every a, _ in @windows {
+    every b, _ in @windows {
+      if @windows[id].owner is none and @is_kin(id, a) {
+        @stack.is_below(a, b) == (not @is_kin(id, b) or (old @stack).is_below(a, b))
+      }
+    }
+  } by {
+    main_leads_to_its_family(old self, id, a)
+    main_leads_to_its_family(old self, id, b)
+  }
+
+  claim every front, _ in @windows {
+    if (old self).is_uncovered(front) and not (old self).leads_to(id, front, only_modal: false) {
+      @is_uncovered(front)
+    }
+  }
 
   lowered = @with_dialogs(id, only_modal: false)
-  floor = if @windows[id].owner is some(owner) { @stack.height(owner) + 1 } else { 0 }
-  @stack.lift(Set.of(@stack.ids[floor..].filter(other => not lowered.has(other))))
+  floor = @windows[id].owner
+  prove every other, window in @windows {
+    if lowered.has(other) {
+      lowered.has(window.main) or (floor is some(owner) and not @stack.is_below(owner, window.main))
+    }
+  }
+
+  prove every other, window in @windows {
+    if lowered.has(window.main) { lowered.has(other) }
+  } by {
+    main_leads_to_its_family(self, id, other)
+  }
+
+  @stack.sink(lowered, floor)
+  prove every a: WindowId, b: WindowId {
+    if (old @stack).is_below(a, b) and (lowered.has(a) or not lowered.has(b)) {
+      @stack.is_below(a, b)
+    }
+  }
+
+  prove every a: WindowId, b: WindowId {
+    if @stack.is_below(a, b) and (lowered.has(b) or not lowered.has(a)) {
+      (old @stack).is_below(a, b)
+    }
+  }
 }
 
 // Returns the window that takes input on behalf of this one. That's the window itself, unless it's
@@ -594,7 +662,7 @@ spec fn hangs_from(window: Window, owners: Set<WindowId>, only_modal: Bool) -> B
   window.owner is some(owner) and owners.has(owner) and (window.is_modal or not only_modal)
 }
 
-proof fn families_share_workspaces(desktop: Desktop) {
+pub proof fn families_share_workspaces(desktop: Desktop) {
   claim every id, window in desktop.windows {
     desktop.windows.get(window.main) is some(main) and main.workspace == window.workspace
   } by {
@@ -610,6 +678,18 @@ proof fn is_with_its_main(desktop: Desktop, id: WindowId) {
 
   if desktop.windows.get(id) is some(window) and window.owner is some(owner) {
     is_with_its_main(desktop, owner)
+  }
+}
+
+// A main window's dialogs are the rest of its family.
+proof fn main_leads_to_its_family(desktop: Desktop, main: WindowId, other: WindowId) {
+  decreases desktop.stack.ids.find(other) else 0
+  claim if desktop.windows.get(main)?.main == main and desktop.windows.has(other) {
+    desktop.leads_to(main, other, only_modal: false) == desktop.is_kin(main, other)
+  }
+
+  if desktop.windows.get(other) is some(window) and window.owner is some(owner) {
+    main_leads_to_its_family(desktop, main, owner)
   }
 }
 

@@ -96,6 +96,34 @@ pub fn Stack.lift(edit self, lifted: Set<WindowId>) {
   @ids = @ids.filter(id => not lifted.has(id)) + @ids.filter(id => lifted.has(id))
 }
 
+// Moves some windows down to just above `floor`, or to the bottom if there's none. They keep their
+// order, and so do the rest.
+pub fn Stack.sink(edit self, sunk: Set<WindowId>, floor: WindowId?) {
+  proved require if floor is some(under) {
+    @ids.has(under) and every id in sunk { @is_below(under, id) }
+  }
+
+  claim every id: WindowId { @ids.has(id) == (old @ids).has(id) }
+  claim every a: WindowId, b: WindowId {
+    @is_below(a, b)
+      == if sunk.has(a) == sunk.has(b) {
+        (old self).is_below(a, b)
+      } else {
+        other = if sunk.has(a) { b } else { a }
+        is_passed = if floor is some(under) { (old self).is_below(under, other) } else { true }
+        @ids.has(a) and @ids.has(b) and is_passed == sunk.has(a)
+      }
+  }
+
+  above = if floor is some(under) { @ids[@height(under) + 1..] } else { @ids[..] }
+  passed = Set.of(above.filter(id => not sunk.has(id)))
+  prove every id in @ids {
+    passed.has(id) == (not sunk.has(id) and if floor is some(under) { @is_below(under, id) })
+  }
+
+  @lift(passed)
+}
+
 pub fn Stack.highest(self, among: Set<WindowId>) -> WindowId {
   proved require any id in among { @ids.has(id) }
   claim among.has(result) and @ids.has(result)

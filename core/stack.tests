@@ -24,3 +24,11 @@ test "lifted windows keep their order, and so do the rest" {
   stack.lift(Set.of([2, 5]))
   expect stack.ids == [1, 4, 3, 5, 2]
 }
+
+test "sunk windows go to the bottom or just above a floor, and all keep their order" {
+  var stack = Stack { ids: [5, 1, 4, 2, 3] }
+  stack.sink(Set.of([3, 4]), floor: 5)
+  expect stack.ids == [5, 4, 3, 1, 2]
+  stack.sink(Set.of([2, 4]), floor: none)
+  expect stack.ids == [4, 2, 5, 3, 1]
+}
