@@ -91,7 +91,7 @@ These hold for every sequence of reports.
 - **Workspaces.** A main window is on the workspace that it was opened on, until its family is moved. A move takes that family and no other window, and only a switch changes which workspace is visible.
 - **Raising.** A window that gets the keyboard comes to the front with its family, and for as long as it has the keyboard, only its own dialogs are above it. A main window that's held back goes just below the main window in use, or on top if nobody has the keyboard.
 - **No buried dialogs.** A new dialog is in front of all its owner's older dialogs, at any depth, except one that has the keyboard and that one's own. If it's held back, it goes just above the highest of the rest, or just above its owner if there are none, and no other window moves. This holds only as it opens: a close or a switch returns to the dialog that had the keyboard last and raises it, even past a late one, which keeps its attention mark.
-- **Order.** Apart from lowering, no event changes the relative order of windows outside the family that then has the keyboard. Inside it, the focused window and its dialogs may pass the rest, and that's all. Nothing is reordered at all, unless the keyboard moves or there's a click, an activation or a switch. Lowering never reorders unrelated windows, except to bring forward the family that gets the keyboard.
+- **Order.** Lowering never reorders unrelated windows, except to bring forward the family that gets the keyboard. The rest of this rule is about the other events. None changes the relative order of windows outside the family that then has the keyboard. Inside it, the focused window and its dialogs may pass the rest, and that's all. Nothing is reordered at all, unless the keyboard moves or there's a click, an activation or a switch.
 - **Instructions.** `focus`, `restack` and `minimized_changed` report every change to the keyboard, the stack and the set of minimized windows, and nothing else. A refused report gets the right reason and changes nothing, except that a refused click still counts as an action.
 - **No panics,** except at three checks that are made at run time: two that an open window is in the stack, and one that there have been fewer than 2^63 launches. Running out of memory isn't covered.
 
