@@ -72,36 +72,48 @@ The compositor has to do its part:
 A key costs a few nanoseconds. Other events take time in proportion to the number of windows, which averaged about 0.5 ms or less with 5,000 of them.
 
 ## What's proved
-These hold for every sequence of reports.
-- **No stolen typing.** A new main window gets the keyboard exactly when it opens on the visible workspace with the launch that's the user's latest action. Otherwise the keyboard stays put, and the window goes below the focused one and asks for attention. A dialog or an activation that names a launch has to pass the same test. Any later action ends a launch for good.
-- **Requests that name no launch.** Such a dialog or activation passes exactly when the user's latest action was in its family or brought the keyboard there, and the keyboard hasn't left that family since, unless the next rule stops it. So an application's own dialog can still interrupt typing in that application.
-- **Held back until picked.** A window that was refused the keyboard as it opened stays *held back* until it first gets it, except while one of its own dialogs has it. Only a click, a workspace switch, Show Desktop or the latest launch gives the keyboard to such a window, and only that launch gives it to a dialog that opens on one.
-- **Only where the user chose.** A key, a click, a switch or Show Desktop chooses the family that it's in or arrives at, and a launch chooses the families that name it. Dialogs that open on a chosen window are chosen too, and each action replaces the choice. No other window ever gets the keyboard, except to have it back when a window closes, moves, or is minimized or lowered. proved.stet works the choice out from the reports, and only asks the arbiter for the focus, the families and the latest launch.
-- **No stealing afterward.** When a window closes, moves, or is minimized or lowered, the keyboard goes only to one that has had it before, or else from a closing dialog that the user was working in to its owner.
-- **Inheriting.** When the focused window closes, the keyboard is offered to its owner. If it has none, or if it's moved away or minimized, it's offered to the visible window that had it last. That window takes it, or the dialog that it's waiting for does, exactly when it has had the keyboard before, or it's the owner and the user was working in its family. While nobody has the keyboard, it's offered again only when a window closes, moves or is minimized in the family that had it last, of those that are visible before or after.
-- **Switching.** A workspace switch gives the keyboard to the visible window there that had it last, or else to the top visible one, or to the dialog that this is waiting for. No open window's turn is ever forgotten.
-- **Minimizing.** `minimize` takes the whole family and no other window, and doesn't end a launch. A window and its dialogs are always minimized together. A move leaves them so, and so does the close of their owner. A main window never opens minimized. A dialog does exactly when it's held back and its owner is minimized.
-- **Restoring.** A minimized window comes back only by Show Desktop, or by a click or the latest launch in its own family. On the visible workspace those two always restore the whole family, and no other window.
-- **Show Desktop.** It's always an action. If any window is visible, it minimizes just those, nobody has the keyboard, and the stack stays as it is. Otherwise it restores just the windows on this workspace that it minimized, and the keyboard goes as at a switch. That leaves out a family that `minimize` has named since, and takes in a dialog that has opened minimized with one of them.
-- **Lowering.** A window and its dialogs keep their order, and go to the very bottom, or just above its owner if it's a dialog. If none of them has the keyboard, nothing else changes. If one has, and no other family is visible, nothing changes at all. Otherwise the whole family goes to the bottom, and the highest other visible window that has had the keyboard picks the next family. The keyboard is offered to the window there that had it last, and is inherited as above, or else nobody has it. Lowering doesn't end a launch, or change a workspace, what's minimized, or the turn of any window but the heir.
+These hold for every sequence of reports to one arbiter. A window that's refused the keyboard as it opens is *held back* until it first gets it. The user is *working in* a family if their latest action was in it or brought the keyboard there, and the keyboard hasn't left it since. Windows' *turns* are the order in which they last had the keyboard.
+
+Who may take the keyboard:
 - **Focus.** At most one window has the keyboard. It's open, on the visible workspace, not minimized, and has no modal dialog.
-- **Blocked windows.** A click on one, or an activation that passes, gives the keyboard to the highest dialog that it's waiting for.
-- **Attention.** An activation that doesn't pass changes nothing. It names the window that would have got the keyboard, unless that has it already. Only that, or a new window or dialog that's held back, ever asks for attention.
+- **No stolen typing.** A new window, a new dialog or an activation that names a launch gets the keyboard exactly when it's on the visible workspace and that launch is the user's latest action. Any later action ends a launch for good.
+- **Requests that name no launch.** Such a main window never gets the keyboard as it opens. Such a dialog or activation gets it exactly when the user is working in its family, unless the next rule stops it. So an application's own dialog can still interrupt typing in that application.
+- **Held back until picked.** Only a click, a workspace switch, Show Desktop or the latest launch gives the keyboard to a held-back window, and only that launch gives it to a dialog as it opens on one. A window doesn't count as held back while one of its own dialogs has the keyboard.
+- **Attention.** A new window that's held back asks for attention, and the keyboard stays put. But if it's a modal dialog of the focused window, nobody has the keyboard. An activation that doesn't get the keyboard changes nothing, and asks for attention for the window that would have got it, unless that has it already. Nothing else asks for attention.
+- **Blocked windows.** When a click or an activation would give the keyboard to a blocked window, the highest dialog that it's waiting for gets it.
+- **Only where the user chose.** A key, a click, a switch or Show Desktop chooses the family that it's in or arrives at, and a launch chooses the families that name it. Dialogs that open on a chosen window are chosen too, and each action replaces the choice. No other window ever gets the keyboard, except to have it back when a window closes, moves, or is minimized or lowered.
+
+Where the keyboard goes next:
+- **Inheriting.** When the focused window closes, the keyboard is offered to its owner. If it has no owner, or if it's moved away or minimized, the keyboard is offered to the visible window that had it last. A blocked window passes the offer to the dialog that it's waiting for.
+- **No stealing afterward.** A window inherits exactly when it's offered the keyboard and has had it before. Otherwise nobody has it. The one exception is that a closing dialog's owner needn't have had it, if the user was working in that family.
+- **While nobody has the keyboard,** it's offered again to the visible window that had it last, when a window of that family closes, moves or is minimized. If that window itself goes, the next in turn gets the offer. Closing or minimizing another family's window leaves the keyboard with nobody. So does moving one, but that's only tested: the proof would also let it go to a window of the moved family that has had it before.
+- **Switching.** A workspace switch gives the keyboard to the visible window there that had it last, or else to the top visible one, or to the dialog that this is waiting for. No open window's turn is ever forgotten.
+
+Minimizing and lowering:
+- **Minimizing.** `minimize` takes the whole family and no other window, and doesn't end a launch. A window and its dialogs are always minimized together. A move leaves them so, and so does the close of their owner. A main window never opens minimized. A dialog does exactly when it's held back and its owner is minimized.
+- **Restoring.** A minimized window comes back only by Show Desktop, by a click in its family, or by an activation or a new dialog there that names the latest launch. On the visible workspace, such a click or launch always restores the whole family, and no other window.
+- **Show Desktop.** It's always an action. If any window is visible, it minimizes just those, nobody has the keyboard, and the stack stays as it is. Otherwise it restores just the windows on this workspace that it minimized, with any dialogs that they've opened since, and the keyboard goes as at a switch. It doesn't restore a family that `minimize` has named since.
+- **Lowering.** A main window goes to the very bottom, and a dialog to just above its owner. Its own dialogs go along, in their order. If none of these has the keyboard, nothing else changes. Lowering never ends a launch, or changes a workspace or what's minimized, and the lowered windows keep their turns.
+- **Lowering with the keyboard.** If one of those windows has the keyboard, their whole family goes to the bottom, unless no other family is visible, and then nothing changes at all. The next family is that of the highest other visible window that has had the keyboard. The keyboard is offered to the window there that had it last. If there's none, or it can't inherit, nobody has the keyboard.
+
+Where the windows are:
 - **Dialogs.** Each is above its owner, and on the same workspace. It keeps that owner until that closes, and then passes to the owner's owner, if there is one. Unrelated windows never become one family. The stack has each open window once, and nothing else.
 - **Workspaces.** A main window is on the workspace that it was opened on, until its family is moved. A move takes that family and no other window, and only a switch changes which workspace is visible.
 - **Raising.** A window that gets the keyboard comes to the front with its family, and for as long as it has the keyboard, only its own dialogs are above it. A main window that's held back goes just below the main window in use, or on top if nobody has the keyboard.
-- **No buried dialogs.** A new dialog is in front of all its owner's older dialogs, at any depth, except one that has the keyboard and that one's own. If it's held back, it goes just above the highest of the rest, or just above its owner if there are none, and no other window moves. This holds only as it opens: a close or a switch returns to the dialog that had the keyboard last and raises it, even past a late one, which keeps its attention mark.
-- **Order.** Lowering never reorders unrelated windows, except to bring forward the family that gets the keyboard. The rest of this rule is about the other events. None changes the relative order of windows outside the family that then has the keyboard. Inside it, the focused window and its dialogs may pass the rest, and that's all. Nothing is reordered at all, unless the keyboard moves or there's a click, an activation or a switch.
+- **No buried dialogs.** A new dialog is in front of all its owner's older dialogs, at any depth, except one that has the keyboard and that one's own. If it's held back, it goes just above the highest of the rest, or just above its owner if there are none, and no other window moves. This holds only as it opens. An older dialog that gets the keyboard back is raised past it, as after a close, a switch, a move, minimizing, lowering or Show Desktop. The late one keeps its attention mark.
+- **Order.** Apart from what's lowered, windows outside the family that ends up with the keyboard always keep their order. Inside that family, the focused window and its dialogs may pass the rest, and that's all. Nothing is reordered at all, unless the keyboard moves or there's a click, an activation, a switch or a lowering.
+
+What the compositor is told:
 - **Instructions.** `focus`, `restack` and `minimized_changed` report every change to the keyboard, the stack and the set of minimized windows, and nothing else. A refused report gets the right reason and changes nothing, except that a refused click still counts as an action.
 - **No panics,** except at three checks that are made at run time: two that an open window is in the stack, and one that there have been fewer than 2^63 launches. Running out of memory isn't covered.
 
 The generated header lists the `every pub method` claims as not proved. `stet prove --list-claims -v` shows that they are, for each method.
 
-The proofs stop at the library's calls. They don't show that the compositor reports every action, gives a launch only to the application that it started, or follows the instructions.
+The proofs stop at the library's calls. They don't show that the compositor reports every action, gives a launch only to the application that it started, or follows the instructions. Nor do they cover a launch from an earlier arbiter, which a new one can mistake for its own latest.
 
 ## What's only tested
 The C interface, its callers and the example above, which test/hosts.sh builds and runs.
 
-Examples and random sessions against a plain model (tests/model.tests) check the proved rules too. The sessions have up to 24 windows, with any ids and workspace numbers. Minimizing and moving away are proved to follow the same rule of inheriting, but only the model compares the two directly. Each step of Alt-Escape is proved, but that repeating it goes round all the applications in use is only tested.
+Examples and random sessions against a plain model (tests/model.tests) check the proved rules too. The sessions have up to 24 windows, with any ids and workspace numbers. Minimizing and moving away are proved to follow the same rule of inheriting, but only the model compares the two directly. Each step of Alt-Escape is proved, but that repeating it goes round all the applications in use is only tested. The round stops, and nobody has the keyboard, at an application that's waiting for a held-back dialog.
 
 NOTES.md has the rules that must always hold, and the smaller ones.
