@@ -31,3 +31,29 @@ The limits that you've already accepted are as described: an application's own d
 
 ### What's called proved
 README.md called it proved that a free keyboard is offered again only for the family that had it last. For a move, the claims also let it go to the moved family, if that has had it before. In a scratch copy where moving any visible window offered it the free keyboard, all 253 claims were still proved, and only one test of the model failed. The program itself is right.
+
+## 2027-01-08, a second review, at a70293c
+I found one more small bug in README.md's recovery, and again no wrong answer from any one arbiter. The code hasn't changed, so the two bugs above are still open. As the issue asked, I didn't go through what's called proved.
+
+### What I tried
+- Every reachable desktop of up to four windows on two workspaces, with each report from each, through C: 391,404 states and 15.8 million steps. Times always rose, and a request named the latest launch, one that was over, or none. A caller that followed the instructions checked NOTES.md's 15 rules, and none was broken.
+- From each of those states, doing things twice and undoing them. A repeated click, activation, move, minimize or switch changed nothing more. Switching back, Show Desktop twice, and minimizing then clicking each gave the keyboard back. Minimizing and moving away always agreed.
+- Everyday sequences: a password retry, a progress dialog that finishes in the background, carrying a window to another workspace, and recovery while a window has the keyboard.
+- Embedding it as strict C99, as C++, statically, with hardening flags and in a loaded plugin. Also a fork, a handle moved in memory, a 32 KB stack with 3,000 nested dialogs, and a host's allocator that fails at each of its calls in turn. All worked.
+- 5,000 ids spaced to collide in a hash table, in eight ways: under 0.2 ms for a click or a close. With all but three closed again, an event took under a microsecond.
+- The toy compositor with CRLF lines, a session given twice, and piped into itself.
+
+### Bugs
+1. **After README.md's recovery, typing can go to a window that's minimized, on another workspace, blocked or covered.** It says only to "make a new arbiter and report the windows again", and nothing about the keyboard.
+   - Input, from C. On the first arbiter: `open_window(1, 0, launch(1))`, which gives 1 the keyboard, and `type_key(UINT64_MAX)`. On the new one: `open_window(1, 0, none)`, `type_key(2)`, `minimize(1)`.
+   - Right answer: a compositor that follows README.md and every instruction has taken the keyboard from 1 by then (rules 2, 6 and 11).
+   - Both answers said `keep`, so that compositor goes on sending keys to the minimized window. In place of `minimize`, a switch to workspace 1, Show Desktop and a modal dialog on 1 each said `keep` too, and a late main window went on top of 1. It's rare, since it needs a recovery, and it ends at the first click on a window.
+
+### For the owner to decide
+These follow the tickets or look deliberate, but could hurt a user.
+- **A retyped password can go to another application.** In `launch, open 1 0 1, launch, open 2 0 2, type, close 2, open 3 0 2, type`, 2 is a password prompt that closes after a wrong try, and 3 is its retry. The retry opens behind 1, and the second try is typed into 1. A compositor can avoid it by making a launch for the Enter key, but README.md doesn't suggest that.
+- **Alt-Escape can bounce between two applications, past a third that the user has clicked and typed in.** After `launch, open 1 0 1, launch, open 2 0 2, open 3 0, modal 4 3, click 3, type, click 1, close 4`, repeating `lower 1, lower 2` never reaches 3. Only its dialog had the keyboard, so it still counts as held back, and keeps its attention mark.
+- **A window that moves into view can take a free keyboard.** In `launch, open 1 0 1, switch 1, launch, open 2 1 2, desktop, move 1 1, type`, the key goes to 1, though 2 had the keyboard last. The code means this, but README.md reads as the opposite: that moving another family's window leaves the keyboard with nobody.
+- **A lowered window comes back when the next one closes.** After `launch, open 1 0 1, launch, open 2 0 2, launch, open 3 0 3, lower 3, close 2`, 3 jumps from the bottom over 1 and gets the typing, since it kept its turn.
+- **A request for attention can vanish unseen.** In `launch, open 1 0 1, modal 2 1, launch, open 3 0 2, activate 1, close 2`, the mark goes on the progress dialog 2. That then closes by itself, and nothing marks 1.
+- **A held-back palette can take typing with no launch,** from its own dialog: `launch, open 1 0 1, type, dialog 2 1 1, launch, dialog 3 2 2, type, activate 2`. README.md gives this exception, but NOTES.md says without it that a shortcut can't focus a palette that has never had the keyboard.
