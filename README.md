@@ -71,6 +71,54 @@ The compositor has to do its part:
 
 A key costs a few nanoseconds. Other events take time in proportion to the number of windows, which averaged about 0.5 ms or less with 5,000 of them.
 
+## Recover
+Make a new arbiter and report the windows again. The `arbiter_try_` calls need out/arbiter_try.c.
+```c
+#include "arbiter.h"
+
+typedef struct {
+  uint64_t id;
+  arbiter_U64OrNone owner;
+  uint32_t workspace;
+  bool is_modal, is_minimized;
+} Window;
+
+typedef struct {
+  arbiter_Heap heap;  // Every call that makes or changes the arbiter uses this.
+  arbiter_Arbiter arbiter;
+  arbiter_U64OrNone keyboard;  // Where keys go.
+  uint32_t workspace;
+  Window *windows;  // From the bottom up.
+  size_t count;
+} Seat;
+
+// Yours, as for the instruction: puts `windows` in the order of `stack()`.
+void restack(Seat *seat);
+
+// Returns false if memory runs out. Then call it again, before any report.
+bool recover(Seat *seat) {
+  arbiter_Heap *heap = &seat->heap;
+  arbiter_Arbiter *arbiter = &seat->arbiter;
+  const arbiter_LaunchOrNone no_launch = {0};
+  arbiter_InstructionsOrProblem ignored;
+
+  arbiter_free_heap(heap);
+  *heap = (arbiter_Heap){.allocate = heap->allocate, .release = heap->release,
+                         .context = heap->context, .limit = heap->limit};
+
+  arbiter_TryStatus status = arbiter_try_Arbiter_new(heap, seat->workspace, arbiter);
+
+  for (size_t i = 0; i < seat->count && status == arbiter_RETURNED; i++) {
+    Window w = seat->windows[i];
+    status = w.owner.is_some
+        ? arbiter_try_Arbiter_open_dialog(heap, arbiter, w.id, w.owner.value, w.is_modal, no_launch, &ignored)
+        : arbiter_try_Arbiter_open_window(heap, arbiter, w.id, w.workspace, no_launch, &ignored);
+  }
+
+  return status == arbiter_RETURNED;
+}
+```
+
 ## What's proved
 These hold for every sequence of reports to one arbiter. A window that's refused the keyboard as it opens is *held back* until it first gets it. The user is *working in* a family if their latest action was in it or brought the keyboard there, and the keyboard hasn't left it since. Windows' *turns* are the order in which they last had the keyboard.
 

@@ -72,10 +72,18 @@ done
 "$out/compositor" < /dev/null > "$out/printed" 2>&1
 test ! -s "$out/printed"
 
-# Callers copy README.md's example.
-sed -n '/^```c$/,/^```$/p' README.md | grep -v '^```' > "$out/example.c"
+# Callers copy README.md's code. This prints what's under one heading.
+code_under() {
+  sed -n "/^## $1\$/,/^## /p" README.md | sed -n '/^```c$/,/^```$/p' | grep -v '^```'
+}
+
+code_under 'Call it' > "$out/example.c"
 compile "$out/example.c" -o "$out/example"
 "$out/example"
+
+code_under 'Recover' > "$out/readme_recovery.h"
+compile hosts/c/recovery.c "$out/arbiter_try.c" -o "$out/recovery"
+"$out/recovery"
 
 compile hosts/c/stress.c -o "$out/stress"
 "$out/stress"

@@ -1,0 +1,230 @@
+// Tests README.md's recovery, in a compositor that keeps its own records and changes them only by
+// its reports and the instructions. test/hosts.sh cuts readme_recovery.h out of README.md.
+#include <stdio.h>
+#include <stdlib.h>
+#include <string.h>
+
+#include "readme_recovery.h"
+
+enum { MAX_WINDOWS = 12, MAX_LAUNCHES = 1000 };
+
+#define CHECK(condition)                                                     \
+  do {                                                                       \
+    if (!(condition)) {                                                      \
+      fprintf(stderr, "line %d, at %s: %s\n", __LINE__, place, #condition);  \
+      exit(1);                                                               \
+    }                                                                        \
+  } while (0)
+
+// The toy compositor's events. Those from OPEN on are answered with instructions.
+typedef enum {
+  LAUNCH, TYPE, OUTSIDE, OPEN, DIALOG, MODAL, ACTIVATE,
+  CLICK, CLOSE, SWITCH, MOVE, MINIMIZE, DESKTOP, LOWER, KINDS
+} Kind;
+
+static const char *const words[KINDS] = {
+    "launch", "type",  "outside", "open", "dialog",   "modal",   "activate",
+    "click",  "close", "switch",  "move", "minimize", "desktop", "lower",
+};
+
+typedef struct {
+  Kind kind;
+  unsigned first, second;
+  // Which of the session's launches it names, counting from 1, or 0 for none.
+  unsigned token;
+} Event;
+
+// What makes a recovery necessary.
+typedef enum { BAD_CLOCK, NO_MEMORY, FAULTS } Fault;
+
+static Seat seat;
+static Window windows[MAX_WINDOWS];
+static arbiter_LaunchOrNone launches[1 + MAX_LAUNCHES];  // By token.
+static unsigned tokens;
+static uint64_t now;
+static char place[100];  // For a failure's message.
+
+static Window *find(uint64_t id) {
+  size_t at = 0;
+  while (at < seat.count && windows[at].id != id) at++;
+  CHECK(at < seat.count);
+  return &windows[at];
+}
+
+static uint64_t main_of(const Window *window) {
+  while (window->owner.is_some) window = find(window->owner.value);
+  return window->id;
+}
+
+static bool is(arbiter_U64OrNone window, uint64_t id) { return window.is_some && window.value == id; }
+
+void restack(Seat *self) {
+  arbiter_U64Slice stack = arbiter_Arbiter_stack(&self->arbiter);
+  CHECK(stack.size == self->count);
+  for (size_t i = 0; i < stack.size; i++) {
+    Window *next = find(stack.data[i]), displaced = self->windows[i];
+    self->windows[i] = *next;
+    *next = displaced;
+  }
+}
+
+static void follow(arbiter_Instructions instructions) {
+  if (instructions.restack) restack(&seat);
+  for (size_t i = 0; instructions.minimized_changed && i < seat.count; i++) {
+    windows[i].is_minimized = arbiter_Arbiter_is_minimized(&seat.arbiter, windows[i].id);
+  }
+
+  if (instructions.focus.kind == arbiter_FocusChange_give) {
+    seat.keyboard = (arbiter_U64OrNone){.is_some = true, .value = instructions.focus.give};
+  } else if (instructions.focus.kind == arbiter_FocusChange_clear) {
+    seat.keyboard.is_some = false;
+  }
+}
+
+// Brings the compositor's records up to date with an event that the arbiter has accepted.
+static void record(Event event) {
+  if (event.kind == OPEN) {
+    windows[seat.count++] = (Window){.id = event.first, .workspace = event.second};
+  } else if (event.kind == DIALOG || event.kind == MODAL) {
+    Window dialog = {.id = event.first, .owner = {true, event.second}, .is_modal = event.kind == MODAL};
+    dialog.workspace = find(event.second)->workspace;
+    windows[seat.count++] = dialog;
+  } else if (event.kind == CLOSE) {
+    Window *gap = find(event.first), closed = *gap;
+    *gap = windows[--seat.count];
+    for (Window *window = windows; window < windows + seat.count; window++) {
+      if (!is(window->owner, closed.id)) continue;
+      window->owner = closed.owner;
+      window->is_modal = window->is_modal && closed.is_modal;
+    }
+  } else if (event.kind == MOVE) {
+    for (Window *window = windows; window < windows + seat.count; window++) {
+      if (main_of(window) == main_of(find(event.first))) window->workspace = event.second;
+    }
+  } else if (event.kind == SWITCH) {
+    seat.workspace = event.first;
+  }
+}
+
+static arbiter_TryStatus launch(uint64_t time) {
+  arbiter_LaunchOrNone made = {.is_some = true};
+  arbiter_TryStatus status = arbiter_try_Arbiter_launch(&seat.heap, &seat.arbiter, time, &made.value);
+  CHECK(tokens < MAX_LAUNCHES);
+  if (status == arbiter_RETURNED) launches[++tokens] = made;
+  return status;
+}
+
+// Leaves `answer` as it is if the event has none.
+static arbiter_TryStatus report(Event event, uint64_t time, arbiter_InstructionsOrProblem *answer) {
+#define CALL(name, ...) arbiter_try_Arbiter_##name(&seat.heap, &seat.arbiter, __VA_ARGS__)
+  arbiter_LaunchOrNone named = launches[event.token];
+  switch (event.kind) {
+    case LAUNCH: return launch(time);
+    case TYPE: return CALL(type_key, time);
+    case OUTSIDE: return CALL(act_outside, time);
+    case OPEN: return CALL(open_window, event.first, event.second, named, answer);
+    case DIALOG: return CALL(open_dialog, event.first, event.second, false, named, answer);
+    case MODAL: return CALL(open_dialog, event.first, event.second, true, named, answer);
+    case ACTIVATE: return CALL(activate, event.first, named, answer);
+    case CLICK: return CALL(click, event.first, time, answer);
+    case CLOSE: return CALL(close, event.first, answer);
+    case SWITCH: return CALL(switch_workspace, event.first, time, &answer->ok);
+    case MOVE: return CALL(move_to_workspace, event.first, event.second, answer);
+    case MINIMIZE: return CALL(minimize, event.first, answer);
+    case DESKTOP: return CALL(show_desktop, time, &answer->ok);
+    case LOWER: return CALL(lower, event.first, answer);
+    default: abort();
+  }
+#undef CALL
+}
+
+// Reports an event, and follows the instructions. If memory runs out, it recovers and tries again.
+static arbiter_Instructions handle(Event event) {
+  const arbiter_Instructions nothing = {.focus.kind = arbiter_FocusChange_keep};
+  arbiter_InstructionsOrProblem answer = {.kind = arbiter_InstructionsOrProblem_ok, .ok = nothing};
+  arbiter_TryStatus status = report(event, ++now, &answer);
+  if (status == arbiter_OUT_OF_MEMORY) {
+    seat.heap.limit = 0;
+    CHECK(recover(&seat));
+    return handle(event);
+  }
+
+  CHECK(status == arbiter_RETURNED);
+  if (answer.kind != arbiter_InstructionsOrProblem_ok) return nothing;
+  record(event);
+  follow(answer.ok);
+  return answer.ok;
+}
+
+static void start(void) {
+  arbiter_free_heap(&seat.heap);
+  seat = (Seat){.windows = windows};
+  tokens = 0;
+  CHECK(arbiter_try_Arbiter_new(&seat.heap, seat.workspace, &seat.arbiter) == arbiter_RETURNED);
+}
+
+// Handles events in the toy compositor's words, with commas between, and returns the last answer.
+static arbiter_Instructions run(const char *events) {
+  snprintf(place, sizeof place, "\"%s\"", events);
+
+  char word[10];
+  Event event = {0};
+  CHECK(sscanf(events, " %9[a-z] %u %u %u", word, &event.first, &event.second, &event.token) >= 1);
+  while (strcmp(word, words[event.kind]) != 0) CHECK(++event.kind < KINDS);
+  if (event.kind == ACTIVATE) event.token = event.second;
+
+  arbiter_Instructions instructions = handle(event);
+  const char *comma = strchr(events, ',');
+  return comma ? run(comma + 1) : instructions;
+}
+
+static void recover_from(Fault fault) {
+  if (fault == BAD_CLOCK) {
+    CHECK(report((Event){.kind = TYPE}, UINT64_MAX, NULL) == arbiter_RETURNED);
+  } else {
+    // A client opens windows until the heap has to grow, and is gone before the recovery.
+    arbiter_InstructionsOrProblem answer;
+    arbiter_TryStatus status = arbiter_RETURNED;
+    seat.heap.limit = 1;
+    for (unsigned id = 1000; id < 2000 && status == arbiter_RETURNED; id++) {
+      status = report((Event){.kind = OPEN, .first = id}, now, &answer);
+    }
+    CHECK(status == arbiter_OUT_OF_MEMORY);
+    seat.heap.limit = 0;
+  }
+
+  CHECK(recover(&seat));
+}
+
+static bool stack_is(uint64_t bottom, uint64_t middle, uint64_t top) {
+  return seat.count == 3 && windows[0].id == bottom && windows[1].id == middle && windows[2].id == top;
+}
+
+// Launch 1 is the slow one, from before the recovery. Launch 2 has just opened window 2.
+static void launch_on_both_sides(Fault fault) {
+  start();
+  run("open 1 0, click 1, launch");
+  recover_from(fault);
+  run("click 1, type, launch, open 2 0 2");
+  CHECK(is(seat.keyboard, 2));
+}
+
+static void an_old_launch_is_over(Fault fault) {
+  launch_on_both_sides(fault);
+  CHECK(is(run("open 3 0 1").attention, 3));
+  CHECK(is(seat.keyboard, 2) && stack_is(1, 3, 2));
+
+  launch_on_both_sides(fault);
+  arbiter_Instructions answer = run("activate 1 1");
+  CHECK(is(answer.attention, 1) && !answer.restack && is(seat.keyboard, 2));
+  CHECK(is(run("type, dialog 4 2 1").attention, 4));
+  CHECK(is(seat.keyboard, 2) && stack_is(1, 2, 4));
+}
+
+int main(void) {
+  for (Fault fault = 0; fault < FAULTS; fault++) {
+    an_old_launch_is_over(fault);
+  }
+
+  arbiter_free_heap(&seat.heap);
+}
