@@ -267,10 +267,11 @@ spec fn is_sent_to_back(before: Arbiter, after: Arbiter, id: WindowId) -> Bool {
   }
 }
 
-// These five let proved.stet speak of the private state.
+// These six let proved.stet speak of the private state.
 internal spec fn Arbiter.is_kin(self, a: WindowId, b: WindowId) -> Bool { @desktop.is_kin(a, b) }
 internal spec fn Arbiter.has_had_keyboard(self, id: WindowId) -> Bool { @used.has(id) }
 internal spec fn Arbiter.awaited(self) -> Launch? { @actions.awaited }
+internal spec fn Arbiter.launch_count(self) -> Int { @actions.launch_count }
 
 // Tells whether a window has had the keyboard, or one of its dialogs has it, at any depth.
 internal spec fn Arbiter.is_accepted(self, id: WindowId) -> Bool {

@@ -131,6 +131,64 @@ spec fn family(seat: Arbiter, member: WindowId?) -> [WindowId] {
   seat.stack().filter(id => member is some(known) and seat.is_kin(id, known))
 }
 
+// A compositor that outlives its arbiters, through any number of recoveries.
+pub type Compositor {
+  seat: Arbiter,
+  last_launch: Launch?,
+  // Every launch that it has been given, and those of them from before its latest recovery.
+  launches: ProofOnly<List<Launch>>,
+  old_launches: ProofOnly<List<Launch>>,
+}
+  claim @seat.launch_count() == (@last_launch?.number else 0)
+  claim every launch in @launches { launch.number <= @seat.launch_count() }
+  claim every launch in @old_launches { @launches.has(launch) and @seat.awaited() != launch }
+
+pub fn Compositor.new(workspace: Workspace) -> Compositor {
+  Compositor {
+    seat: Arbiter.new(workspace),
+    last_launch: none,
+    launches: proof_only([]),
+    old_launches: proof_only([]),
+  }
+}
+
+// Replaces the arbiter without reading it, since it may be lost. The rest of a recovery is reports.
+pub fn Compositor.recover(edit self, workspace: Workspace) {
+  claim @old_launches == old @launches
+
+  @seat = Arbiter.new(workspace)
+  @old_launches = proof_only(@launches)
+}
+
+pub fn Compositor.take_in(edit self, report: Report) {
+  // A launch from before a recovery never gets the keyboard, or brings back a minimized window. At
+  // most, its modal dialog blocks the focused window, as any late one can.
+  claim if launch_named_by(report) is some(launch) and @old_launches.has(launch) {
+    (@seat.focus() == (old @seat).focus()
+        or (@seat.focus() is none
+          and report is :open_dialog(_, owner, true, _)
+          and (old @seat).focus() == owner))
+      and every id: WindowId {
+        if (old @seat).is_minimized(id) { @seat.is_minimized(id) }
+      }
+  }
+
+  if report is :launch(time) {
+    launch = @seat.launch(time)
+    @last_launch = launch
+    @launches = proof_only(@launches + [launch])
+  } else {
+    send(edit @seat, report) catch _ {}
+  }
+}
+
+spec fn launch_named_by(report: Report) -> Launch? {
+  match report {
+    :open_window(_, _, launch) | :open_dialog(_, _, _, launch) | :activate(_, launch) => launch
+    else => none
+  }
+}
+
 fn send(edit seat: Arbiter, report: Report) {
   claim if fails {
     seat.focus() == (old seat).focus() and every id: WindowId {
