@@ -19,6 +19,7 @@
 13. A compositor that follows the instructions agrees with the arbiter about which windows are minimized.
 14. Lowering a window never gives my keyboard to one that hasn't had it before.
 15. Lowering a window never reshuffles the unrelated ones, except to bring forward the family that gets the keyboard.
+16. A launch from before a recovery never takes my keyboard.
 
 ## Other rules
 - A window that names no launch and isn't a dialog never takes the keyboard as it opens, even on an empty desktop.

@@ -72,7 +72,7 @@ The compositor has to do its part:
 A key costs a few nanoseconds. Other events take time in proportion to the number of windows, which averaged about 0.5 ms or less with 5,000 of them.
 
 ## Recover
-Make a new arbiter and report the windows again. The `arbiter_try_` calls need out/arbiter_try.c.
+Make a new arbiter by `new_after`, which ends every earlier launch, and report the windows again. The `arbiter_try_` calls need out/arbiter_try.c.
 ```c
 #include "arbiter.h"
 
@@ -87,6 +87,7 @@ typedef struct {
   arbiter_Heap heap;  // Every call that makes or changes the arbiter uses this.
   arbiter_Arbiter arbiter;
   arbiter_U64OrNone keyboard;  // Where keys go.
+  arbiter_LaunchOrNone last_launch;  // What `launch` returned last, from any arbiter.
   uint32_t workspace;
   Window *windows;  // From the bottom up.
   size_t count;
@@ -96,7 +97,7 @@ typedef struct {
 void restack(Seat *seat);
 
 // Returns false if memory runs out. Then call it again, before any report.
-bool recover(Seat *seat) {
+bool recover(Seat *seat, uint64_t now) {
   arbiter_Heap *heap = &seat->heap;
   arbiter_Arbiter *arbiter = &seat->arbiter;
   const arbiter_LaunchOrNone no_launch = {0};
@@ -106,7 +107,8 @@ bool recover(Seat *seat) {
   *heap = (arbiter_Heap){.allocate = heap->allocate, .release = heap->release,
                          .context = heap->context, .limit = heap->limit};
 
-  arbiter_TryStatus status = arbiter_try_Arbiter_new(heap, seat->workspace, arbiter);
+  arbiter_TryStatus status =
+      arbiter_try_Arbiter_new_after(heap, seat->workspace, seat->last_launch, now, arbiter);
 
   for (size_t i = 0; i < seat->count && status == arbiter_RETURNED; i++) {
     Window w = seat->windows[i];
@@ -125,6 +127,7 @@ These hold for every sequence of reports to one arbiter. A window that's refused
 Who may take the keyboard:
 - **Focus.** At most one window has the keyboard. It's open, on the visible workspace, not minimized, and has no modal dialog.
 - **No stolen typing.** A new window, a new dialog or an activation that names a launch gets the keyboard exactly when it's on the visible workspace and that launch is the user's latest action. Any later action ends a launch for good.
+- **Launches from before a recovery.** However many recoveries there are, such a launch never gets the keyboard for a window, a dialog or an activation, and never restores a minimized window. That takes a compositor that gives `new_after` its last launch.
 - **Requests that name no launch.** Such a main window never gets the keyboard as it opens. Such a dialog or activation gets it exactly when the user is working in its family, unless the next rule stops it. So an application's own dialog can still interrupt typing in that application.
 - **Held back until picked.** Only a click, a workspace switch, Show Desktop or the latest launch gives the keyboard to a held-back window, and only that launch gives it to a dialog as it opens on one. A window doesn't count as held back while one of its own dialogs has the keyboard.
 - **Attention.** A new window that's held back asks for attention, and the keyboard stays put. But if it's a modal dialog of the focused window, nobody has the keyboard. An activation that doesn't get the keyboard changes nothing, and asks for attention for the window that would have got it, unless that has it already. Nothing else asks for attention.
@@ -157,7 +160,7 @@ What the compositor is told:
 
 The generated header lists the `every pub method` claims as not proved. `stet prove --list-claims -v` shows that they are, for each method.
 
-The proofs stop at the library's calls. They don't show that the compositor reports every action, gives a launch only to the application that it started, or follows the instructions. Nor do they cover a launch from an earlier arbiter, which a new one can mistake for its own latest.
+The proofs stop at the library's calls. They don't show that the compositor reports every action, gives a launch only to the application that it started, or follows the instructions.
 
 ## What's only tested
 The C interface, its callers and the example above, which test/hosts.sh builds and runs.

@@ -298,6 +298,17 @@ export fn Arbiter.new(workspace: Workspace) -> Arbiter {
   Arbiter { desktop: Desktop.new(), actions: Actions.new(), workspace }
 }
 
+// Starts as `new` does, in place of an arbiter that's lost or was given a bad time. `last_launch`
+// is what `launch` returned last, if anything. That and every earlier launch is over for good, and
+// so is one that's reported with a time before `now`. README.md has the other steps of a recovery.
+export fn Arbiter.new_after(workspace: Workspace, last_launch: Launch?, now: Time) -> Arbiter {
+  claim identical(result, Arbiter { ..Arbiter.new(workspace), actions: result.actions })
+  claim result.actions.awaited is none and result.actions.latest_time == now
+  claim result.actions.launch_count == (last_launch?.number else 0)
+
+  Arbiter { desktop: Desktop.new(), actions: Actions.new_after(last_launch, now), workspace }
+}
+
 // Returns the window that has the keyboard.
 export fn Arbiter.focus(self) -> WindowId? { @focused }
 

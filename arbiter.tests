@@ -130,6 +130,23 @@ test "after one time far in the future, a launch only gets attention, but a clic
   expect arbiter.click(slow_app, 21) == raised(slow_app)
 }
 
+test "after a recovery, a new launch gets the keyboard, and an old one doesn't" {
+  var lost = Arbiter.new(0)
+  first = lost.launch(20)
+  last = lost.launch(Time.max_value())
+
+  var arbiter = Arbiter.new_after(0, last, 30)
+  launch = arbiter.launch(40)
+  expect arbiter.open_window(browser, 0, launch) == raised(browser)
+  expect arbiter.open_window(slow_app, 0, each(first, last)) == held_back(slow_app)
+}
+
+test "a launch from before a recovery is over, even if it's only reported afterward" {
+  var arbiter = Arbiter.new_after(0, none, 30)
+  launch = arbiter.launch(each(0, 29))
+  expect arbiter.open_window(slow_app, 0, launch) == held_back(slow_app)
+}
+
 test "a dialog may follow from an action in its sibling" {
   var arbiter = working()
   _ = arbiter.open_dialog(dialog, browser, false, none)

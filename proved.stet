@@ -153,10 +153,10 @@ pub fn Compositor.new(workspace: Workspace) -> Compositor {
 }
 
 // Replaces the arbiter without reading it, since it may be lost. The rest of a recovery is reports.
-pub fn Compositor.recover(edit self, workspace: Workspace) {
+pub fn Compositor.recover(edit self, workspace: Workspace, now: Time) {
   claim @old_launches == old @launches
 
-  @seat = Arbiter.new(workspace)
+  @seat = Arbiter.new_after(workspace, @last_launch, now)
   @old_launches = proof_only(@launches)
 }
 

@@ -22,6 +22,11 @@ pub spec fn Actions.is_over(self, launch: Launch) -> Bool {
 
 pub fn Actions.new() -> Actions { Actions {} }
 
+// Starts as if the user had acted at `time`, after every launch up to `last_launch`.
+pub fn Actions.new_after(last_launch: Launch?, time: Time) -> Actions {
+  Actions { latest_time: time, launch_count: last_launch?.number else 0 }
+}
+
 // Records an action that isn't a launch. It ends the awaited launch whatever its time says, since
 // wrongly refusing a window costs a click, and wrongly focusing one can cost a password.
 pub fn Actions.act(edit self, time: Time) {

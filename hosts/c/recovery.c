@@ -110,7 +110,7 @@ static arbiter_TryStatus launch(uint64_t time) {
   arbiter_LaunchOrNone made = {.is_some = true};
   arbiter_TryStatus status = arbiter_try_Arbiter_launch(&seat.heap, &seat.arbiter, time, &made.value);
   CHECK(tokens < MAX_LAUNCHES);
-  if (status == arbiter_RETURNED) launches[++tokens] = made;
+  if (status == arbiter_RETURNED) launches[++tokens] = seat.last_launch = made;
   return status;
 }
 
@@ -145,7 +145,7 @@ static arbiter_Instructions handle(Event event) {
   arbiter_TryStatus status = report(event, ++now, &answer);
   if (status == arbiter_OUT_OF_MEMORY) {
     seat.heap.limit = 0;
-    CHECK(recover(&seat));
+    CHECK(recover(&seat, ++now));
     return handle(event);
   }
 
@@ -193,7 +193,7 @@ static void recover_from(Fault fault) {
     seat.heap.limit = 0;
   }
 
-  CHECK(recover(&seat));
+  CHECK(recover(&seat, ++now));
 }
 
 static bool stack_is(uint64_t bottom, uint64_t middle, uint64_t top) {
