@@ -221,9 +221,43 @@ static void an_old_launch_is_over(Fault fault) {
   CHECK(is(seat.keyboard, 2) && stack_is(1, 2, 4));
 }
 
+static arbiter_U64OrNone keyboard_after(Fault fault, const char *event) {
+  start();
+  run("launch, open 1 0 1");
+  recover_from(fault);
+  run("type");
+  CHECK(!seat.keyboard.is_some);
+  run(event);
+  run("type");
+  return seat.keyboard;
+}
+
+static void nobody_has_the_keyboard(Fault fault) {
+  CHECK(!keyboard_after(fault, "minimize 1").is_some);
+  CHECK(!keyboard_after(fault, "switch 1").is_some);
+  CHECK(!keyboard_after(fault, "desktop").is_some);
+  CHECK(!keyboard_after(fault, "modal 2 1").is_some);
+  CHECK(!keyboard_after(fault, "open 2 0").is_some);
+  CHECK(is(keyboard_after(fault, "click 1"), 1));
+}
+
+static void windows_stay_as_they_were(Fault fault) {
+  start();
+  run("launch, open 1 0 1, open 2 1, modal 3 2, minimize 1");
+  recover_from(fault);
+  run("switch 0, type");
+  CHECK(!seat.keyboard.is_some && find(1)->is_minimized && arbiter_Arbiter_is_minimized(&seat.arbiter, 1));
+  run("switch 1");
+  CHECK(is(seat.keyboard, 3));
+  run("click 2");
+  CHECK(is(seat.keyboard, 3));
+}
+
 int main(void) {
   for (Fault fault = 0; fault < FAULTS; fault++) {
     an_old_launch_is_over(fault);
+    nobody_has_the_keyboard(fault);
+    windows_stay_as_they_were(fault);
   }
 
   arbiter_free_heap(&seat.heap);
