@@ -6,7 +6,7 @@
 
 #include "readme_recovery.h"
 
-enum { MAX_WINDOWS = 12, MAX_LAUNCHES = 1000 };
+enum { MAX_WINDOWS = 40, MAX_LAUNCHES = 1000, SESSIONS = 1000, STEPS = 400 };
 
 #define CHECK(condition)                                                     \
   do {                                                                       \
@@ -40,8 +40,9 @@ typedef enum { BAD_CLOCK, NO_MEMORY, FAULTS } Fault;
 static Seat seat;
 static Window windows[MAX_WINDOWS];
 static arbiter_LaunchOrNone launches[1 + MAX_LAUNCHES];  // By token.
-static unsigned tokens;
+static unsigned tokens, old_tokens;  // The old ones are from before the latest recovery.
 static uint64_t now;
+static int failed_reports[KINDS], failed_recoveries;
 static char place[100];  // For a failure's message.
 
 static Window *find(uint64_t id) {
@@ -138,14 +139,70 @@ static arbiter_TryStatus report(Event event, uint64_t time, arbiter_Instructions
 #undef CALL
 }
 
+// Tells whether `window` is `id`, or one of its dialogs at any depth.
+static bool is_under(const Window *window, uint64_t id, bool only_modal) {
+  while (window->id != id && window->owner.is_some && (window->is_modal || !only_modal)) {
+    window = find(window->owner.value);
+  }
+  return window->id == id;
+}
+
+static void check_agreement(void) {
+  arbiter_U64OrNone focus = arbiter_Arbiter_focus(&seat.arbiter);
+  CHECK(focus.is_some ? is(seat.keyboard, focus.value) : !seat.keyboard.is_some);
+
+  arbiter_U64Slice stack = arbiter_Arbiter_stack(&seat.arbiter);
+  CHECK(stack.size == seat.count);
+  for (size_t i = 0; i < seat.count; i++) {
+    CHECK(stack.data[i] == windows[i].id);
+    CHECK(arbiter_Arbiter_is_minimized(&seat.arbiter, windows[i].id) == windows[i].is_minimized);
+    CHECK(arbiter_Arbiter_workspace_of(&seat.arbiter, windows[i].id).value == windows[i].workspace);
+  }
+}
+
+// By the compositor's records alone, keys never go to a window that's hidden, covered or blocked.
+static void check_typing_is_seen(void) {
+  if (!seat.keyboard.is_some) return;
+
+  const Window *focused = find(seat.keyboard.value);
+  CHECK(focused->workspace == seat.workspace && !focused->is_minimized);
+  for (const Window *above = focused + 1; above < windows + seat.count; above++) {
+    CHECK(is_under(above, focused->id, false) && !is_under(above, focused->id, true));
+  }
+}
+
+static bool have_one_owner(const Window *a, const Window *b) {
+  return a->owner.is_some ? is(b->owner, a->owner.value) : !b->owner.is_some;
+}
+
+static void recover_and_check(void) {
+  Window before[MAX_WINDOWS];
+  memcpy(before, windows, sizeof before);
+  while (!recover(&seat, ++now)) {
+    CHECK(!seat.keyboard.is_some);
+    failed_recoveries++;
+  }
+
+  old_tokens = tokens;
+  check_agreement();
+  CHECK(!seat.keyboard.is_some);
+  for (const Window *was = before; was < before + seat.count; was++) {
+    const Window *window = find(was->id);
+    CHECK(window->workspace == was->workspace && window->is_minimized == was->is_minimized);
+    for (const Window *lower = before; lower < was; lower++) {
+      if (have_one_owner(lower, was)) CHECK(find(lower->id) < window);
+    }
+  }
+}
+
 // Reports an event, and follows the instructions. If memory runs out, it recovers and tries again.
 static arbiter_Instructions handle(Event event) {
   const arbiter_Instructions nothing = {.focus.kind = arbiter_FocusChange_keep};
   arbiter_InstructionsOrProblem answer = {.kind = arbiter_InstructionsOrProblem_ok, .ok = nothing};
   arbiter_TryStatus status = report(event, ++now, &answer);
   if (status == arbiter_OUT_OF_MEMORY) {
-    seat.heap.limit = 0;
-    CHECK(recover(&seat, ++now));
+    failed_reports[event.kind]++;
+    recover_and_check();
     return handle(event);
   }
 
@@ -156,10 +213,10 @@ static arbiter_Instructions handle(Event event) {
   return answer.ok;
 }
 
-static void start(void) {
+static void start(arbiter_Heap heap) {
   arbiter_free_heap(&seat.heap);
-  seat = (Seat){.windows = windows};
-  tokens = 0;
+  seat = (Seat){.heap = heap, .windows = windows};
+  tokens = old_tokens = 0;
   CHECK(arbiter_try_Arbiter_new(&seat.heap, seat.workspace, &seat.arbiter) == arbiter_RETURNED);
 }
 
@@ -202,7 +259,7 @@ static bool stack_is(uint64_t bottom, uint64_t middle, uint64_t top) {
 
 // Launch 1 is the slow one, from before the recovery. Launch 2 has just opened window 2.
 static void launch_on_both_sides(Fault fault) {
-  start();
+  start((arbiter_Heap){0});
   run("open 1 0, click 1, launch");
   recover_from(fault);
   run("click 1, type, launch, open 2 0 2");
@@ -222,7 +279,7 @@ static void an_old_launch_is_over(Fault fault) {
 }
 
 static arbiter_U64OrNone keyboard_after(Fault fault, const char *event) {
-  start();
+  start((arbiter_Heap){0});
   run("launch, open 1 0 1");
   recover_from(fault);
   run("type");
@@ -242,7 +299,7 @@ static void nobody_has_the_keyboard(Fault fault) {
 }
 
 static void windows_stay_as_they_were(Fault fault) {
-  start();
+  start((arbiter_Heap){0});
   run("launch, open 1 0 1, open 2 1, modal 3 2, minimize 1");
   recover_from(fault);
   run("switch 0, type");
@@ -253,7 +310,78 @@ static void windows_stay_as_they_were(Fault fault) {
   CHECK(is(seat.keyboard, 3));
 }
 
+static unsigned below(size_t limit) { return (unsigned)((size_t)random() % limit); }
+
+static Event random_event(size_t ids) {
+  // Extra openings keep closes from emptying the desktop.
+  Event event = {.kind = below(4) == 0 ? OPEN + below(3) : below(KINDS)};
+  unsigned workspace = below(4) == 0;
+  event.first = event.kind == SWITCH ? workspace : below(ids);
+  event.second = event.kind == DIALOG || event.kind == MODAL ? below(ids) : workspace;
+  if (OPEN <= event.kind && event.kind <= ACTIVATE && below(4) > 0) {
+    event.token = below(2) ? tokens : below(tokens + 1);
+  }
+  return event;
+}
+
+// A click shows whether the arbiter still knows which dialogs a window is waiting for.
+static void check_click(uint64_t id) {
+  for (size_t i = seat.count; i-- > 0;) {
+    if (windows[i].workspace != seat.workspace || !is_under(&windows[i], id, true)) continue;
+    CHECK(is(seat.keyboard, windows[i].id));
+    return;
+  }
+}
+
+static void *allocate_or_fail(void *blocks, size_t size) {
+  if (below(20) == 0) return NULL;
+  ++*(int *)blocks;
+  return malloc(size);
+}
+
+static void release(void *blocks, void *block) {
+  --*(int *)blocks;
+  free(block);
+}
+
+// The clock may go wrong at any step, and memory may run out in any call, even one of a recovery.
+static void run_random_session(unsigned seed) {
+  int blocks = 0;
+  srandom(seed);
+  start((arbiter_Heap){.allocate = allocate_or_fail, .release = release, .context = &blocks});
+
+  size_t ids = 1 + below(MAX_WINDOWS);
+  for (int step = 0; step < STEPS; step++) {
+    snprintf(place, sizeof place, "step %d of session %u", step, seed);
+    if (below(50) == 0) {
+      report((Event){.kind = TYPE}, UINT64_MAX, NULL);
+      recover_and_check();
+      // That key may have caused a launch, which is only reported now.
+      if (below(2) && launch(0) == arbiter_RETURNED) old_tokens = tokens;
+    }
+
+    Event event = random_event(ids);
+    arbiter_FocusChange focus = handle(event).focus;
+    if (0 < event.token && event.token <= old_tokens) CHECK(focus.kind != arbiter_FocusChange_give);
+    if (event.kind == CLICK) check_click(event.first);
+    check_agreement();
+    check_typing_is_seen();
+  }
+
+  arbiter_free_heap(&seat.heap);
+  CHECK(blocks == 0);
+}
+
+static void run_random_sessions(void) {
+  for (unsigned seed = 1; seed <= SESSIONS; seed++) run_random_session(seed);
+
+  // The sessions have to reach the failures that they're for.
+  for (Kind kind = OPEN; kind < KINDS; kind++) CHECK(failed_reports[kind] > 0);
+  CHECK(failed_recoveries > 0);
+}
+
 int main(void) {
+  run_random_sessions();
   for (Fault fault = 0; fault < FAULTS; fault++) {
     an_old_launch_is_over(fault);
     nobody_has_the_keyboard(fault);
