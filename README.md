@@ -63,16 +63,33 @@ Those from `click` on return instructions, which own no memory:
 
 The compositor has to do its part:
 - Take times from one monotonic clock that doesn't wrap, and never from a client. Report presses and not releases, and report the click or the key before the launch that it causes, with the same time. Use a fine clock, since a key in that same tick counts as the cause if it's reported before the launch.
-- Keep that clock sound, because the arbiter never forgets the greatest time that it's been given. After one time far in the future, every launch with an earlier time is over from the start, so its windows, dialogs and activations only ask for attention. Keys, clicks, switches and Show Desktop still work, since they count in the order that they're reported. To recover, make a new arbiter and report the windows again.
+- Keep that clock sound, because the arbiter never forgets the greatest time that it's been given. After one time far in the future, every launch with an earlier time is over from the start, so its windows, dialogs and activations only ask for attention. Keys, clicks, switches and Show Desktop still work, since they count in the order that they're reported. To get launches working again, [recover](#recover).
 - If the user minimized a window, report that click or key before `minimize`, which isn't an action by itself. Otherwise a launch that's still the latest could bring the window straight back.
 - `lower` isn't an action either. Report the middle click or Alt-Escape first by `act_outside`, since `click` would raise the window and give it the keyboard.
 - A launch is a guessable number. Give clients a random token that you map to it, and make one for a client only if that client received the input. Likewise, check that a client may name a dialog's owner.
-- Use an arbiter on one thread at a time. Running out of memory aborts the process, unless you use the header's `arbiter_TRY`. Even then the arbiter is lost, so make a new one and report the windows again.
+- Use an arbiter on one thread at a time. Running out of memory aborts the process, unless you use the header's `arbiter_TRY`. Even then the arbiter is lost, so [recover](#recover).
 
 A key costs a few nanoseconds. Other events take time in proportion to the number of windows, which averaged about 0.5 ms or less with 5,000 of them.
 
 ## Recover
-Make a new arbiter by `new_after`, which ends every earlier launch, and report the windows again. The `arbiter_try_` calls need out/arbiter_try.c.
+After a bad time or running out of memory, replace the arbiter. A lost one can't be asked anything, so keep these yourself, and update them only once a report has returned:
+- The last launch that `launch` returned, from any arbiter, and the visible workspace.
+- The stack, with each window's workspace, owner and modality, and whether it's minimized. A move takes a whole family. When a window closes, its dialogs pass to its owner, and stay modal only if it was modal too. If it had no owner, they become main windows.
+
+Then take these steps, with no other report between them. If memory runs out in one, start again.
+1. Take the keyboard from whichever window has it. No instruction will tell you to.
+2. Free the old arbiter's heap, and start a fresh one. If you use no heap, call `arbiter_drop_Arbiter` instead, but never on an arbiter that's lost.
+3. Make an arbiter by `new_after(workspace, last_launch, now)`, with the time from a sound clock. Don't use `new`, which would give out the old launches' numbers again.
+4. Report each window from the bottom up, by `open_window` or `open_dialog`, with no launch. Ignore the instructions, and keep your attention marks as they were.
+5. Report `minimize` for each main window that was minimized, and ignore those instructions too.
+6. Read `stack()`, and restack to match.
+
+Afterward:
+- Leave your tokens mapped to their old launches, which are over for good, and go on reporting those. Don't report none in their place, since a dialog or an activation that names no launch can take the keyboard in the family where the user is working.
+- If you've yet to report a launch for a click or a key from before the recovery, give it the time 0, so that it's over too. `now` has to be later than that.
+- If a report ran out of memory, make it again, and follow its instructions. Never repeat a bad time.
+
+Here are the steps in C. The `arbiter_try_` calls are `arbiter_TRY` as functions, and need out/arbiter_try.c.
 ```c
 #include "arbiter.h"
 
@@ -103,6 +120,8 @@ bool recover(Seat *seat, uint64_t now) {
   const arbiter_LaunchOrNone no_launch = {0};
   arbiter_InstructionsOrProblem ignored;
 
+  seat->keyboard.is_some = false;
+
   arbiter_free_heap(heap);
   *heap = (arbiter_Heap){.allocate = heap->allocate, .release = heap->release,
                          .context = heap->context, .limit = heap->limit};
@@ -117,9 +136,22 @@ bool recover(Seat *seat, uint64_t now) {
         : arbiter_try_Arbiter_open_window(heap, arbiter, w.id, w.workspace, no_launch, &ignored);
   }
 
+  for (size_t i = 0; i < seat->count && status == arbiter_RETURNED; i++) {
+    Window w = seat->windows[i];
+    if (w.is_minimized && !w.owner.is_some) status = arbiter_try_Arbiter_minimize(heap, arbiter, w.id, &ignored);
+  }
+
+  if (status == arbiter_RETURNED) restack(seat);
   return status == arbiter_RETURNED;
 }
 ```
+
+Windows keep their owners and workspaces, and stay minimized if they were. These are lost:
+- **The keyboard.** Nobody has it until a click, a switch, Show Desktop or a new launch gives it out.
+- **Every launch,** even the one that the user was waiting for. Its windows only ask for attention.
+- **Which windows have had the keyboard, and their turns.** Each counts as held back until it gets the keyboard again. So it doesn't inherit, Alt-Escape passes over it, and a switch picks the top window until one there has been used.
+- **What Show Desktop hid.** Those windows stay minimized, and it won't restore them.
+- **Some of the stack's order.** Main windows keep their order, and so do each owner's dialogs. But each window's dialogs are gathered just above it, so they can change places with a window that stood among them.
 
 ## What's proved
 These hold for every sequence of reports to one arbiter. A window that's refused the keyboard as it opens is *held back* until it first gets it. The user is *working in* a family if their latest action was in it or brought the keyboard there, and the keyboard hasn't left it since. Windows' *turns* are the order in which they last had the keyboard.
@@ -163,7 +195,9 @@ The generated header lists the `every pub method` claims as not proved. `stet pr
 The proofs stop at the library's calls. They don't show that the compositor reports every action, gives a launch only to the application that it started, or follows the instructions.
 
 ## What's only tested
-The C interface, its callers and the example above, which test/hosts.sh builds and runs.
+The C interface, its callers and the code above, which test/hosts.sh builds and runs.
+
+That a recovery keeps the windows as they were, and leaves the compositor in step with the arbiter. hosts/c/recovery.c runs this page's `recover` in random sessions, where the clock goes wrong and memory runs out, even during a recovery.
 
 Examples and random sessions against a plain model (tests/model.tests) check the proved rules too. The sessions have up to 24 windows, with any ids and workspace numbers. Minimizing and moving away are proved to follow the same rule of inheriting, but only the model compares the two directly. Each step of Alt-Escape is proved, but that repeating it goes round all the applications in use is only tested. The round stops, and nobody has the keyboard, at an application that's waiting for a held-back dialog.
 

@@ -310,6 +310,14 @@ static void windows_stay_as_they_were(Fault fault) {
   CHECK(is(seat.keyboard, 3));
 }
 
+static void dialogs_are_gathered(Fault fault) {
+  start((arbiter_Heap){0});
+  run("open 1 0, dialog 2 1, dialog 3 1, dialog 4 2, click 4, close 1");
+  CHECK(stack_is(2, 3, 4));
+  recover_from(fault);
+  CHECK(stack_is(2, 4, 3));
+}
+
 static unsigned below(size_t limit) { return (unsigned)((size_t)random() % limit); }
 
 static Event random_event(size_t ids) {
@@ -382,10 +390,12 @@ static void run_random_sessions(void) {
 
 int main(void) {
   run_random_sessions();
+
   for (Fault fault = 0; fault < FAULTS; fault++) {
     an_old_launch_is_over(fault);
     nobody_has_the_keyboard(fault);
     windows_stay_as_they_were(fault);
+    dialogs_are_gathered(fault);
   }
 
   arbiter_free_heap(&seat.heap);
