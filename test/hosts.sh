@@ -68,6 +68,28 @@ for size in $(seq 0 "$(wc -c < "$out/session")"); do
   head -n "$whole_lines" "$out/session" | "$out/compositor" | diff - "$out/printed"
 done
 
+# Prints the compositor's answers, without the lines that it echoed.
+answers() { sed -n '/^  /p' "$@"; }
+
+# Checks that a session stops at a line, having carried out just the lines before it.
+stops_at() {
+  ends_with 2 "line $1 isn't an event" < "$out/session" > "$out/printed"
+  head -n "$(($1 - 1))" "$out/session" | "$out/compositor" | answers > "$out/expected"
+  answers "$out/printed" | diff "$out/expected" -
+}
+
+# A stray carriage return or a zero byte spoils its whole line.
+printf 'open 1 0\nopen 12 0\nclose 1\0\0' > "$out/session"; stops_at 3
+printf 'launch\n\0\ntype\n' > "$out/session"; stops_at 2
+printf 'launch\ropen 1 0 1\rtype\r' > "$out/session"; stops_at 1
+printf '# note\rlaunch\n' > "$out/session"; stops_at 1
+printf '\rlaunch\n' > "$out/session"; stops_at 1
+
+# One carriage return at the end of a line is ignored.
+printf 'launch\r\n\r\nopen 1 0 1\r\ntype\r' | "$out/compositor" > "$out/printed"
+printf '%s\n' 'launch' '  launch: 1' '' 'open 1 0 1' '  restack: 1' '  focus: 1' \
+  'type' '  the key goes to 1' | diff - "$out/printed"
+
 # The plain end of the input isn't a failure.
 "$out/compositor" < /dev/null > "$out/printed" 2>&1
 test ! -s "$out/printed"
