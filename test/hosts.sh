@@ -90,6 +90,32 @@ printf 'launch\r\n\r\nopen 1 0 1\r\ntype\r' | "$out/compositor" > "$out/printed"
 printf '%s\n' 'launch' '  launch: 1' '' 'open 1 0 1' '  restack: 1' '  focus: 1' \
   'type' '  the key goes to 1' | diff - "$out/printed"
 
+# A line is carried out whole or not at all. Put a byte that's in no event anywhere in an event, and
+# none of it is carried out. A comment is spoiled only by a carriage return or a zero byte.
+damage() {
+  for at in $(seq 0 "${#1}"); do
+    before=$(printf %s "$1" | head -c "$at")
+    for ending in '' '\r' '\ntype\n' '\r\ntype\n'; do
+      printf "open 1 0\nopen 12 0\n%s\\$2%s$ending" "$before" "${1#"$before"}" > "$out/session"
+      case "$2 $at $ending" in
+        "015 ${#1} " | "015 ${#1} \n"*)  # That's the carriage return that may end a line.
+          "$out/compositor" < "$out/session" > "$out/printed"
+          printf "open 1 0\nopen 12 0\n%s${ending:-\n}" "$1" | "$out/compositor" | diff - "$out/printed" ;;
+        *) stops_at 3 ;;
+      esac
+    done
+  done
+}
+
+for byte in $(printf '%03o ' $(seq 0 8) $(seq 11 31) 127 128 133 160 255); do
+  damage 'close 12' "$byte"
+done
+
+for line in '' '# note' 'launch' 'modal 2 12 1'; do
+  damage "$line" 000
+  damage "$line" 015
+done
+
 # The plain end of the input isn't a failure.
 "$out/compositor" < /dev/null > "$out/printed" 2>&1
 test ! -s "$out/printed"
