@@ -21,6 +21,7 @@
 15. Lowering a window never reshuffles the unrelated ones, except to bring forward the family that gets the keyboard.
 16. A launch from before a recovery never takes my keyboard.
 17. A compositor that follows README.md agrees with the arbiter about the keyboard, the stack and what's minimized, across a recovery too.
+18. The toy compositor carries out a whole line or none of it.
 
 ## Other rules
 - A window that names no launch and isn't a dialog never takes the keyboard as it opens, even on an empty desktop.

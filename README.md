@@ -6,7 +6,7 @@ A library for C compositors that decides which window gets the keyboard and how 
     cc -O2 -iquote out hosts/c/compositor.c out/libarbiter.a -pthread -o out/compositor
     grep -v '^ ' hosts/c/session.txt | out/compositor
 
-That's a toy compositor, which reads one event from each line. Run it with no pipe to type your own. It exits with 0 at the end of its input, and with 2 at a line that isn't an event. If a read or a write fails, it says so in one line on standard error, and exits with 1.
+That's a toy compositor, which reads one event from each line. Run it with no pipe to type your own. It exits with 0 at the end of its input, and with 2 at a line that isn't an event. A line ends at a line feed or the end of the input, and one carriage return just before that is ignored. With any other carriage return, or any zero byte, it isn't an event, even as a comment, and none of it is carried out. If a read or a write fails, it says so in one line on standard error, and exits with 1.
 
 ## Call it
 Save this as out/example.c, and compile it in the same way.

@@ -6,6 +6,8 @@
 //   outside                   modal ID OWNER [LAUNCH]       activate ID [LAUNCH]
 //   desktop                   minimize ID                   lower ID
 //
+// A line may end with one carriage return. With any other, or with a zero byte, it isn't an event.
+//
 // It exits with 0 at the end of the input, 1 if a read or a write fails, and otherwise 2 at a line
 // that isn't an event.
 #define _POSIX_C_SOURCE 200809L
@@ -138,6 +140,14 @@ static bool handle(Compositor *self, const Event *event, uint64_t time) {
   return true;
 }
 
+// Cuts off a line's ending. Returns false if a stray carriage return or a zero byte cuts off more.
+static bool trim_ending(char *line, size_t size) {
+  if (size > 0 && line[size - 1] == '\n') size--;
+  if (size > 0 && line[size - 1] == '\r') size--;
+  line[strcspn(line, "\r\n")] = '\0';
+  return strlen(line) == size;
+}
+
 int main(void) {
   // These would end the program without a word, in place of a failed write.
   signal(SIGPIPE, SIG_IGN);
@@ -148,14 +158,15 @@ int main(void) {
 
   char *line = NULL;
   size_t capacity = 0;
+  ssize_t size;
   uint64_t time = 0;
   bool is_understood = true;
-  while (is_understood && !ferror(stdout) && getline(&line, &capacity, stdin) >= 0) {
+  while (is_understood && !ferror(stdout) && (size = getline(&line, &capacity, stdin)) >= 0) {
     if (ferror(stdin)) break;  // This is only a part of a line.
 
     time++;
-    line[strcspn(line, "\r\n")] = '\0';
-    if (puts(line) == EOF) break;
+    is_understood = trim_ending(line, (size_t)size);
+    if (puts(line) == EOF || !is_understood) break;
     if (line[0] == '\0' || line[0] == '#') continue;
 
     Event event;
