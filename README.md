@@ -67,6 +67,7 @@ The compositor has to do its part:
 - If the user minimized a window, report that click or key before `minimize`, which isn't an action by itself. Otherwise a launch that's still the latest could bring the window straight back.
 - `lower` isn't an action either. Report the middle click or Alt-Escape first by `act_outside`, since `click` would raise the window and give it the keyboard.
 - A launch is a guessable number. Give clients a random token that you map to it, and make one for a client only if that client received the input. Likewise, check that a client may name a dialog's owner.
+- Make a launch for the key that submits a password, such as Enter, and give it to the application that received that key. Report the key first, with the same time. Typing has ended the prompt's own launch, so if it closes and opens again, it has to name this one. Otherwise it opens behind the previous application, which gets the second try. Keys typed before the retry opens still go to the previous application. The first of them also ends the launch, so the retry then only asks for attention.
 - Use an arbiter on one thread at a time. Running out of memory aborts the process, unless you use the header's `arbiter_TRY`. Even then the arbiter is lost, so [recover](#recover).
 
 A key costs a few nanoseconds. Other events take time in proportion to the number of windows, which averaged about 0.5 ms or less with 5,000 of them.
