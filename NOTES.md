@@ -38,7 +38,8 @@
 - The arbiter never switches workspaces. A window on another workspace can only ask for attention, even in a launched activation. A click on it is refused, so a task bar reports the switch first.
 - A workspace switch focuses the visible window there that had the keyboard last, or else the top visible one. So it may focus a late arrival, if that blocks the window last used there, or if no visible window there has had the keyboard.
 - When the focused window closes, the keyboard goes to its owner. If it has none, or if the focused window is moved away or minimized, it goes to the visible window that had it last. If the window that would get it has never had it, nobody does, unless it's the owner of a dialog that the user was working in.
-- While nobody has the keyboard, it's offered again to the visible window that had it last, but only when a window of that family closes, moves or is minimized. If that window itself goes, the next in turn gets the offer.
+- While nobody has the keyboard, it's offered again to the visible window that had it last, when a window of that family closes or is minimized. If that window itself goes, the next in turn gets the offer.
+- A move offers a free keyboard only if the visible window that had it last is in the moved family, just before or just after the move. The offer goes to whichever window that is afterward.
 - A close or a switch returns to the dialog that had the keyboard last, even past a late one, which keeps its attention mark.
 - A closed window's dialogs pass to its owner, and block that only if both were modal. A closed main window's dialogs become main windows.
 - A dialog's owner and modality are fixed when it opens.

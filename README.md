@@ -170,7 +170,8 @@ Who may take the keyboard:
 Where the keyboard goes next:
 - **Inheriting.** When the focused window closes, the keyboard is offered to its owner. If it has no owner, or if it's moved away or minimized, the keyboard is offered to the visible window that had it last. A blocked window passes the offer to the dialog that it's waiting for.
 - **No stealing afterward.** A window inherits exactly when it's offered the keyboard and has had it before. Otherwise nobody has it. The one exception is that a closing dialog's owner needn't have had it, if the user was working in that family.
-- **While nobody has the keyboard,** it's offered again to the visible window that had it last, when a window of that family closes, moves or is minimized. If that window itself goes, the next in turn gets the offer. Closing or minimizing another family's window leaves the keyboard with nobody. So does moving one, but that's only tested: the proof would also let it go to a window of the moved family that has had it before.
+- **While nobody has the keyboard,** it's offered again to the visible window that had it last, when a window of that family closes or is minimized. If that window itself goes, the next in turn gets the offer. Closing or minimizing another family's window leaves the keyboard with nobody.
+- **A move offers a free keyboard** only if the visible window that had it last is in the moved family, just before or just after the move. The offer goes to whichever window that is afterward. So a window that has had the keyboard can take it as it moves into view on an empty workspace.
 - **Switching.** A workspace switch gives the keyboard to the visible window there that had it last, or else to the top visible one, or to the dialog that this is waiting for. No open window's turn is ever forgotten.
 
 Minimizing and lowering:

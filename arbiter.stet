@@ -715,11 +715,15 @@ export fn Arbiter.move_to_workspace(edit self, id: WindowId, workspace: Workspac
     (old self).is_kin_to_latest(id) or (@focused is some(heir) and @is_kin(id, heir))
   }
 
+  // A free keyboard is offered only if the visible window that had it last is in the moved family,
+  // just before or just after the move. The offer goes to whichever window that is afterward.
   claim if not (old @focused is some(focused) and @is_visible(focused))
       and ((old self).is_kin_to_latest(id)
         or (@last_visible(old @used) is some(latest) and @is_kin(id, latest))) {
     @focused
       == heir_of((old @desktop).after_moving(id, workspace), old @used, @last_visible(old @used))
+  } else {
+    @focused == old @focused
   }
 
   if not @is_open(id) { fail :unknown_window }
