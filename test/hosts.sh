@@ -133,5 +133,5 @@ code_under 'Recover' > "$out/readme_recovery.h"
 compile hosts/c/recovery.c "$out/arbiter_try.c" -o "$out/recovery"
 "$out/recovery"
 
-compile hosts/c/stress.c -o "$out/stress"
+compile hosts/c/stress.c "$out/arbiter_try.c" -o "$out/stress"
 "$out/stress"

@@ -5,6 +5,7 @@
 #include <time.h>
 
 #include "arbiter.h"
+#include "readme_recovery.h"  // test/hosts.sh cuts this out of README.md.
 
 enum { WINDOWS = 5000, KEYS = 1000000 };
 
@@ -191,6 +192,34 @@ static void far_workspace(void) {
   CHECK(!arbiter_Arbiter_focus(&arbiter).is_some && !arbiter_Arbiter_workspace_of(&arbiter, id(late)).is_some);
 }
 
+// The recovery below has no dialogs to gather.
+void restack(Seat *seat) {
+  arbiter_U64Slice stack = arbiter_Arbiter_stack(&seat->arbiter);
+  CHECK(stack.size == seat->count);
+  for (size_t i = 0; i < stack.size; i++) CHECK(stack.data[i] == seat->windows[i].id);
+}
+
+// The lower half of the windows are minimized, and the rest are one nest of modal dialogs.
+static void recover_many_windows(void) {
+  static Window windows[WINDOWS];
+  const int main_window = WINDOWS / 2;
+  for (int i = 0; i < WINDOWS; i++) {
+    bool is_dialog = i > main_window;
+    windows[i] = (Window){id(i), {is_dialog, id(i - 1)}, .is_modal = is_dialog, .is_minimized = i < main_window};
+  }
+
+  Seat seat = {.windows = windows, .count = WINDOWS};
+  began = clock();
+  CHECK(recover(&seat, ++now));
+  report("recover a window", WINDOWS);
+
+  for (int i = 0; i < WINDOWS; i++) CHECK(arbiter_Arbiter_is_minimized(&seat.arbiter, id(i)) == (i < main_window));
+  arbiter_InstructionsOrProblem answer;
+  CHECK(arbiter_try_Arbiter_click(&seat.heap, &seat.arbiter, id(main_window), ++now, &answer) == arbiter_RETURNED);
+  CHECK(gives(answer, WINDOWS - 1));
+  arbiter_free_heap(&seat.heap);
+}
+
 int main(void) {
   arbiter_Arbiter_new(0, &arbiter);
   began = clock();
@@ -200,5 +229,6 @@ int main(void) {
   far_workspace();
   CHECK(arbiter_Arbiter_stack(&arbiter).size == 1);
   arbiter_drop_Arbiter(&arbiter);
+  recover_many_windows();
   CHECK(fflush(stdout) == 0 && !ferror(stdout));
 }
