@@ -293,6 +293,25 @@ test "a close or a switch goes back to the dialog that had the keyboard, past a 
   }
 }
 
+test "minimizing, moving or lowering goes back to that dialog too" {
+  var arbiter = away_from_progress_dialog()
+  _ = arbiter.open_dialog(4, 1, true, none)
+  expect arbiter.stack() == [1, 2, 4, 3]
+  match each("minimize", "move", "lower") {
+    "minimize" => expect arbiter.minimize(3) == flagged(raised(2))
+    "move" => expect arbiter.move_to_workspace(3, 1) == raised(2)
+    else => expect arbiter.lower(3) == raised(2)
+  }
+
+  expect arbiter.stack() == [3, 1, 4, 2]
+}
+
+test "a request for attention doesn't pass to the owner when its dialog closes" {
+  var arbiter = away_from_progress_dialog()
+  expect arbiter.activate(1, none) == Instructions { ..nothing, attention: 2 }
+  expect arbiter.close(2) == restacked and arbiter.stack() == [1, 3]
+}
+
 // Window 2 has arrived behind 1, and has opened the modal dialogs 3 and 4.
 fn two_late_dialogs() -> Arbiter {
   var arbiter = working_in_one()
@@ -685,6 +704,19 @@ test "a window that inherits from a minimized one can't pass the keyboard to a n
   expect arbiter.open_dialog(dialog, editor, false, none) == held_back(dialog)
 }
 
+test "minimizing hands out a free keyboard only if that family had it last" {
+  var arbiter = working()
+  arbiter.type_key(20)
+  expect arbiter.open_dialog(3, 2, true, Launch { number: 2 }).focus == :clear
+  if each(false, true) {
+    expect arbiter.minimize(3) == flagged(raised(1))
+    expect arbiter.stack() == [2, 3, 1] and arbiter.minimized() == [2, 3]
+  } else {
+    expect arbiter.minimize(1) == flagged(nothing)
+    expect arbiter.minimized() == [1]
+  }
+}
+
 test "Show Desktop hides and restores this workspace, but not a window that was minimized itself" {
   var arbiter = working()
   launch = arbiter.launch(20)
@@ -766,6 +798,16 @@ test "the family that Show Desktop gives the keyboard to needs no launch, as aft
   expect arbiter.open_dialog(dialog, browser, false, none) == raised(dialog)
 }
 
+test "Show Desktop twice gives the keyboard to a late dialog, as a switch does" {
+  var arbiter = working_in_one()
+  arbiter.type_key(20)
+  expect arbiter.open_dialog(2, 1, true, Launch { number: 1 }).focus == :clear
+  expect arbiter.show_desktop(21) == flagged(nothing)
+  expect arbiter.minimized() == [1, 2]
+  expect arbiter.show_desktop(22) == flagged(Instructions { ..nothing, focus: :give(2) })
+  expect arbiter.minimized() == []
+}
+
 const restacked = Instructions { ..nothing, restack: true }
 
 // The user has launched the windows 1 to 3 in turn, and 3 has the keyboard.
@@ -806,6 +848,19 @@ test "lowering passes over a held-back window, and the lowered one keeps its tur
   _ = arbiter.open_window(3, 0, none)
   expect arbiter.lower(2) == raised(1) and arbiter.stack() == [2, 3, 1]
   expect arbiter.close(1) == raised(2) and arbiter.stack() == [3, 2]
+}
+
+test "the round passes over a window if only its closed dialog has had the keyboard" {
+  var arbiter = working()
+  _ = arbiter.open_window(3, 0, none)
+  _ = arbiter.open_dialog(4, 3, true, none)
+  _ = arbiter.click(3, 20)
+  arbiter.type_key(21)
+  _ = arbiter.click(1, 22)
+  _ = arbiter.close(4)
+  expect arbiter.stack() == [2, 3, 1]
+  expect arbiter.lower(1) == raised(2) and arbiter.stack() == [1, 3, 2]
+  expect arbiter.lower(2) == raised(1) and arbiter.stack() == [2, 3, 1]
 }
 
 test "lowering leaves nobody with the keyboard if the other windows are all held back" {

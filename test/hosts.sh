@@ -90,6 +90,12 @@ printf 'launch\r\n\r\nopen 1 0 1\r\ntype\r' | "$out/compositor" > "$out/printed"
 printf '%s\n' 'launch' '  launch: 1' '' 'open 1 0 1' '  restack: 1' '  focus: 1' \
   'type' '  the key goes to 1' | diff - "$out/printed"
 
+# Tabs, extra spaces, leading zeros and the greatest number are all accepted.
+printf 'launch\nopen\t4294967295  00 01 \ntype' | "$out/compositor" > "$out/printed"
+printf '  %s\n' 'launch: 1' 'restack: 4294967295' 'focus: 4294967295' \
+  'the key goes to 4294967295' > "$out/expected"
+answers "$out/printed" | diff "$out/expected" -
+
 # A line is carried out whole or not at all. Put a byte that's in no event anywhere in an event, and
 # none of it is carried out. A comment is spoiled only by a carriage return or a zero byte.
 damage() {

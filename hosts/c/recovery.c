@@ -318,6 +318,32 @@ static void dialogs_are_gathered(Fault fault) {
   CHECK(stack_is(2, 4, 3));
 }
 
+static void show_desktop_forgets_what_it_hid(Fault fault) {
+  start((arbiter_Heap){0});
+  run("launch, open 1 0 1, launch, open 2 0 2, desktop");
+  recover_from(fault);
+  arbiter_Instructions answer = run("desktop");
+  CHECK(answer.focus.kind == arbiter_FocusChange_keep && !answer.attention.is_some);
+  CHECK(!answer.restack && !answer.minimized_changed);
+  CHECK(find(1)->is_minimized && find(2)->is_minimized);
+  check_agreement();
+
+  run("click 1");
+  CHECK(is(seat.keyboard, 1) && !find(1)->is_minimized && find(2)->is_minimized);
+  CHECK(seat.count == 2 && windows[0].id == 2 && windows[1].id == 1);
+}
+
+static void turns_are_forgotten(Fault fault) {
+  start((arbiter_Heap){0});
+  run("launch, open 1 0 1, launch, open 2 0 2");
+  recover_from(fault);
+  run("switch 0");
+  CHECK(is(seat.keyboard, 2));
+  run("close 2");
+  CHECK(!seat.keyboard.is_some && find(1)->workspace == seat.workspace && !find(1)->is_minimized);
+  check_agreement();
+}
+
 static unsigned below(size_t limit) { return (unsigned)((size_t)random() % limit); }
 
 static Event random_event(size_t ids) {
@@ -396,6 +422,8 @@ int main(void) {
     nobody_has_the_keyboard(fault);
     windows_stay_as_they_were(fault);
     dialogs_are_gathered(fault);
+    show_desktop_forgets_what_it_hid(fault);
+    turns_are_forgotten(fault);
   }
 
   arbiter_free_heap(&seat.heap);
