@@ -1,5 +1,8 @@
 // Decides which window gets the keyboard, and how windows stack. The compositor keeps the display
 // and the input, reports what happens, and carries out the instructions that it gets back.
+//
+// This file has the state and the calls. A call states its claims, and ends with the few lines that
+// it runs. The steps that calls share, and the terms that claims use, are in arbiter/.
 
 pub module
 
@@ -9,6 +12,8 @@ must only panic explicitly
 import ./core/actions { Actions }
 import ./core/desktop { Cause, Desktop, Window }
 import ./core/stack { keeps_order }
+
+part arbiter/keyboard, arbiter/instructions, arbiter/spec
 
 pub type WindowId = stack.WindowId
 pub type Workspace = desktop.Workspace
@@ -105,189 +110,6 @@ pub type Arbiter {
   claim every pub method except [click, activate, switch_workspace, lower] {
     if @focused == old @focused { keeps_order(old @desktop.stack, @desktop.stack) }
   }
-
-// Tells whether a window stayed open, and is unrelated to the one that now has the keyboard.
-spec fn is_bystander(before: Arbiter, after: Arbiter, id: WindowId) -> Bool {
-  before.desktop.windows.has(id)
-    and after.desktop.windows.has(id)
-    and not (after.focused is some(focused) and after.desktop.is_kin(focused, id))
-}
-
-spec fn keeps_bystanders_in_order(before: Arbiter, after: Arbiter) -> Bool {
-  every a: WindowId, b: WindowId {
-    if is_bystander(before, after, a) and is_bystander(before, after, b) {
-      after.desktop.stack.is_below(a, b) == before.desktop.stack.is_below(a, b)
-    }
-  }
-}
-
-spec fn keeps_family_in_order(before: Arbiter, after: Arbiter) -> Bool {
-  every a: WindowId, b: WindowId {
-    if after.focused is some(focused) and after.desktop.are_on_one_side(focused, a, b) {
-      not (before.desktop.stack.is_below(a, b) and after.desktop.stack.is_below(b, a))
-    }
-  }
-}
-
-spec fn keeps_families_apart(before: Desktop, after: Desktop) -> Bool {
-  every a, _ in before.windows {
-    every b, _ in before.windows {
-      if after.is_kin(a, b) { before.is_kin(a, b) }
-    }
-  }
-}
-
-// Tells whether a compositor that was in step with `before` is in step with `after`, once it has
-// followed the instructions, and was told nothing that it knew.
-spec fn are_complete(instructions: Instructions, before: Arbiter, after: Arbiter) -> Bool {
-  instructions.restack == (after.stack() != before.stack())
-    and instructions.minimized_changed
-      == (any id: WindowId { after.is_minimized(id) != before.is_minimized(id) })
-    and match instructions.focus {
-      :keep => after.focus() == before.focus()
-      :give(id) => after.focus() == id and before.focus() != id
-      :clear => after.focus() is none and before.focus() is not none
-    }
-}
-
-// Tells whether the screen and the keyboard are as they were.
-spec fn looks_the_same(before: Arbiter, after: Arbiter) -> Bool {
-  identical(after.desktop, before.desktop)
-    and after.workspace == before.workspace
-    and after.focused == before.focused
-}
-
-// Tells whether every window but `id` is open and on a workspace just as it was.
-spec fn leaves_others_in_place(before: Arbiter, after: Arbiter, id: WindowId) -> Bool {
-  every other: WindowId {
-    other == id or after.workspace_of(other) == before.workspace_of(other)
-  }
-}
-
-// Returns what minimized a window, or none if it isn't minimized.
-spec fn Arbiter.cause_of(self, id: WindowId) -> Cause? { @desktop.minimized.get(id) }
-
-spec fn keeps_minimized(before: Arbiter, after: Arbiter) -> Bool {
-  identical(after.desktop.minimized, before.desktop.minimized)
-}
-
-// Tells whether the family of `id` isn't minimized now, and every other window is as it was.
-spec fn restores_family(before: Arbiter, after: Arbiter, id: WindowId) -> Bool {
-  every other: WindowId {
-    after.cause_of(other) == if after.is_kin(id, other) { none } else { before.cause_of(other) }
-  }
-}
-
-// Tells whether the user did something at `time`, which ended every launch.
-spec fn has_acted(before: Arbiter, after: Arbiter, time: Time) -> Bool {
-  after.actions.awaited is none
-    and after.actions.latest_time == max(before.actions.latest_time, time)
-}
-
-// Tells whether a request for the keyboard, for `id` or for a new dialog of it, deserves it.
-spec fn Arbiter.deserves_keyboard(self, id: WindowId, launch: Launch?) -> Bool {
-  @workspace_of(id) == @workspace
-    and if launch is none { @trusts(id) and @is_accepted(id) } else { launch == @actions.awaited }
-}
-
-// Tells whether the keyboard went to a window, or to the dialog that was blocking it, and their
-// family came forward.
-spec fn is_focused_for(before: Arbiter, after: Arbiter, id: WindowId) -> Bool {
-  before.is_open(id)
-    and after.focused == before.desktop.input_target(id)
-    and after.desktop.is_in_front(id)
-}
-
-// Tells whether the keyboard went to the window now visible that had it last, or else to the top
-// one. With no such window, nobody has it.
-spec fn has_arrived(before: Arbiter, after: Arbiter) -> Bool {
-  if (after.last_visible(before.used) else after.last_visible(before.stack())) is some(id) {
-    is_focused_for(before, after, id)
-  } else {
-    after.focused is none and after.stack() == before.stack()
-  }
-}
-
-spec fn without(ids: [WindowId], left_out: WindowId?) -> [WindowId] {
-  ids.filter(id => left_out != id)
-}
-
-// Returns the last window of a list that's open and on the screen.
-spec fn Arbiter.last_visible(self, ids: [WindowId]) -> WindowId? {
-  last_on(@desktop.windows, @desktop.minimized, @workspace, ids)
-}
-
-spec fn last_on(
-  windows: Map<WindowId, Window>,
-  minimized: Map<WindowId, Cause>,
-  workspace: Workspace,
-  ids: [WindowId],
-) -> WindowId? {
-  ids.last_where(
-    id => windows.get(id) is some(window)
-      and window.workspace == workspace
-      and not minimized.has(id)
-  )
-}
-
-// Returns who inherits a keyboard that's offered to `candidate`. That's the window itself or the
-// dialog that it's waiting for, but only if that has had the keyboard before.
-spec fn heir_of(desktop: Desktop, used: [WindowId], candidate: WindowId?) -> WindowId? {
-  id = try candidate
-  if desktop.windows.has(id) and used.has(desktop.input_target(id)) {
-    desktop.input_target(id)
-  } else {
-    none
-  }
-}
-
-// Tells whether `id` is in the family of the visible window that has the keyboard, or had it last.
-spec fn Arbiter.is_kin_to_latest(self, id: WindowId) -> Bool {
-  @last_visible(@used) is some(latest) and @desktop.is_kin(id, latest)
-}
-
-// Returns the window that had the keyboard last, in the family of the highest visible window that
-// has had it and is unrelated to `id`.
-spec fn Arbiter.successor_of(self, id: WindowId) -> WindowId? {
-  highest = try @stack()
-    .last_where(other => @used.has(other) and @is_visible(other) and not @is_kin(id, other))
-
-  @used.last_where(other => @is_kin(highest, other))
-}
-
-// Tells whether the family of `id` is below every other window, in the order that it had.
-spec fn is_sent_to_back(before: Arbiter, after: Arbiter, id: WindowId) -> Bool {
-  every a, _ in before.desktop.windows {
-    every b, _ in before.desktop.windows {
-      if before.is_kin(id, a) {
-        after.desktop.stack.is_below(a, b)
-          == (not before.is_kin(id, b) or before.desktop.stack.is_below(a, b))
-      }
-    }
-  }
-}
-
-// These six let proved.stet speak of the private state.
-internal spec fn Arbiter.is_kin(self, a: WindowId, b: WindowId) -> Bool { @desktop.is_kin(a, b) }
-internal spec fn Arbiter.has_had_keyboard(self, id: WindowId) -> Bool { @used.has(id) }
-internal spec fn Arbiter.awaited(self) -> Launch? { @actions.awaited }
-internal spec fn Arbiter.launch_count(self) -> Int { @actions.launch_count }
-
-// Tells whether a window has had the keyboard, or one of its dialogs has it, at any depth.
-internal spec fn Arbiter.is_accepted(self, id: WindowId) -> Bool {
-  @used.has(id) or (@focused is some(focused) and @desktop.leads_to(id, focused, only_modal: false))
-}
-
-// Tells whether the user is working in the family of `id`. Its accepted windows need no launch.
-internal spec fn Arbiter.trusts(self, id: WindowId) -> Bool {
-  @is_engaged and @focused is some(focused) and @desktop.is_kin(id, focused)
-}
-
-spec fn trusts_no_more(before: Arbiter, after: Arbiter) -> Bool {
-  every id: WindowId {
-    if after.trusts(id) { before.trusts(id) }
-  }
-}
 
 // Starts with no windows, and with `workspace` on the screen.
 export fn Arbiter.new(workspace: Workspace) -> Arbiter {
@@ -902,199 +724,4 @@ export fn Arbiter.lower(edit self, id: WindowId) -> Instructions fails Problem {
   }
 
   @changes_since(before)
-}
-
-// The claims above use these three, so each is tied to what a compositor can see.
-fn Arbiter.is_open(self, id: WindowId) -> Bool {
-  claim result == @stack().has(id)
-
-  @desktop.windows.has(id)
-}
-
-// Tells whether a window is on the visible workspace, even if it's minimized.
-fn Arbiter.is_here(self, id: WindowId) -> Bool {
-  claim result == (@workspace_of(id) == @workspace)
-
-  @desktop.windows.get(id) is some(window) and window.workspace == @workspace
-}
-
-fn Arbiter.is_visible(self, id: WindowId) -> Bool {
-  claim result == (@workspace_of(id) == @workspace and not @is_minimized(id))
-
-  @is_here(id) and not @is_minimized(id)
-}
-
-// Gives a window the keyboard if it has earned it. If not, returns the window that should ask for
-// attention.
-fn Arbiter.answer_request(edit self, id: WindowId, is_earned: Bool) -> WindowId? {
-  proved require @is_open(id)
-  claim if is_earned and (old self).is_here(id) {
-    is_focused_for(old self, self, id)
-      and restores_family(old self, self, id)
-      and @is_engaged
-      and result is none
-  } else {
-    identical(self, old self)
-  }
-
-  claim if @focused is some(target) and @focused != old @focused { @desktop.is_in_front(target) }
-  claim keeps_bystanders_in_order(old self, self) and keeps_family_in_order(old self, self)
-  claim if not (old @desktop).is_blocked(id) {
-    if is_earned and (old self).is_here(id) {
-      @focused == id
-    } else {
-      result == if @focused == id { none } else { some(id) }
-    }
-  }
-
-  if is_earned and @is_here(id) {
-    @give_keyboard(id)
-    return none
-  }
-
-  target = @desktop.input_target(id)
-  if @focused == target { none } else { target }
-}
-
-// Judges a request for the keyboard, for `id` or for a new dialog of it.
-fn Arbiter.follows_latest_action(self, id: WindowId, launch: Launch?) -> Bool {
-  proved require @is_open(id)
-
-  if launch is some(named) { return @actions.is_awaited(named) }
-
-  // A dialog that was held back is in the family too, but the user hasn't chosen it.
-  focused = @focused else return false
-  @is_engaged
-    and @desktop.are_related(id, focused)
-    and (@used.has(id) or @desktop.owns(id, focused))
-}
-
-fn Arbiter.is_in_focused_family(self, id: WindowId) -> Bool {
-  proved require @is_open(id)
-
-  @focused is some(focused) and @desktop.are_related(id, focused)
-}
-
-// Tells whether a window is in the visible family that has the keyboard, or had it last.
-fn Arbiter.is_in_latest_family(self, id: WindowId) -> Bool {
-  proved require @is_open(id)
-
-  @last_used() is some(latest) and @desktop.are_related(id, latest)
-}
-
-// Gives the keyboard to a window, or to the dialog that blocks it. That's restored and raised too,
-// so that typing never goes to a window that's minimized, or that another family covers.
-fn Arbiter.give_keyboard(edit self, id: WindowId) {
-  proved require @is_here(id)
-  claim is_focused_for(old self, self, id) and restores_family(old self, self, id) and @is_engaged
-  claim (old self).is_minimized(id) or keeps_minimized(old self, self)
-  claim @focused is some(target)
-    and (old @desktop).is_kin(id, target)
-    and @desktop.is_in_front(target)
-  claim without(@used, @focused) == without(old @used, @focused)
-  claim keeps_bystanders_in_order(old self, self) and keeps_family_in_order(old self, self)
-
-  target = @desktop.input_target(id)
-  @desktop.restore_family(target)
-  @desktop.raise(target)
-  @focused = target
-  @is_engaged = true
-  @used.retain(other => other != target)
-  @used.push(target)
-}
-
-// Gives the keyboard to the visible window that had it last, or else to the top one, as the user
-// has just brought these windows into view.
-fn Arbiter.arrive(edit self) {
-  proved require @focused is none and not @is_engaged
-  claim has_arrived(old self, self) and keeps_minimized(old self, self)
-  claim @is_engaged == (@focused is not none)
-  claim if @focused is some(id) { @desktop.is_in_front(id) }
-  claim without(@used, @focused) == without(old @used, @focused)
-  claim keeps_bystanders_in_order(old self, self) and keeps_family_in_order(old self, self)
-
-  chosen = @last_used() else @top_visible()
-  if chosen is some(id) { @give_keyboard(id) }
-}
-
-// If nobody has the keyboard, gives it back to a window. The user didn't ask for that, so it never
-// goes to one that hasn't had it before, or a late arrival would get the typing after all.
-fn Arbiter.fall_back(edit self, candidate: WindowId?) {
-  proved require if candidate is some(id) { @is_visible(id) }
-  claim keeps_minimized(old self, self)
-  claim @focused == (old @focused else heir_of(old @desktop, old @used, candidate))
-  claim if @focused == old @focused { identical(self, old self) } else { not @is_engaged }
-  claim if @focused is some(heir) and @focused != old @focused {
-    (old @used).has(heir)
-      and @desktop.is_in_front(heir)
-      and candidate is some(id)
-      and @is_kin(id, heir)
-  }
-
-  claim without(@used, @focused) == without(old @used, @focused)
-  claim keeps_bystanders_in_order(old self, self) and keeps_family_in_order(old self, self)
-
-  if @focused is none and candidate is some(id) and @used.has(@desktop.input_target(id)) {
-    @give_keyboard(id)
-    @is_engaged = false
-  }
-}
-
-fn Arbiter.last_used(self) -> WindowId? {
-  claim result == @last_visible(@used)
-
-  @used.last_where(id => @is_visible(id))
-}
-
-fn Arbiter.top_visible(self) -> WindowId? {
-  claim result == @last_visible(@stack())
-
-  @desktop.stack.ids.last_where(id => @is_visible(id))
-}
-
-// Tells whether `other` is visible, and isn't in the family of `id`.
-fn Arbiter.is_visible_stranger(self, id: WindowId, other: WindowId) -> Bool {
-  proved require @is_open(id)
-  claim result == (@is_visible(other) and not @is_kin(id, other))
-
-  @is_visible(other) and not @desktop.are_related(id, other)
-}
-
-// Returns the window that's offered the keyboard when the family of `id` is lowered. The stack
-// picks its family, since going by turns would bounce between two applications.
-fn Arbiter.next_in_round(self, id: WindowId) -> WindowId? {
-  proved require @is_open(id)
-  claim result == @successor_of(id)
-  claim if result is some(next) { @is_visible(next) and not @is_kin(id, next) }
-
-  proof desktop.families_share_workspaces(@desktop)
-  used = Set.of(@used)  // Searching the list for each held-back window would be quadratic.
-  highest = try @stack().last_where(other => used.has(other) and @is_visible_stranger(id, other))
-  @used.last_where(other => @desktop.are_related(highest, other))
-}
-
-// What the compositor was last told.
-type Snapshot { focused: WindowId?, stack: List<WindowId>, minimized: Map<WindowId, Cause> }
-
-fn Arbiter.snapshot(self) -> Snapshot {
-  Snapshot { focused: @focused, stack: @desktop.stack.ids, minimized: @desktop.minimized }
-}
-
-// Instructions are worked out from the state, so that no event can forget one.
-fn Arbiter.changes_since(self, before: Snapshot, attention: WindowId? = none) -> Instructions {
-  focus: FocusChange = match @focused {
-    _ if @focused == before.focused => :keep
-    some(id) => :give(id)
-    none => :clear
-  }
-
-  minimized_changed = differ_in_windows(before.minimized, @desktop.minimized)
-  Instructions { focus, restack: @desktop.stack.ids != before.stack, attention, minimized_changed }
-}
-
-// A change of cause is nothing to the compositor, so this compares only the windows.
-fn differ_in_windows(a: Map<WindowId, Cause>, b: Map<WindowId, Cause>) -> Bool {
-  claim result == any id: WindowId { a.has(id) != b.has(id) }
-
-  a.any((id, _) => not b.has(id)) or b.any((id, _) => not a.has(id))
 }
