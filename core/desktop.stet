@@ -5,6 +5,8 @@
 
 import ./stack { Stack, WindowId, is_added, keeps_order }
 
+part desktop/spec, desktop/lemmas
+
 // The compositor's own number for a workspace.
 pub type Workspace = u32
 
@@ -45,115 +47,6 @@ pub type Desktop {
   // Only open windows are minimized, and a family is minimized as one, for one cause.
   claim every id, _ in @minimized { @windows.has(id) }
   claim every id, window in @windows { @minimized.get(id) == @minimized.get(window.main) }
-
-spec fn knows_its_main(windows: Map<WindowId, Window>, id: WindowId) -> Bool {
-  window = windows.get(id) else return false
-  owner = window.owner else return window.main == id and not window.is_modal
-  windows.get(window.main) is some(main)
-    and main.owner is none
-    and windows.get(owner) is some(owning)
-    and owning.main == window.main
-}
-
-// Tells whether a window has a modal dialog of its own.
-pub spec fn Desktop.is_blocked(self, id: WindowId) -> Bool {
-  any _, window in @windows { window.is_modal and window.owner == id }
-}
-
-// Tells whether two windows are open, and of one family.
-pub spec fn Desktop.is_kin(self, a: WindowId, b: WindowId) -> Bool {
-  @windows.get(a) is some(first) and @windows.get(b) is some(second) and first.main == second.main
-}
-
-// Tells whether `other` is the window `id`, or one of its dialogs at any depth. With `only_modal`,
-// each dialog on the way has to be modal, so `id` is waiting for it.
-pub spec fn Desktop.leads_to(self, id: WindowId, other: WindowId, only_modal: Bool) -> Bool {
-  decreases @stack.ids.find(other) else 0
-
-  other == id
-    or (@windows.get(other) is some(window)
-      and window.owner is some(owner)
-      and (window.is_modal or not only_modal)
-      and @leads_to(id, owner, only_modal))
-}
-
-// Tells whether all that's above a window is its own dialogs, at any depth. An owner is below its
-// dialogs, so going from owner to owner has to end at `id`.
-pub spec fn Desktop.is_uncovered(self, id: WindowId) -> Bool {
-  opaque
-  every other, window in @windows {
-    if @stack.is_below(id, other) {
-      window.owner is some(owner) and (owner == id or @stack.is_below(id, owner))
-    }
-  }
-}
-
-// Tells whether a window's whole family is above every other window.
-pub spec fn Desktop.is_in_front(self, id: WindowId) -> Bool {
-  opaque
-  every a, _ in @windows {
-    every b, _ in @windows {
-      if @is_kin(id, b) and not @is_kin(id, a) { @stack.is_below(a, b) }
-    }
-  }
-}
-
-// Tells whether two windows are in the family of `id`, and both or neither are below it.
-pub spec fn Desktop.are_on_one_side(self, id: WindowId, a: WindowId, b: WindowId) -> Bool {
-  @is_kin(id, a) and @is_kin(id, b) and @stack.is_below(a, id) == @stack.is_below(b, id)
-}
-
-// Tells whether a new dialog of `owner` has to go above `other`. That's so of the owner and its
-// dialogs, but not of `in_use` and its dialogs, unless the new one is among those.
-pub spec fn Desktop.is_passed_by_dialog(
-  self,
-  other: WindowId,
-  owner: WindowId,
-  in_use: WindowId?,
-) -> Bool {
-  @leads_to(owner, other, only_modal: false)
-    and if in_use is some(front) and @leads_to(front, other, only_modal: false) {
-      @leads_to(front, owner, only_modal: false)
-    }
-}
-
-// Tells whether the new dialog `id` is just above the highest of the windows that it has to pass.
-pub spec fn is_placed_as_dialog(
-  before: Desktop,
-  after: Desktop,
-  id: WindowId,
-  owner: WindowId,
-  in_use: WindowId?,
-) -> Bool {
-  (every other, _ in before.windows {
-    if before.is_passed_by_dialog(other, owner, in_use) { after.stack.is_below(other, id) }
-  })
-    and any other, _ in before.windows {
-      before.is_passed_by_dialog(other, owner, in_use) and after.stack.is_just_below(other, id)
-    }
-}
-
-// Tells whether `id` and its dialogs have gone below every other window, except its owner and
-// what's under that. They keep their order, and so do the rest.
-pub spec fn is_lowered(before: Desktop, after: Desktop, id: WindowId) -> Bool {
-  every a, _ in before.windows {
-    every b, _ in before.windows {
-      if before.leads_to(id, a, only_modal: false) == before.leads_to(id, b, only_modal: false) {
-        after.stack.is_below(a, b) == before.stack.is_below(a, b)
-      } else if before.leads_to(id, b, only_modal: false) {
-        after.stack.is_below(a, b)
-          == (before.windows.get(id)?.owner is some(owner) and not before.stack.is_below(owner, a))
-      }
-    }
-  }
-}
-
-// Tells whether `after` is `before` with one more window, and no other change.
-pub spec fn is_opened(before: Desktop, after: Desktop, id: WindowId) -> Bool {
-  is_added(before.stack, after.stack, id) and every other: WindowId {
-    other == id or after.windows.get(other) == before.windows.get(other)
-  }
-}
 
 pub fn Desktop.new() -> Desktop {
   Desktop { windows: Map(), stack: Stack.new(), minimized: Map() }
@@ -339,31 +232,6 @@ pub fn Desktop.remove(edit self, id: WindowId) {
     window.main = if window.owner is some(owner) { @windows[owner].main } else { other }
     @windows[other] = window
   }
-}
-
-// These four let a claim name the desktop that's left, before anything is raised on it.
-pub spec fn Desktop.after_removing(self, id: WindowId) -> Desktop {
-  var rest = self
-  if @windows.has(id) { rest.remove(id) }
-  rest
-}
-
-pub spec fn Desktop.after_moving(self, id: WindowId, workspace: Workspace) -> Desktop {
-  var moved = self
-  if @windows.has(id) { moved.move_family(id, workspace) }
-  moved
-}
-
-pub spec fn Desktop.after_minimizing(self, id: WindowId) -> Desktop {
-  var hidden = self
-  if @windows.has(id) { hidden.minimize_family(id) }
-  hidden
-}
-
-pub spec fn Desktop.after_lowering(self, id: WindowId) -> Desktop {
-  var lowered = self
-  if @windows.has(id) { lowered.lower(id) }
-  lowered
 }
 
 // Tells whether `after` is what `before` should become when the window `id` is removed.
@@ -658,85 +526,7 @@ fn Desktop.with_dialogs(self, id: WindowId, only_modal: Bool) -> Set<WindowId> {
   found
 }
 
+// Tells whether a window is a dialog of one of `owners`.
 spec fn hangs_from(window: Window, owners: Set<WindowId>, only_modal: Bool) -> Bool {
   window.owner is some(owner) and owners.has(owner) and (window.is_modal or not only_modal)
-}
-
-pub proof fn families_share_workspaces(desktop: Desktop) {
-  claim every id, window in desktop.windows {
-    desktop.windows.get(window.main) is some(main) and main.workspace == window.workspace
-  } by {
-    is_with_its_main(desktop, id)
-  }
-}
-
-proof fn is_with_its_main(desktop: Desktop, id: WindowId) {
-  decreases desktop.stack.ids.find(id) else 0
-  claim if desktop.windows.get(id) is some(window) {
-    desktop.windows.get(window.main) is some(main) and main.workspace == window.workspace
-  }
-
-  if desktop.windows.get(id) is some(window) and window.owner is some(owner) {
-    is_with_its_main(desktop, owner)
-  }
-}
-
-// A main window's dialogs are the rest of its family.
-proof fn main_leads_to_its_family(desktop: Desktop, main: WindowId, other: WindowId) {
-  decreases desktop.stack.ids.find(other) else 0
-  claim if desktop.windows.get(main)?.main == main and desktop.windows.has(other) {
-    desktop.leads_to(main, other, only_modal: false) == desktop.is_kin(main, other)
-  }
-
-  if desktop.windows.get(other) is some(window) and window.owner is some(owner) {
-    main_leads_to_its_family(desktop, main, owner)
-  }
-}
-
-proof fn dialogs_are_above(desktop: Desktop, id: WindowId, other: WindowId, only_modal: Bool) {
-  decreases desktop.stack.ids.find(other) else 0
-  claim if desktop.leads_to(id, other, only_modal) {
-    other == id or desktop.stack.is_below(id, other)
-  }
-
-  if desktop.windows.get(other) is some(window) and window.owner is some(owner) {
-    dialogs_are_above(desktop, id, owner, only_modal)
-  }
-}
-
-// What's above an uncovered window is one of its dialogs.
-proof fn only_dialogs_cover(desktop: Desktop, id: WindowId, other: WindowId) {
-  decreases desktop.stack.ids.find(other) else 0
-  claim if desktop.is_uncovered(id) and desktop.stack.is_below(id, other) {
-    desktop.leads_to(id, other, only_modal: false)
-      and any _, window in desktop.windows { window.owner == id }
-  }
-
-  if desktop.windows.get(other) is some(window) and window.owner is some(owner) {
-    only_dialogs_cover(desktop, id, owner)
-  }
-}
-
-// So an uncovered window that has no dialogs is on top.
-pub proof fn nothing_else_covers(desktop: Desktop, id: WindowId) {
-  require desktop.windows.has(id), desktop.is_uncovered(id)
-  require every _, window in desktop.windows { window.owner != id }
-  claim desktop.stack.is_on_top(id)
-
-  prove every other in desktop.stack.ids { not desktop.stack.is_below(id, other) } by {
-    only_dialogs_cover(desktop, id, other)
-  }
-}
-
-// Of two windows that lead to the same dialog, one leads to the other.
-pub proof fn owners_form_a_chain(desktop: Desktop, a: WindowId, b: WindowId, id: WindowId) {
-  decreases desktop.stack.ids.find(id) else 0
-  claim if desktop.leads_to(a, id, only_modal: false)
-      and desktop.leads_to(b, id, only_modal: false) {
-    desktop.leads_to(a, b, only_modal: false) or desktop.leads_to(b, a, only_modal: false)
-  }
-
-  if desktop.windows.get(id) is some(window) and window.owner is some(owner) {
-    owners_form_a_chain(desktop, a, b, owner)
-  }
 }

@@ -1,0 +1,82 @@
+// Facts about any desktop, which are proved by going from owner to owner.
+
+part of desktop
+
+pub proof fn families_share_workspaces(desktop: Desktop) {
+  claim every id, window in desktop.windows {
+    desktop.windows.get(window.main) is some(main) and main.workspace == window.workspace
+  } by {
+    is_with_its_main(desktop, id)
+  }
+}
+
+proof fn is_with_its_main(desktop: Desktop, id: WindowId) {
+  decreases desktop.stack.ids.find(id) else 0
+  claim if desktop.windows.get(id) is some(window) {
+    desktop.windows.get(window.main) is some(main) and main.workspace == window.workspace
+  }
+
+  if desktop.windows.get(id) is some(window) and window.owner is some(owner) {
+    is_with_its_main(desktop, owner)
+  }
+}
+
+// A main window's dialogs are the rest of its family.
+proof fn main_leads_to_its_family(desktop: Desktop, main: WindowId, other: WindowId) {
+  decreases desktop.stack.ids.find(other) else 0
+  claim if desktop.windows.get(main)?.main == main and desktop.windows.has(other) {
+    desktop.leads_to(main, other, only_modal: false) == desktop.is_kin(main, other)
+  }
+
+  if desktop.windows.get(other) is some(window) and window.owner is some(owner) {
+    main_leads_to_its_family(desktop, main, owner)
+  }
+}
+
+proof fn dialogs_are_above(desktop: Desktop, id: WindowId, other: WindowId, only_modal: Bool) {
+  decreases desktop.stack.ids.find(other) else 0
+  claim if desktop.leads_to(id, other, only_modal) {
+    other == id or desktop.stack.is_below(id, other)
+  }
+
+  if desktop.windows.get(other) is some(window) and window.owner is some(owner) {
+    dialogs_are_above(desktop, id, owner, only_modal)
+  }
+}
+
+// What's above an uncovered window is one of its dialogs.
+proof fn only_dialogs_cover(desktop: Desktop, id: WindowId, other: WindowId) {
+  decreases desktop.stack.ids.find(other) else 0
+  claim if desktop.is_uncovered(id) and desktop.stack.is_below(id, other) {
+    desktop.leads_to(id, other, only_modal: false)
+      and any _, window in desktop.windows { window.owner == id }
+  }
+
+  if desktop.windows.get(other) is some(window) and window.owner is some(owner) {
+    only_dialogs_cover(desktop, id, owner)
+  }
+}
+
+// So an uncovered window that has no dialogs is on top.
+pub proof fn nothing_else_covers(desktop: Desktop, id: WindowId) {
+  require desktop.windows.has(id), desktop.is_uncovered(id)
+  require every _, window in desktop.windows { window.owner != id }
+  claim desktop.stack.is_on_top(id)
+
+  prove every other in desktop.stack.ids { not desktop.stack.is_below(id, other) } by {
+    only_dialogs_cover(desktop, id, other)
+  }
+}
+
+// Of two windows that lead to the same dialog, one leads to the other.
+pub proof fn owners_form_a_chain(desktop: Desktop, a: WindowId, b: WindowId, id: WindowId) {
+  decreases desktop.stack.ids.find(id) else 0
+  claim if desktop.leads_to(a, id, only_modal: false)
+      and desktop.leads_to(b, id, only_modal: false) {
+    desktop.leads_to(a, b, only_modal: false) or desktop.leads_to(b, a, only_modal: false)
+  }
+
+  if desktop.windows.get(id) is some(window) and window.owner is some(owner) {
+    owners_form_a_chain(desktop, a, b, owner)
+  }
+}
