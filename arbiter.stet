@@ -229,7 +229,7 @@ export fn Arbiter.open_window(
 
   claim every other: WindowId {
     if @trusts(other) {
-      (old self).trusts(other) or (@focused != old @focused and @is_kin(other, id))
+      (old self).trusts(other) or (@focused != old @focused and @are_related_spec(other, id))
     }
   }
 
@@ -251,7 +251,8 @@ export fn Arbiter.open_window(
 
   before = @snapshot()
   @desktop.add_window(id, workspace, in_use: @focused)
-  attention = @answer_request(id, launch is some(named) and @actions.is_awaited(named))
+  is_deserved = workspace == @workspace and launch is some(named) and @actions.is_awaited(named)
+  attention = @answer_request(id, is_deserved)
   @changes_since(before, attention)
 }
 
@@ -282,7 +283,7 @@ export fn Arbiter.open_dialog(
   }
 
   claim if succeeds {
-    if (old self).deserves_keyboard(owner, launch) {
+    if (old self).deserves_keyboard_spec(owner, launch) {
       @focused == id and result.attention is none
     } else if is_modal and old @focused == owner {
       @focused is none and result.attention == id
@@ -321,7 +322,7 @@ export fn Arbiter.open_dialog(
 
   claim every other: WindowId {
     if succeeds and @trusts(other) {
-      (launch is not none and launch == @awaited() and @is_kin(other, id))
+      (launch is not none and launch == @awaited() and @are_related_spec(other, id))
         or (old self).trusts(if other == id { owner } else { other })
     }
   }
@@ -330,15 +331,14 @@ export fn Arbiter.open_dialog(
   if not @is_open(owner) { fail :unknown_owner }
 
   before = @snapshot()
-  is_earned = @follows_latest_action(owner, launch)
+  is_deserved = @deserves_keyboard(owner, launch)
   if is_modal and @focused == owner { @focused = none }
   @desktop.add_dialog(id, owner, is_modal, in_use: @focused)
   prove keeps_order(old @desktop.stack, @desktop.stack)
   prove not @desktop.is_blocked(id) and @focused != id
-  prove (is_earned and @is_here(id)) == (old self).deserves_keyboard(owner, launch)
   prove every _, window in @desktop.windows { window.owner != id }
   spec added = self
-  attention = @answer_request(id, is_earned)
+  attention = @answer_request(id, is_deserved)
   prove @focused == id or identical(self, added)
   prove if @focused == id { @desktop.stack.is_on_top(id) } by {
     desktop.nothing_else_covers(@desktop, id)
@@ -376,7 +376,7 @@ export fn Arbiter.activate(edit self, id: WindowId, launch: Launch?) -> Instruct
   // the keyboard already.
   claim if succeeds {
     target = (old @desktop).input_target(id)
-    if (old self).deserves_keyboard(target, launch) {
+    if (old self).deserves_keyboard_spec(target, launch) {
       is_focused_for(old self, self, id)
         and restores_family(old self, self, id)
         and @is_engaged
@@ -390,14 +390,14 @@ export fn Arbiter.activate(edit self, id: WindowId, launch: Launch?) -> Instruct
   claim every other: WindowId {
     if @trusts(other) {
       (old self).trusts(other)
-        or (launch is not none and launch == @awaited() and @is_kin(other, id))
+        or (launch is not none and launch == @awaited() and @are_related_spec(other, id))
     }
   }
 
   if not @is_open(id) { fail :unknown_window }
 
   before = @snapshot()
-  attention = @answer_request(id, @follows_latest_action(@desktop.input_target(id), launch))
+  attention = @answer_request(id, @deserves_keyboard(@desktop.input_target(id), launch))
   @changes_since(before, attention)
 }
 
@@ -432,7 +432,8 @@ export fn Arbiter.close(edit self, id: WindowId) -> Instructions fails Problem {
   }
 
   // A free keyboard is offered to the closed window's owner, or to the window that had it last.
-  claim if old @focused == id or (old @focused is none and (old self).is_kin_to_latest(id)) {
+  claim if old @focused == id
+      or (old @focused is none and (old self).is_in_latest_family_spec(id)) {
     rest = (old @desktop).after_removing(id)
     used = without(old @used, id)
     if old @focused == id and (old @desktop.windows)[id].owner is some(owner) {
@@ -457,7 +458,7 @@ export fn Arbiter.close(edit self, id: WindowId) -> Instructions fails Problem {
   claim trusts_no_more(old self, self)
 
   // A window that has nothing to do with the keyboard can't send it anywhere.
-  claim if @focused != old @focused { (old self).is_kin_to_latest(id) }
+  claim if @focused != old @focused { (old self).is_in_latest_family_spec(id) }
 
   // A late arrival doesn't inherit the keyboard, unless the user was working in its own dialog.
   claim if @focused is some(heir) and @focused != old @focused {
@@ -517,7 +518,7 @@ export fn Arbiter.move_to_workspace(edit self, id: WindowId, workspace: Workspac
   claim if succeeds { @workspace_of(id) == workspace and result.attention is none }
   claim every other: WindowId {
     @workspace_of(other)
-      == if (old @desktop).is_kin(id, other) {
+      == if (old @desktop).are_related_spec(id, other) {
         some(workspace)
       } else {
         (old self).workspace_of(other)
@@ -534,14 +535,15 @@ export fn Arbiter.move_to_workspace(edit self, id: WindowId, workspace: Workspac
   // A window that has nothing to do with the keyboard can't send it anywhere, except to its own
   // family as that comes back into view.
   claim if @focused != old @focused {
-    (old self).is_kin_to_latest(id) or (@focused is some(heir) and @is_kin(id, heir))
+    (old self).is_in_latest_family_spec(id)
+      or (@focused is some(heir) and @are_related_spec(id, heir))
   }
 
   // A free keyboard is offered only if the visible window that had it last is in the moved family,
   // just before or just after the move. The offer goes to whichever window that is afterward.
   claim if not (old @focused is some(focused) and @is_visible(focused))
-      and ((old self).is_kin_to_latest(id)
-        or (@last_visible(old @used) is some(latest) and @is_kin(id, latest))) {
+      and ((old self).is_in_latest_family_spec(id)
+        or (@last_visible(old @used) is some(latest) and @are_related_spec(id, latest))) {
     @focused
       == heir_of((old @desktop).after_moving(id, workspace), old @used, @last_visible(old @used))
   } else {
@@ -568,12 +570,12 @@ export fn Arbiter.minimize(edit self, id: WindowId) -> Instructions fails Proble
   claim if succeeds { result.attention is none }
   claim every other: WindowId {
     @cause_of(other)
-      == if @is_kin(id, other) { some(Cause.request) } else { (old self).cause_of(other) }
+      == if @are_related_spec(id, other) { some(Cause.request) } else { (old self).cause_of(other) }
   }
 
   // The keyboard is handed on only from the visible family that has it, or had it last.
   claim @focused
-    == if (old self).is_kin_to_latest(id) {
+    == if (old self).is_in_latest_family_spec(id) {
       heir_of((old @desktop).after_minimizing(id), old @used, @last_visible(old @used))
     } else {
       old @focused
@@ -644,7 +646,7 @@ export fn Arbiter.lower(edit self, id: WindowId) -> Instructions fails Problem {
   spec had_keyboard =
     old @focused is some(focused) and (old @desktop).leads_to(id, focused, only_modal: false)
   spec is_alone = every other, _ in old @desktop.windows {
-    if (old self).is_visible(other) { (old self).is_kin(id, other) }
+    if (old self).is_visible(other) { (old self).are_related_spec(id, other) }
   }
 
   claim if (old self).is_open(id) { succeeds } else { fails :unknown_window }
@@ -659,7 +661,7 @@ export fn Arbiter.lower(edit self, id: WindowId) -> Instructions fails Problem {
   claim if had_keyboard and is_alone { identical(self, old self) }
   claim if succeeds and had_keyboard and not is_alone {
     rest = (old @desktop).after_lowering(@desktop.windows[id].main)
-    @focused == heir_of(rest, old @used, (old self).successor_of(id))
+    @focused == heir_of(rest, old @used, (old self).next_in_round_spec(id))
       and is_sent_to_back(old self, self, id)
       and keeps_family_in_order(old self, self)
       and (@focused is none or not @is_engaged)
@@ -673,8 +675,8 @@ export fn Arbiter.lower(edit self, id: WindowId) -> Instructions fails Problem {
   // Unrelated windows are never reshuffled, except to bring forward a family that gets the
   // keyboard.
   claim every a: WindowId, b: WindowId {
-    if not @is_kin(id, a)
-        and not @is_kin(id, b)
+    if not @are_related_spec(id, a)
+        and not @are_related_spec(id, b)
         and (@focused == old @focused
           or (is_bystander(old self, self, a) and is_bystander(old self, self, b))) {
       @desktop.stack.is_below(a, b) == (old @desktop.stack).is_below(a, b)
@@ -694,29 +696,32 @@ export fn Arbiter.lower(edit self, id: WindowId) -> Instructions fails Problem {
     spec lowered = self
     prove is_sent_to_back(old self, self, id)
     prove every a: WindowId, b: WindowId {
-      if not @is_kin(id, a) and not @is_kin(id, b) {
+      if not @are_related_spec(id, a) and not @are_related_spec(id, b) {
         @desktop.stack.is_below(a, b) == (old @desktop.stack).is_below(a, b)
       }
     }
 
     @fall_back(candidate)
     prove identical(@desktop.windows, old @desktop.windows)
-    prove if @focused is some(heir) { not @is_kin(id, heir) and @desktop.is_in_front(heir) }
+    prove if @focused is some(heir) {
+      not @are_related_spec(id, heir) and @desktop.is_in_front(heir)
+    }
+
     prove every a, _ in @desktop.windows {
       every b, _ in @desktop.windows {
-        if @is_kin(id, a) and @focused is some(heir) and @is_kin(heir, b) {
+        if @are_related_spec(id, a) and @focused is some(heir) and @are_related_spec(heir, b) {
           @desktop.stack.is_below(a, b)
         }
       }
     }
 
     prove every a, _ in @desktop.windows {
-      if @is_kin(id, a) { is_bystander(lowered, self, a) }
+      if @are_related_spec(id, a) { is_bystander(lowered, self, a) }
     }
 
     prove is_sent_to_back(old self, self, id)
     prove keeps_family_in_order(old self, self)
-    prove old @focused is some(earlier) and @is_kin(id, earlier)
+    prove old @focused is some(earlier) and @are_related_spec(id, earlier)
     prove @focused != old @focused
     prove every a: WindowId {
       is_bystander(lowered, self, a) == is_bystander(old self, self, a)

@@ -82,9 +82,10 @@ pub fn Session.take_in(edit self, report: Report) {
     if (old @seat).is_minimized(id) and @seat.stack().has(id) and not @seat.is_minimized(id) {
       match report {
         :show_desktop(_) => true
-        :click(clicked, _) => (old @seat).is_kin(id, clicked)
-        :open_dialog(_, named, _, launch) | :activate(named, launch) =>
-          launch is not none and launch == (old @seat).awaited() and (old @seat).is_kin(id, named)
+        :click(clicked, _) => (old @seat).are_related_spec(id, clicked)
+        :open_dialog(_, named, _, launch) | :activate(named, launch) => launch is not none
+          and launch == (old @seat).awaited()
+          and (old @seat).are_related_spec(id, named)
         else => false
       }
     }
@@ -125,10 +126,10 @@ spec fn chosen_after(
 
 spec fn family(seat: Arbiter, member: WindowId?) -> [WindowId] {
   claim every id: WindowId {
-    result.has(id) == (member is some(known) and seat.is_kin(id, known))
+    result.has(id) == (member is some(known) and seat.are_related_spec(id, known))
   }
 
-  seat.stack().filter(id => member is some(known) and seat.is_kin(id, known))
+  seat.stack().filter(id => member is some(known) and seat.are_related_spec(id, known))
 }
 
 // A compositor that outlives its arbiters, through any number of recoveries.

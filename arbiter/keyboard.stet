@@ -22,11 +22,11 @@ fn Arbiter.is_visible(self, id: WindowId) -> Bool {
   @is_here(id) and not @is_minimized(id)
 }
 
-// Gives a window the keyboard if it has earned it. If not, returns the window that should ask for
+// Gives a window the keyboard if it deserves it. If not, returns the window that should ask for
 // attention.
-fn Arbiter.answer_request(edit self, id: WindowId, is_earned: Bool) -> WindowId? {
-  proved require @is_open(id)
-  claim if is_earned and (old self).is_here(id) {
+fn Arbiter.answer_request(edit self, id: WindowId, is_deserved: Bool) -> WindowId? {
+  proved require @is_open(id), if is_deserved { @is_here(id) }
+  claim if is_deserved {
     is_focused_for(old self, self, id)
       and restores_family(old self, self, id)
       and @is_engaged
@@ -38,14 +38,14 @@ fn Arbiter.answer_request(edit self, id: WindowId, is_earned: Bool) -> WindowId?
   claim if @focused is some(target) and @focused != old @focused { @desktop.is_in_front(target) }
   claim keeps_bystanders_in_order(old self, self) and keeps_family_in_order(old self, self)
   claim if not (old @desktop).is_blocked(id) {
-    if is_earned and (old self).is_here(id) {
+    if is_deserved {
       @focused == id
     } else {
       result == if @focused == id { none } else { some(id) }
     }
   }
 
-  if is_earned and @is_here(id) {
+  if is_deserved {
     @give_keyboard(id)
     return none
   }
@@ -55,9 +55,10 @@ fn Arbiter.answer_request(edit self, id: WindowId, is_earned: Bool) -> WindowId?
 }
 
 // Judges a request for the keyboard, for `id` or for a new dialog of it.
-fn Arbiter.follows_latest_action(self, id: WindowId, launch: Launch?) -> Bool {
-  proved require @is_open(id)
+fn Arbiter.deserves_keyboard(self, id: WindowId, launch: Launch?) -> Bool {
+  claim result == @deserves_keyboard_spec(id, launch)
 
+  if not @is_here(id) { return false }
   if launch is some(named) { return @actions.is_awaited(named) }
 
   // A dialog that was held back is in the family too, but the user hasn't chosen it.
@@ -76,6 +77,7 @@ fn Arbiter.is_in_focused_family(self, id: WindowId) -> Bool {
 // Tells whether a window is in the visible family that has the keyboard, or had it last.
 fn Arbiter.is_in_latest_family(self, id: WindowId) -> Bool {
   proved require @is_open(id)
+  claim result == @is_in_latest_family_spec(id)
 
   @last_used() is some(latest) and @desktop.are_related(id, latest)
 }
@@ -87,7 +89,7 @@ fn Arbiter.give_keyboard(edit self, id: WindowId) {
   claim is_focused_for(old self, self, id) and restores_family(old self, self, id) and @is_engaged
   claim (old self).is_minimized(id) or keeps_minimized(old self, self)
   claim @focused is some(target)
-    and (old @desktop).is_kin(id, target)
+    and (old @desktop).are_related_spec(id, target)
     and @desktop.is_in_front(target)
   claim without(@used, @focused) == without(old @used, @focused)
   claim keeps_bystanders_in_order(old self, self) and keeps_family_in_order(old self, self)
@@ -126,7 +128,7 @@ fn Arbiter.fall_back(edit self, candidate: WindowId?) {
     (old @used).has(heir)
       and @desktop.is_in_front(heir)
       and candidate is some(id)
-      and @is_kin(id, heir)
+      and @are_related_spec(id, heir)
   }
 
   claim without(@used, @focused) == without(old @used, @focused)
@@ -153,7 +155,7 @@ fn Arbiter.top_visible(self) -> WindowId? {
 // Tells whether `other` is visible, and isn't in the family of `id`.
 fn Arbiter.is_visible_stranger(self, id: WindowId, other: WindowId) -> Bool {
   proved require @is_open(id)
-  claim result == (@is_visible(other) and not @is_kin(id, other))
+  claim result == (@is_visible(other) and not @are_related_spec(id, other))
 
   @is_visible(other) and not @desktop.are_related(id, other)
 }
@@ -162,8 +164,8 @@ fn Arbiter.is_visible_stranger(self, id: WindowId, other: WindowId) -> Bool {
 // picks its family, since going by turns would bounce between two applications.
 fn Arbiter.next_in_round(self, id: WindowId) -> WindowId? {
   proved require @is_open(id)
-  claim result == @successor_of(id)
-  claim if result is some(next) { @is_visible(next) and not @is_kin(id, next) }
+  claim result == @next_in_round_spec(id)
+  claim if result is some(next) { @is_visible(next) and not @are_related_spec(id, next) }
 
   proof desktop.families_share_workspaces(@desktop)
   used = Set.of(@used)  // Searching the list for each held-back window would be quadratic.

@@ -1,4 +1,7 @@
 // The terms that the arbiter's claims are written in. None of this is built.
+//
+// A name that ends in `_spec` defines what the function without that ending has to return, and that
+// function claims so. Keep the two apart, so that one slip can't change both.
 
 part of arbiter
 
@@ -6,7 +9,7 @@ part of arbiter
 spec fn is_bystander(before: Arbiter, after: Arbiter, id: WindowId) -> Bool {
   before.desktop.windows.has(id)
     and after.desktop.windows.has(id)
-    and not (after.focused is some(focused) and after.desktop.is_kin(focused, id))
+    and not (after.focused is some(focused) and after.desktop.are_related_spec(focused, id))
 }
 
 spec fn keeps_bystanders_in_order(before: Arbiter, after: Arbiter) -> Bool {
@@ -28,7 +31,7 @@ spec fn keeps_family_in_order(before: Arbiter, after: Arbiter) -> Bool {
 spec fn keeps_families_apart(before: Desktop, after: Desktop) -> Bool {
   every a, _ in before.windows {
     every b, _ in before.windows {
-      if after.is_kin(a, b) { before.is_kin(a, b) }
+      if after.are_related_spec(a, b) { before.are_related_spec(a, b) }
     }
   }
 }
@@ -70,7 +73,8 @@ spec fn keeps_minimized(before: Arbiter, after: Arbiter) -> Bool {
 // Tells whether the family of `id` isn't minimized now, and every other window is as it was.
 spec fn restores_family(before: Arbiter, after: Arbiter, id: WindowId) -> Bool {
   every other: WindowId {
-    after.cause_of(other) == if after.is_kin(id, other) { none } else { before.cause_of(other) }
+    after.cause_of(other)
+      == if after.are_related_spec(id, other) { none } else { before.cause_of(other) }
   }
 }
 
@@ -81,7 +85,7 @@ spec fn has_acted(before: Arbiter, after: Arbiter, time: Time) -> Bool {
 }
 
 // Tells whether a request for the keyboard, for `id` or for a new dialog of it, deserves it.
-spec fn Arbiter.deserves_keyboard(self, id: WindowId, launch: Launch?) -> Bool {
+spec fn Arbiter.deserves_keyboard_spec(self, id: WindowId, launch: Launch?) -> Bool {
   @workspace_of(id) == @workspace
     and if launch is none { @trusts(id) and @is_accepted(id) } else { launch == @actions.awaited }
 }
@@ -138,33 +142,37 @@ spec fn heir_of(desktop: Desktop, used: [WindowId], candidate: WindowId?) -> Win
 }
 
 // Tells whether `id` is in the family of the visible window that has the keyboard, or had it last.
-spec fn Arbiter.is_kin_to_latest(self, id: WindowId) -> Bool {
-  @last_visible(@used) is some(latest) and @desktop.is_kin(id, latest)
+spec fn Arbiter.is_in_latest_family_spec(self, id: WindowId) -> Bool {
+  @last_visible(@used) is some(latest) and @desktop.are_related_spec(id, latest)
 }
 
 // Returns the window that had the keyboard last, in the family of the highest visible window that
 // has had it and is unrelated to `id`.
-spec fn Arbiter.successor_of(self, id: WindowId) -> WindowId? {
-  highest = try @stack()
-    .last_where(other => @used.has(other) and @is_visible(other) and not @is_kin(id, other))
+spec fn Arbiter.next_in_round_spec(self, id: WindowId) -> WindowId? {
+  highest = try @stack().last_where(
+    other => @used.has(other) and @is_visible(other) and not @are_related_spec(id, other)
+  )
 
-  @used.last_where(other => @is_kin(highest, other))
+  @used.last_where(other => @are_related_spec(highest, other))
 }
 
 // Tells whether the family of `id` is below every other window, in the order that it had.
 spec fn is_sent_to_back(before: Arbiter, after: Arbiter, id: WindowId) -> Bool {
   every a, _ in before.desktop.windows {
     every b, _ in before.desktop.windows {
-      if before.is_kin(id, a) {
+      if before.are_related_spec(id, a) {
         after.desktop.stack.is_below(a, b)
-          == (not before.is_kin(id, b) or before.desktop.stack.is_below(a, b))
+          == (not before.are_related_spec(id, b) or before.desktop.stack.is_below(a, b))
       }
     }
   }
 }
 
 // These six let proved.stet speak of the private state.
-internal spec fn Arbiter.is_kin(self, a: WindowId, b: WindowId) -> Bool { @desktop.is_kin(a, b) }
+internal spec fn Arbiter.are_related_spec(self, a: WindowId, b: WindowId) -> Bool {
+  @desktop.are_related_spec(a, b)
+}
+
 internal spec fn Arbiter.has_had_keyboard(self, id: WindowId) -> Bool { @used.has(id) }
 internal spec fn Arbiter.awaited(self) -> Launch? { @actions.awaited }
 internal spec fn Arbiter.launch_count(self) -> Int { @actions.launch_count }
@@ -176,7 +184,7 @@ internal spec fn Arbiter.is_accepted(self, id: WindowId) -> Bool {
 
 // Tells whether the user is working in the family of `id`. Its accepted windows need no launch.
 internal spec fn Arbiter.trusts(self, id: WindowId) -> Bool {
-  @is_engaged and @focused is some(focused) and @desktop.is_kin(id, focused)
+  @is_engaged and @focused is some(focused) and @desktop.are_related_spec(id, focused)
 }
 
 spec fn trusts_no_more(before: Arbiter, after: Arbiter) -> Bool {

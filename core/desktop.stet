@@ -55,6 +55,7 @@ pub fn Desktop.new() -> Desktop {
 // Tells whether two open windows are of one family.
 pub fn Desktop.are_related(self, a: WindowId, b: WindowId) -> Bool {
   proved require @windows.has(a) and @windows.has(b)
+  claim result == @are_related_spec(a, b)
 
   @windows[a].main == @windows[b].main
 }
@@ -181,7 +182,7 @@ pub fn Desktop.remove(edit self, id: WindowId) {
   }
 
   // A family may fall apart, but no window joins another.
-  claim every other, window in @windows { (old self).is_kin(other, window.main) }
+  claim every other, window in @windows { (old self).are_related_spec(other, window.main) }
 
   removed = @windows[id]
   @stack.remove(id)
@@ -206,7 +207,7 @@ pub fn Desktop.remove(edit self, id: WindowId) {
     }
 
     invariant every i in 0..at {
-      (old self).is_kin(@stack.ids[i], @windows[@stack.ids[i]].main)
+      (old self).are_related_spec(@stack.ids[i], @windows[@stack.ids[i]].main)
     }
 
     var window = @windows[other]
@@ -251,7 +252,11 @@ pub fn Desktop.move_family(edit self, id: WindowId, workspace: Workspace) {
   claim @stack == old @stack
   claim every other, window in old @windows {
     @windows.get(other)
-      == if (old self).is_kin(id, other) { Window { ..window, workspace } } else { window }
+      == if (old self).are_related_spec(id, other) {
+        Window { ..window, workspace }
+      } else {
+        window
+      }
   }
 
   main = @windows[id].main
@@ -266,7 +271,11 @@ pub fn Desktop.minimize_family(edit self, id: WindowId) {
   claim identical(@windows, old @windows) and @stack == old @stack
   claim every other: WindowId {
     @minimized.get(other)
-      == if @is_kin(id, other) { some(Cause.request) } else { (old @minimized).get(other) }
+      == if @are_related_spec(id, other) {
+        some(Cause.request)
+      } else {
+        (old @minimized).get(other)
+      }
   }
 
   main = @windows[id].main
@@ -289,7 +298,8 @@ pub fn Desktop.restore_family(edit self, id: WindowId) {
   proved require @windows.has(id)
   claim identical(@windows, old @windows) and @stack == old @stack
   claim every other: WindowId {
-    @minimized.get(other) == if @is_kin(id, other) { none } else { (old @minimized).get(other) }
+    @minimized.get(other)
+      == if @are_related_spec(id, other) { none } else { (old @minimized).get(other) }
   }
 
   claim (old @minimized).has(id) or identical(self, old self)
@@ -351,7 +361,9 @@ pub fn Desktop.raise(edit self, id: WindowId) {
   proved require @windows.has(id)
   claim identical(@windows, old @windows)
   claim every a: WindowId, b: WindowId {
-    @is_kin(id, a) or @is_kin(id, b) or @stack.is_below(a, b) == (old @stack).is_below(a, b)
+    @are_related_spec(id, a)
+      or @are_related_spec(id, b)
+      or @stack.is_below(a, b) == (old @stack).is_below(a, b)
   }
 
   claim @is_in_front(id) and @is_uncovered(id)
@@ -359,7 +371,7 @@ pub fn Desktop.raise(edit self, id: WindowId) {
   // Two windows change places only if one is lifted with the family or the dialogs, and one isn't.
   claim every a, _ in @windows {
     every b, _ in @windows {
-      if @is_kin(id, a) == @is_kin(id, b)
+      if @are_related_spec(id, a) == @are_related_spec(id, b)
           and (old self).leads_to(id, a, only_modal: false)
             == (old self).leads_to(id, b, only_modal: false) {
         @stack.is_below(a, b) == (old @stack).is_below(a, b)
@@ -396,15 +408,15 @@ pub fn Desktop.lower(edit self, id: WindowId) {
   claim identical(@windows, old @windows) and identical(@minimized, old @minimized)
   claim is_lowered(old self, self, id)
   claim every a: WindowId, b: WindowId {
-    if not @is_kin(id, a) and not @is_kin(id, b) {
+    if not @are_related_spec(id, a) and not @are_related_spec(id, b) {
       @stack.is_below(a, b) == (old @stack).is_below(a, b)
     }
   }
 
   claim every a, _ in @windows {
     every b, _ in @windows {
-      if @windows[id].owner is none and @is_kin(id, a) {
-        @stack.is_below(a, b) == (not @is_kin(id, b) or (old @stack).is_below(a, b))
+      if @windows[id].owner is none and @are_related_spec(id, a) {
+        @stack.is_below(a, b) == (not @are_related_spec(id, b) or (old @stack).is_below(a, b))
       }
     }
   } by {
@@ -450,7 +462,7 @@ pub fn Desktop.lower(edit self, id: WindowId) {
 // blocked, and otherwise the highest of the dialogs that it's waiting for.
 pub fn Desktop.input_target(self, id: WindowId) -> WindowId {
   proved require @windows.has(id)
-  claim @is_kin(id, result) and @windows[result].workspace == @windows[id].workspace
+  claim @are_related_spec(id, result) and @windows[result].workspace == @windows[id].workspace
   claim not @is_blocked(result)
   claim @is_blocked(id) or result == id
   claim @leads_to(id, result, only_modal: true)
@@ -463,7 +475,7 @@ pub fn Desktop.input_target(self, id: WindowId) -> WindowId {
 
 fn Desktop.family(self, id: WindowId) -> Set<WindowId> {
   proved require @windows.has(id)
-  claim every other: WindowId { result.has(other) == @is_kin(id, other) }
+  claim every other: WindowId { result.has(other) == @are_related_spec(id, other) }
 
   main = @windows[id].main
   Set.of(@stack.ids.filter(other => @windows[other].main == main))
@@ -477,7 +489,7 @@ fn Desktop.with_dialogs(self, id: WindowId, only_modal: Bool) -> Set<WindowId> {
   claim every other, _ in @windows { result.has(other) == @leads_to(id, other, only_modal) }
   claim every other in result { other == id or @stack.is_below(id, other) }
   claim every other in result {
-    @is_kin(id, other) and @windows[other].workspace == @windows[id].workspace
+    @are_related_spec(id, other) and @windows[other].workspace == @windows[id].workspace
   }
 
   claim every other, window in @windows {
@@ -503,7 +515,7 @@ fn Desktop.with_dialogs(self, id: WindowId, only_modal: Bool) -> Set<WindowId> {
 
     invariant every member in found { member == id or @stack.is_below(id, member) }
     invariant every member in found {
-      @is_kin(id, member) and @windows[member].workspace == @windows[id].workspace
+      @are_related_spec(id, member) and @windows[member].workspace == @windows[id].workspace
     }
 
     invariant every i in at..@stack.ids.size { @stack.ids[i] == id or not found.has(@stack.ids[i]) }

@@ -25,7 +25,7 @@ proof fn is_with_its_main(desktop: Desktop, id: WindowId) {
 proof fn main_leads_to_its_family(desktop: Desktop, main: WindowId, other: WindowId) {
   decreases desktop.stack.ids.find(other) else 0
   claim if desktop.windows.get(main)?.main == main and desktop.windows.has(other) {
-    desktop.leads_to(main, other, only_modal: false) == desktop.is_kin(main, other)
+    desktop.leads_to(main, other, only_modal: false) == desktop.are_related_spec(main, other)
   }
 
   if desktop.windows.get(other) is some(window) and window.owner is some(owner) {

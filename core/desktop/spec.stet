@@ -1,4 +1,7 @@
 // The terms that claims about a desktop are written in. None of this is built.
+//
+// A name that ends in `_spec` defines what the function without that ending has to return, and that
+// function claims so. Keep the two apart, so that one slip can't change both.
 
 part of desktop
 
@@ -18,7 +21,7 @@ pub spec fn Desktop.is_blocked(self, id: WindowId) -> Bool {
 }
 
 // Tells whether two windows are open, and of one family.
-pub spec fn Desktop.is_kin(self, a: WindowId, b: WindowId) -> Bool {
+pub spec fn Desktop.are_related_spec(self, a: WindowId, b: WindowId) -> Bool {
   @windows.get(a) is some(first) and @windows.get(b) is some(second) and first.main == second.main
 }
 
@@ -50,14 +53,16 @@ pub spec fn Desktop.is_in_front(self, id: WindowId) -> Bool {
   opaque
   every a, _ in @windows {
     every b, _ in @windows {
-      if @is_kin(id, b) and not @is_kin(id, a) { @stack.is_below(a, b) }
+      if @are_related_spec(id, b) and not @are_related_spec(id, a) { @stack.is_below(a, b) }
     }
   }
 }
 
 // Tells whether two windows are in the family of `id`, and both or neither are below it.
 pub spec fn Desktop.are_on_one_side(self, id: WindowId, a: WindowId, b: WindowId) -> Bool {
-  @is_kin(id, a) and @is_kin(id, b) and @stack.is_below(a, id) == @stack.is_below(b, id)
+  @are_related_spec(id, a)
+    and @are_related_spec(id, b)
+    and @stack.is_below(a, id) == @stack.is_below(b, id)
 }
 
 // Tells whether a new dialog of `owner` has to go above `other`. That's so of the owner and its
