@@ -306,12 +306,12 @@ export fn Arbiter.open_dialog(
   // It's never buried. Its owner's older dialogs are all behind it, except for one that has the
   // keyboard, and that one's own.
   claim every other, _ in old @desktop.windows {
-    if succeeds and (old @desktop).leads_to(owner, other, only_modal: false) {
+    if succeeds and (old @desktop).owns_spec(owner, other) {
       @desktop.stack.is_below(other, id)
         or (@focused is some(focused)
           and focused != owner
-          and (old @desktop).leads_to(owner, focused, only_modal: false)
-          and (old @desktop).leads_to(focused, other, only_modal: false))
+          and (old @desktop).owns_spec(owner, focused)
+          and (old @desktop).owns_spec(focused, other))
     }
   }
 
@@ -349,11 +349,9 @@ export fn Arbiter.open_dialog(
   }
 
   prove every other, _ in old @desktop.windows {
-    if (old @desktop).leads_to(owner, other, only_modal: false)
+    if (old @desktop).owns_spec(owner, other)
         and not (old @desktop).is_passed_by_dialog(other, owner, in_use: @focused) {
-      @focused is some(focused)
-        and focused != owner
-        and (old @desktop).leads_to(owner, focused, only_modal: false)
+      @focused is some(focused) and focused != owner and (old @desktop).owns_spec(owner, focused)
     }
   } by {
     if @focused is some(focused) {
@@ -643,8 +641,7 @@ export fn Arbiter.show_desktop(edit self, time: Time) -> Instructions {
 // The keyboard passes to the highest other visible family that has had it. If it would have to pass
 // and no other window is visible, nothing changes. This isn't an action by the user.
 export fn Arbiter.lower(edit self, id: WindowId) -> Instructions fails Problem {
-  spec had_keyboard =
-    old @focused is some(focused) and (old @desktop).leads_to(id, focused, only_modal: false)
+  spec had_keyboard = old @focused is some(focused) and (old @desktop).owns_spec(id, focused)
   spec is_alone = every other, _ in old @desktop.windows {
     if (old self).is_visible(other) { (old self).are_related_spec(id, other) }
   }

@@ -179,7 +179,7 @@ internal spec fn Arbiter.launch_count(self) -> Int { @actions.launch_count }
 
 // Tells whether a window has had the keyboard, or one of its dialogs has it, at any depth.
 internal spec fn Arbiter.is_accepted(self, id: WindowId) -> Bool {
-  @used.has(id) or (@focused is some(focused) and @desktop.leads_to(id, focused, only_modal: false))
+  @used.has(id) or (@focused is some(focused) and @desktop.owns_spec(id, focused))
 }
 
 // Tells whether the user is working in the family of `id`. Its accepted windows need no launch.

@@ -63,9 +63,9 @@ pub fn Desktop.are_related(self, a: WindowId, b: WindowId) -> Bool {
 // Tells whether `other` is the window `id`, or one of its dialogs at any depth.
 pub fn Desktop.owns(self, id: WindowId, other: WindowId) -> Bool {
   proved require @windows.has(id) and @windows.has(other)
-  claim result == @leads_to(id, other, only_modal: false)
+  claim result == @owns_spec(id, other)
 
-  @with_dialogs(id, only_modal: false).has(other)
+  @with_dialogs(id).has(other)
 }
 
 // Adds a main window just below the family of `in_use`, so that it doesn't cover what the user is
@@ -134,28 +134,25 @@ fn Desktop.highest_to_pass(self, owner: WindowId, in_use: WindowId?) -> WindowId
   } by {
     if in_use is some(front) {
       only_dialogs_cover(self, front, result)
-      dialogs_are_above(self, front, owner, only_modal: false)
+      dialogs_are_above(self, front, owner)
     }
   }
 
   prove every other, _ in @windows {
-    if in_use is some(front)
-        and @leads_to(owner, other, only_modal: false)
-        and @leads_to(front, other, only_modal: false) {
-      @leads_to(front, owner, only_modal: false)
-        != (front != owner and @leads_to(owner, front, only_modal: false))
+    if in_use is some(front) and @owns_spec(owner, other) and @owns_spec(front, other) {
+      @owns_spec(front, owner) != (front != owner and @owns_spec(owner, front))
     }
   } by {
     if in_use is some(front) {
       owners_form_a_chain(self, owner, front, other)
-      dialogs_are_above(self, front, owner, only_modal: false)
-      dialogs_are_above(self, owner, front, only_modal: false)
+      dialogs_are_above(self, front, owner)
+      dialogs_are_above(self, owner, front)
     }
   }
 
-  var passed = @with_dialogs(owner, only_modal: false)
+  var passed = @with_dialogs(owner)
   if in_use is some(front) and front != owner and passed.has(front) {
-    spared = @with_dialogs(front, only_modal: false)
+    spared = @with_dialogs(front)
     passed.retain(other => not spared.has(other))
   }
 
@@ -372,8 +369,7 @@ pub fn Desktop.raise(edit self, id: WindowId) {
   claim every a, _ in @windows {
     every b, _ in @windows {
       if @are_related_spec(id, a) == @are_related_spec(id, b)
-          and (old self).leads_to(id, a, only_modal: false)
-            == (old self).leads_to(id, b, only_modal: false) {
+          and (old self).owns_spec(id, a) == (old self).owns_spec(id, b) {
         @stack.is_below(a, b) == (old @stack).is_below(a, b)
       }
     }
@@ -395,7 +391,7 @@ pub fn Desktop.raise(edit self, id: WindowId) {
 
   prove if @windows[id].owner is none { @is_uncovered(id) }
   if @windows[id].owner is not none {
-    dialogs = @with_dialogs(id, only_modal: false)
+    dialogs = @with_dialogs(id)
     @stack.lift(dialogs)
     prove every other, _ in @windows { @stack.is_below(other, id) == not dialogs.has(other) }
   }
@@ -420,17 +416,17 @@ pub fn Desktop.lower(edit self, id: WindowId) {
       }
     }
   } by {
-    main_leads_to_its_family(old self, id, a)
-    main_leads_to_its_family(old self, id, b)
+    main_owns_its_family(old self, id, a)
+    main_owns_its_family(old self, id, b)
   }
 
   claim every front, _ in @windows {
-    if (old self).is_uncovered(front) and not (old self).leads_to(id, front, only_modal: false) {
+    if (old self).is_uncovered(front) and not (old self).owns_spec(id, front) {
       @is_uncovered(front)
     }
   }
 
-  lowered = @with_dialogs(id, only_modal: false)
+  lowered = @with_dialogs(id)
   floor = @windows[id].owner
   prove every other, window in @windows {
     if lowered.has(other) {
@@ -441,7 +437,7 @@ pub fn Desktop.lower(edit self, id: WindowId) {
   prove every other, window in @windows {
     if lowered.has(window.main) { lowered.has(other) }
   } by {
-    main_leads_to_its_family(self, id, other)
+    main_owns_its_family(self, id, other)
   }
 
   @stack.sink(lowered, floor)
@@ -465,12 +461,12 @@ pub fn Desktop.input_target(self, id: WindowId) -> WindowId {
   claim @are_related_spec(id, result) and @windows[result].workspace == @windows[id].workspace
   claim not @is_blocked(result)
   claim @is_blocked(id) or result == id
-  claim @leads_to(id, result, only_modal: true)
+  claim @waits_for(id, result)
   claim every other, _ in @windows {
-    if @stack.is_below(result, other) { not @leads_to(id, other, only_modal: true) }
+    if @stack.is_below(result, other) { not @waits_for(id, other) }
   }
 
-  @stack.highest(@with_dialogs(id, only_modal: true))
+  @stack.highest(@reached_from(id, only_modal: true))
 }
 
 fn Desktop.family(self, id: WindowId) -> Set<WindowId> {
@@ -481,12 +477,19 @@ fn Desktop.family(self, id: WindowId) -> Set<WindowId> {
   Set.of(@stack.ids.filter(other => @windows[other].main == main))
 }
 
-// Returns a window with its dialogs, at any depth. One pass up from it finds them all, since an
-// owner is always below its dialogs.
-fn Desktop.with_dialogs(self, id: WindowId, only_modal: Bool) -> Set<WindowId> {
+// Returns a window with its dialogs, at any depth.
+fn Desktop.with_dialogs(self, id: WindowId) -> Set<WindowId> {
+  proved require @windows.has(id)
+
+  @reached_from(id, only_modal: false)
+}
+
+// Returns the windows that `id` owns, or with `only_modal`, those that it's waiting for. One pass
+// up from it finds them all, since an owner is always below its dialogs.
+fn Desktop.reached_from(self, id: WindowId, only_modal: Bool) -> Set<WindowId> {
   proved require @windows.has(id)
   claim result.has(id)
-  claim every other, _ in @windows { result.has(other) == @leads_to(id, other, only_modal) }
+  claim every other, _ in @windows { result.has(other) == @reaches(id, other, only_modal) }
   claim every other in result { other == id or @stack.is_below(id, other) }
   claim every other in result {
     @are_related_spec(id, other) and @windows[other].workspace == @windows[id].workspace
@@ -501,16 +504,16 @@ fn Desktop.with_dialogs(self, id: WindowId, only_modal: Bool) -> Set<WindowId> {
   }
 
   prove every other in @stack.ids {
-    if @leads_to(id, other, only_modal) { other == id or @stack.is_below(id, other) }
+    if @reaches(id, other, only_modal) { other == id or @stack.is_below(id, other) }
   } by {
-    dialogs_are_above(self, id, other, only_modal)
+    dialogs_are_above(self, id, other)
   }
 
   var found = Set.of([id])
   for at in @stack.height(id)..@stack.ids.size {
     invariant found.has(id)
     invariant every i in 0..at {
-      found.has(@stack.ids[i]) == @leads_to(id, @stack.ids[i], only_modal)
+      found.has(@stack.ids[i]) == @reaches(id, @stack.ids[i], only_modal)
     }
 
     invariant every member in found { member == id or @stack.is_below(id, member) }

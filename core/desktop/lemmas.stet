@@ -22,25 +22,26 @@ proof fn is_with_its_main(desktop: Desktop, id: WindowId) {
 }
 
 // A main window's dialogs are the rest of its family.
-proof fn main_leads_to_its_family(desktop: Desktop, main: WindowId, other: WindowId) {
+proof fn main_owns_its_family(desktop: Desktop, main: WindowId, other: WindowId) {
   decreases desktop.stack.ids.find(other) else 0
   claim if desktop.windows.get(main)?.main == main and desktop.windows.has(other) {
-    desktop.leads_to(main, other, only_modal: false) == desktop.are_related_spec(main, other)
+    desktop.owns_spec(main, other) == desktop.are_related_spec(main, other)
   }
 
   if desktop.windows.get(other) is some(window) and window.owner is some(owner) {
-    main_leads_to_its_family(desktop, main, owner)
+    main_owns_its_family(desktop, main, owner)
   }
 }
 
-proof fn dialogs_are_above(desktop: Desktop, id: WindowId, other: WindowId, only_modal: Bool) {
+// A window's dialogs are above it, at any depth.
+proof fn dialogs_are_above(desktop: Desktop, id: WindowId, other: WindowId) {
   decreases desktop.stack.ids.find(other) else 0
-  claim if desktop.leads_to(id, other, only_modal) {
+  claim if desktop.owns_spec(id, other) or desktop.waits_for(id, other) {
     other == id or desktop.stack.is_below(id, other)
   }
 
   if desktop.windows.get(other) is some(window) and window.owner is some(owner) {
-    dialogs_are_above(desktop, id, owner, only_modal)
+    dialogs_are_above(desktop, id, owner)
   }
 }
 
@@ -48,8 +49,7 @@ proof fn dialogs_are_above(desktop: Desktop, id: WindowId, other: WindowId, only
 proof fn only_dialogs_cover(desktop: Desktop, id: WindowId, other: WindowId) {
   decreases desktop.stack.ids.find(other) else 0
   claim if desktop.is_uncovered(id) and desktop.stack.is_below(id, other) {
-    desktop.leads_to(id, other, only_modal: false)
-      and any _, window in desktop.windows { window.owner == id }
+    desktop.owns_spec(id, other) and any _, window in desktop.windows { window.owner == id }
   }
 
   if desktop.windows.get(other) is some(window) and window.owner is some(owner) {
@@ -68,12 +68,11 @@ pub proof fn nothing_else_covers(desktop: Desktop, id: WindowId) {
   }
 }
 
-// Of two windows that lead to the same dialog, one leads to the other.
+// Of two windows that own the same dialog, one owns the other.
 pub proof fn owners_form_a_chain(desktop: Desktop, a: WindowId, b: WindowId, id: WindowId) {
   decreases desktop.stack.ids.find(id) else 0
-  claim if desktop.leads_to(a, id, only_modal: false)
-      and desktop.leads_to(b, id, only_modal: false) {
-    desktop.leads_to(a, b, only_modal: false) or desktop.leads_to(b, a, only_modal: false)
+  claim if desktop.owns_spec(a, id) and desktop.owns_spec(b, id) {
+    desktop.owns_spec(a, b) or desktop.owns_spec(b, a)
   }
 
   if desktop.windows.get(id) is some(window) and window.owner is some(owner) {

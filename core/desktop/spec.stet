@@ -25,16 +25,24 @@ pub spec fn Desktop.are_related_spec(self, a: WindowId, b: WindowId) -> Bool {
   @windows.get(a) is some(first) and @windows.get(b) is some(second) and first.main == second.main
 }
 
-// Tells whether `other` is the window `id`, or one of its dialogs at any depth. With `only_modal`,
-// each dialog on the way has to be modal, so `id` is waiting for it.
-pub spec fn Desktop.leads_to(self, id: WindowId, other: WindowId, only_modal: Bool) -> Bool {
+// Tells whether `other` is the window `id`, or one of its dialogs at any depth.
+pub spec fn Desktop.owns_spec(self, id: WindowId, other: WindowId) -> Bool {
+  @reaches(id, other, only_modal: false)
+}
+
+// Tells whether `id` owns `other`, and each dialog on the way is modal.
+pub spec fn Desktop.waits_for(self, id: WindowId, other: WindowId) -> Bool {
+  @reaches(id, other, only_modal: true)
+}
+
+spec fn Desktop.reaches(self, id: WindowId, other: WindowId, only_modal: Bool) -> Bool {
   decreases @stack.ids.find(other) else 0
 
   other == id
     or (@windows.get(other) is some(window)
       and window.owner is some(owner)
       and (window.is_modal or not only_modal)
-      and @leads_to(id, owner, only_modal))
+      and @reaches(id, owner, only_modal))
 }
 
 // Tells whether all that's above a window is its own dialogs, at any depth. An owner is below its
@@ -73,10 +81,8 @@ pub spec fn Desktop.is_passed_by_dialog(
   owner: WindowId,
   in_use: WindowId?,
 ) -> Bool {
-  @leads_to(owner, other, only_modal: false)
-    and if in_use is some(front) and @leads_to(front, other, only_modal: false) {
-      @leads_to(front, owner, only_modal: false)
-    }
+  @owns_spec(owner, other)
+    and if in_use is some(front) and @owns_spec(front, other) { @owns_spec(front, owner) }
 }
 
 // Tells whether the new dialog `id` is just above the highest of the windows that it has to pass.
@@ -100,9 +106,9 @@ pub spec fn is_placed_as_dialog(
 pub spec fn is_lowered(before: Desktop, after: Desktop, id: WindowId) -> Bool {
   every a, _ in before.windows {
     every b, _ in before.windows {
-      if before.leads_to(id, a, only_modal: false) == before.leads_to(id, b, only_modal: false) {
+      if before.owns_spec(id, a) == before.owns_spec(id, b) {
         after.stack.is_below(a, b) == before.stack.is_below(a, b)
-      } else if before.leads_to(id, b, only_modal: false) {
+      } else if before.owns_spec(id, b) {
         after.stack.is_below(a, b)
           == (before.windows.get(id)?.owner is some(owner) and not before.stack.is_below(owner, a))
       }
