@@ -46,7 +46,7 @@ pub type Arbiter {
   focused: WindowId? = none,
   // Whether the user's latest action was in the family that has the keyboard, or brought it there,
   // and the keyboard hasn't left that family since. It means nothing while nobody has the keyboard.
-  is_engaged: Bool = false,
+  is_working: Bool = false,
   // The open windows that have had the keyboard, with the latest last.
   used: List<WindowId> = [],
 }
@@ -115,7 +115,7 @@ pub type Arbiter {
 export fn Arbiter.new(workspace: Workspace) -> Arbiter {
   claim result.workspace == workspace and result.stack().is_empty() and result.focus() is none
   claim every id: WindowId { not result.is_minimized(id) }
-  claim result.actions.awaited is none and result.actions.latest_time == 0 and not result.is_engaged
+  claim result.actions.awaited is none and result.actions.latest_time == 0 and not result.is_working
 
   Arbiter { desktop: Desktop.new(), actions: Actions.new(), workspace }
 }
@@ -153,34 +153,34 @@ export fn Arbiter.launch(edit self, time: Time) -> Launch {
     == if time >= old @actions.latest_time { some(result) } else { old @actions.awaited }
   claim @actions.latest_time == max(old @actions.latest_time, time)
   claim looks_the_same(old self, self)
-  claim @is_engaged == (old @is_engaged and @actions.awaited != result)
+  claim @is_working == (old @is_working and @actions.awaited != result)
 
   launch = @actions.launch(time)
-  if @actions.is_awaited(launch) { @is_engaged = false }
+  if @actions.is_awaited(launch) { @is_working = false }
   launch
 }
 
 // Reports a key press that went to the window with the keyboard.
 export fn Arbiter.type_key(edit self, time: Time) {
-  claim has_acted(old self, self, time) and looks_the_same(old self, self) and @is_engaged
+  claim has_acted(old self, self, time) and looks_the_same(old self, self) and @is_working
 
   @actions.act(time)
-  @is_engaged = true
+  @is_working = true
 }
 
 // Reports a click or a key press that went to no window, as on a panel or in the launcher.
 export fn Arbiter.act_outside(edit self, time: Time) {
-  claim has_acted(old self, self, time) and looks_the_same(old self, self) and not @is_engaged
+  claim has_acted(old self, self, time) and looks_the_same(old self, self) and not @is_working
 
   @actions.act(time)
-  @is_engaged = false
+  @is_working = false
 }
 
 // Reports a click on a window, or on its entry in a task bar, which restores its family if that's
 // minimized. If the window is blocked, its dialog gets the keyboard. A click counts as the user's
 // latest action even if it's refused.
 export fn Arbiter.click(edit self, id: WindowId, time: Time) -> Instructions fails Problem {
-  claim has_acted(old self, self, time) and @is_engaged == succeeds
+  claim has_acted(old self, self, time) and @is_working == succeeds
   claim succeeds == ((old self).workspace_of(id) == @workspace)
   claim if fails {
     if @is_open(id) { fails :hidden_window } else { fails :unknown_window }
@@ -217,7 +217,7 @@ export fn Arbiter.open_window(
     @workspace_of(id) == workspace and @desktop.windows[id].owner is none
   }
 
-  claim if succeeds { @is_engaged == (old @is_engaged or @focused == id) }
+  claim if succeeds { @is_working == (old @is_working or @focused == id) }
   claim leaves_others_in_place(old self, self, id)
   claim if succeeds {
     if launch is not none and launch == @actions.awaited and workspace == @workspace {
@@ -228,8 +228,8 @@ export fn Arbiter.open_window(
   }
 
   claim every other: WindowId {
-    if @trusts(other) {
-      (old self).trusts(other) or (@focused != old @focused and @are_related_spec(other, id))
+    if @is_working_in(other) {
+      (old self).is_working_in(other) or (@focused != old @focused and @are_related_spec(other, id))
     }
   }
 
@@ -274,7 +274,7 @@ export fn Arbiter.open_dialog(
 
   claim if succeeds { are_complete(result, old self, self) } else { identical(self, old self) }
   claim @actions == old @actions
-  claim if succeeds { @is_engaged == (old @is_engaged or @focused == id) }
+  claim if succeeds { @is_working == (old @is_working or @focused == id) }
   claim leaves_others_in_place(old self, self, id)
   claim if succeeds {
     @desktop.windows.get(id) is some(window)
@@ -321,9 +321,9 @@ export fn Arbiter.open_dialog(
   }
 
   claim every other: WindowId {
-    if succeeds and @trusts(other) {
+    if succeeds and @is_working_in(other) {
       (launch is not none and launch == @awaited() and @are_related_spec(other, id))
-        or (old self).trusts(if other == id { owner } else { other })
+        or (old self).is_working_in(if other == id { owner } else { other })
     }
   }
 
@@ -377,7 +377,7 @@ export fn Arbiter.activate(edit self, id: WindowId, launch: Launch?) -> Instruct
     if (old self).deserves_keyboard_spec(target, launch) {
       is_focused_for(old self, self, id)
         and restores_family(old self, self, id)
-        and @is_engaged
+        and @is_working
         and result.attention is none
     } else {
       identical(self, old self)
@@ -386,8 +386,8 @@ export fn Arbiter.activate(edit self, id: WindowId, launch: Launch?) -> Instruct
   }
 
   claim every other: WindowId {
-    if @trusts(other) {
-      (old self).trusts(other)
+    if @is_working_in(other) {
+      (old self).is_working_in(other)
         or (launch is not none and launch == @awaited() and @are_related_spec(other, id))
     }
   }
@@ -435,7 +435,7 @@ export fn Arbiter.close(edit self, id: WindowId) -> Instructions fails Problem {
     rest = (old @desktop).after_removing(id)
     used = without(old @used, id)
     if old @focused == id and (old @desktop.windows)[id].owner is some(owner) {
-      if old @is_engaged and not rest.is_blocked(owner) {
+      if old @is_working and not rest.is_blocked(owner) {
         @focused == owner
       } else {
         @focused == heir_of(rest, used, owner)
@@ -447,13 +447,13 @@ export fn Arbiter.close(edit self, id: WindowId) -> Instructions fails Problem {
 
   // The user is still at work in the family that has the keyboard only if it never left there.
   claim if succeeds and @focused is not none {
-    @is_engaged
-      == (old @is_engaged
+    @is_working
+      == (old @is_working
         and old @focused is some(earlier)
         and (earlier != id or (old @desktop.windows)[id].owner is not none))
   }
 
-  claim trusts_no_more(old self, self)
+  claim works_nowhere_new(old self, self)
 
   // A window that has nothing to do with the keyboard can't send it anywhere.
   claim if @focused != old @focused { (old self).is_in_latest_family_spec(id) }
@@ -461,7 +461,7 @@ export fn Arbiter.close(edit self, id: WindowId) -> Instructions fails Problem {
   // A late arrival doesn't inherit the keyboard, unless the user was working in its own dialog.
   claim if @focused is some(heir) and @focused != old @focused {
     (old @used).has(heir)
-      or (old @is_engaged and old @focused == id and (old @desktop.windows)[id].owner == heir)
+      or (old @is_working and old @focused == id and (old @desktop.windows)[id].owner == heir)
   }
 
   if not @is_open(id) { fail :unknown_window }
@@ -477,7 +477,7 @@ export fn Arbiter.close(edit self, id: WindowId) -> Instructions fails Problem {
 
   // If the user was working in the dialog, they go on working in its owner, or in a dialog that
   // blocks it. But that one may have been held back.
-  if heir is some(owner) and @is_engaged {
+  if heir is some(owner) and @is_working {
     target = @desktop.input_target(owner)
     if target == owner or @used.has(target) { @give_keyboard(owner) }
   } else if was_involved {
@@ -492,7 +492,7 @@ export fn Arbiter.close(edit self, id: WindowId) -> Instructions fails Problem {
 export fn Arbiter.switch_workspace(edit self, workspace: Workspace, time: Time) -> Instructions {
   claim has_acted(old self, self, time) and @workspace == workspace
   claim are_complete(result, old self, self) and result.attention is none
-  claim @is_engaged == (@focused is not none)
+  claim @is_working == (@focused is not none)
   claim (@focused is not none) == any id, _ in @desktop.windows { @is_visible(id) }
   claim has_arrived(old self, self)
 
@@ -525,9 +525,9 @@ export fn Arbiter.move_to_workspace(edit self, id: WindowId, workspace: Workspac
 
   claim if old @focused is some(focused) and @is_visible(focused) { @focused == focused }
   claim if @focused is some(heir) and @focused != old @focused { (old @used).has(heir) }
-  claim trusts_no_more(old self, self)
+  claim works_nowhere_new(old self, self)
   claim if @focused is not none {
-    @is_engaged == (old @is_engaged and @focused == old @focused)
+    @is_working == (old @is_working and @focused == old @focused)
   }
 
   // A window that has nothing to do with the keyboard can't send it anywhere, except to its own
@@ -580,9 +580,9 @@ export fn Arbiter.minimize(edit self, id: WindowId) -> Instructions fails Proble
     }
 
   claim if @focused is some(heir) and @focused != old @focused { (old @used).has(heir) }
-  claim trusts_no_more(old self, self)
+  claim works_nowhere_new(old self, self)
   claim if @focused is not none {
-    @is_engaged == (old @is_engaged and @focused == old @focused)
+    @is_working == (old @is_working and @focused == old @focused)
   }
 
   if not @is_open(id) { fail :unknown_window }
@@ -603,7 +603,7 @@ export fn Arbiter.show_desktop(edit self, time: Time) -> Instructions {
 
   claim has_acted(old self, self, time)
   claim are_complete(result, old self, self) and result.attention is none
-  claim @is_engaged == (@focused is not none)
+  claim @is_working == (@focused is not none)
   claim if hides {
     @focused is none and @stack() == (old self).stack()
   } else {
@@ -661,10 +661,10 @@ export fn Arbiter.lower(edit self, id: WindowId) -> Instructions fails Problem {
     @focused == heir_of(rest, old @used, (old self).next_in_round_spec(id))
       and is_sent_to_back(old self, self, id)
       and keeps_family_in_order(old self, self)
-      and (@focused is none or not @is_engaged)
+      and (@focused is none or not @is_working)
   }
 
-  claim trusts_no_more(old self, self)
+  claim works_nowhere_new(old self, self)
 
   // The keyboard never goes to a window that hasn't had it before.
   claim if @focused is some(heir) and @focused != old @focused { (old @used).has(heir) }

@@ -221,7 +221,7 @@ test "a late dialog needs no launch once the user has picked it or launched it a
   expect arbiter.activate(late_dialog, none) == raised(late_dialog)
 }
 
-test "working in a dialog accepts its owners, though they've never had the keyboard" {
+test "the focused dialog's owners aren't held back, though they've never had the keyboard" {
   var arbiter = working()
   _ = arbiter.open_window(slow_app, 0, none)
   _ = arbiter.open_dialog(late_dialog, slow_app, false, none)

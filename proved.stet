@@ -42,10 +42,10 @@ pub type Report =
   | lower(WindowId)
 
 // An arbiter, and the windows that the user's latest action chose. The arbiter keeps no such list.
-// It's worked out from the reports, so a slip in when the arbiter trusts a family can't be in it.
+// It's worked out from the reports, so it can't share a slip in the arbiter's `is_working`.
 pub type Session { seat: Arbiter, chosen: ProofOnly<List<WindowId>> }
   claim every id: WindowId {
-    if @seat.trusts(id) { @chosen.has(id) }
+    if @seat.is_working_in(id) { @chosen.has(id) }
   }
 
 pub fn Session.new(workspace: Workspace) -> Session {
@@ -68,8 +68,8 @@ pub fn Session.take_in(edit self, report: Report) {
       :click(_, _) | :switch_workspace(_, _) | :show_desktop(_) => true
       :open_window(_, _, launch) | :open_dialog(_, _, _, launch) | :activate(_, launch)
         if launch is not none and launch == (old @seat).awaited() => true
-      :open_dialog(_, owner, _, _) => (old @seat).is_accepted(owner)
-      else => (old @seat).is_accepted(id)
+      :open_dialog(_, owner, _, _) => not (old @seat).is_held_back(owner)
+      else => not (old @seat).is_held_back(id)
     }
   }
 
@@ -193,7 +193,7 @@ spec fn launch_named_by(report: Report) -> Launch? {
 fn send(edit seat: Arbiter, report: Report) {
   claim if fails {
     seat.focus() == (old seat).focus() and every id: WindowId {
-      if seat.trusts(id) { (old seat).trusts(id) and report is not :click(_, _) }
+      if seat.is_working_in(id) { (old seat).is_working_in(id) and report is not :click(_, _) }
     }
   }
 

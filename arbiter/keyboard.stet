@@ -29,7 +29,7 @@ fn Arbiter.answer_request(edit self, id: WindowId, is_deserved: Bool) -> WindowI
   claim if is_deserved {
     is_focused_for(old self, self, id)
       and restores_family(old self, self, id)
-      and @is_engaged
+      and @is_working
       and result is none
   } else {
     identical(self, old self)
@@ -63,7 +63,7 @@ fn Arbiter.deserves_keyboard(self, id: WindowId, launch: Launch?) -> Bool {
 
   // A dialog that was held back is in the family too, but the user hasn't chosen it.
   focused = @focused else return false
-  @is_engaged
+  @is_working
     and @desktop.are_related(id, focused)
     and (@used.has(id) or @desktop.owns(id, focused))
 }
@@ -86,7 +86,7 @@ fn Arbiter.is_in_latest_family(self, id: WindowId) -> Bool {
 // so that typing never goes to a window that's minimized, or that another family covers.
 fn Arbiter.give_keyboard(edit self, id: WindowId) {
   proved require @is_here(id)
-  claim is_focused_for(old self, self, id) and restores_family(old self, self, id) and @is_engaged
+  claim is_focused_for(old self, self, id) and restores_family(old self, self, id) and @is_working
   claim (old self).is_minimized(id) or keeps_minimized(old self, self)
   claim @focused is some(target)
     and (old @desktop).are_related_spec(id, target)
@@ -98,7 +98,7 @@ fn Arbiter.give_keyboard(edit self, id: WindowId) {
   @desktop.restore_family(target)
   @desktop.raise(target)
   @focused = target
-  @is_engaged = true
+  @is_working = true
   @used.retain(other => other != target)
   @used.push(target)
 }
@@ -106,9 +106,9 @@ fn Arbiter.give_keyboard(edit self, id: WindowId) {
 // Gives the keyboard to the visible window that had it last, or else to the top one, as the user
 // has just brought these windows into view.
 fn Arbiter.arrive(edit self) {
-  proved require @focused is none and not @is_engaged
+  proved require @focused is none and not @is_working
   claim has_arrived(old self, self) and keeps_minimized(old self, self)
-  claim @is_engaged == (@focused is not none)
+  claim @is_working == (@focused is not none)
   claim if @focused is some(id) { @desktop.is_in_front(id) }
   claim without(@used, @focused) == without(old @used, @focused)
   claim keeps_bystanders_in_order(old self, self) and keeps_family_in_order(old self, self)
@@ -123,7 +123,7 @@ fn Arbiter.fall_back(edit self, candidate: WindowId?) {
   proved require if candidate is some(id) { @is_visible(id) }
   claim keeps_minimized(old self, self)
   claim @focused == (old @focused else heir_of(old @desktop, old @used, candidate))
-  claim if @focused == old @focused { identical(self, old self) } else { not @is_engaged }
+  claim if @focused == old @focused { identical(self, old self) } else { not @is_working }
   claim if @focused is some(heir) and @focused != old @focused {
     (old @used).has(heir)
       and @desktop.is_in_front(heir)
@@ -136,7 +136,7 @@ fn Arbiter.fall_back(edit self, candidate: WindowId?) {
 
   if @focused is none and candidate is some(id) and @used.has(@desktop.input_target(id)) {
     @give_keyboard(id)
-    @is_engaged = false
+    @is_working = false
   }
 }
 

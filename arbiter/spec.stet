@@ -87,7 +87,11 @@ spec fn has_acted(before: Arbiter, after: Arbiter, time: Time) -> Bool {
 // Tells whether a request for the keyboard, for `id` or for a new dialog of it, deserves it.
 spec fn Arbiter.deserves_keyboard_spec(self, id: WindowId, launch: Launch?) -> Bool {
   @workspace_of(id) == @workspace
-    and if launch is none { @trusts(id) and @is_accepted(id) } else { launch == @actions.awaited }
+    and if launch is none {
+      @is_working_in(id) and not @is_held_back(id)
+    } else {
+      launch == @actions.awaited
+    }
 }
 
 // Tells whether the keyboard went to a window, or to the dialog that was blocking it, and their
@@ -177,18 +181,18 @@ internal spec fn Arbiter.has_had_keyboard(self, id: WindowId) -> Bool { @used.ha
 internal spec fn Arbiter.awaited(self) -> Launch? { @actions.awaited }
 internal spec fn Arbiter.launch_count(self) -> Int { @actions.launch_count }
 
-// Tells whether a window has had the keyboard, or one of its dialogs has it, at any depth.
-internal spec fn Arbiter.is_accepted(self, id: WindowId) -> Bool {
-  @used.has(id) or (@focused is some(focused) and @desktop.owns_spec(id, focused))
+// Tells whether a window has never had the keyboard, and none of its dialogs has it, at any depth.
+internal spec fn Arbiter.is_held_back(self, id: WindowId) -> Bool {
+  not @used.has(id) and not (@focused is some(focused) and @desktop.owns_spec(id, focused))
 }
 
-// Tells whether the user is working in the family of `id`. Its accepted windows need no launch.
-internal spec fn Arbiter.trusts(self, id: WindowId) -> Bool {
-  @is_engaged and @focused is some(focused) and @desktop.are_related_spec(id, focused)
+// Tells whether the user is working in the family of `id`.
+internal spec fn Arbiter.is_working_in(self, id: WindowId) -> Bool {
+  @is_working and @focused is some(focused) and @desktop.are_related_spec(id, focused)
 }
 
-spec fn trusts_no_more(before: Arbiter, after: Arbiter) -> Bool {
+spec fn works_nowhere_new(before: Arbiter, after: Arbiter) -> Bool {
   every id: WindowId {
-    if after.trusts(id) { before.trusts(id) }
+    if after.is_working_in(id) { before.is_working_in(id) }
   }
 }
