@@ -115,7 +115,9 @@ pub type Arbiter {
 export fn Arbiter.new(workspace: Workspace) -> Arbiter {
   claim result.workspace == workspace and result.stack().is_empty() and result.focus() is none
   claim every id: WindowId { not result.is_minimized(id) }
-  claim result.actions.awaited is none and result.actions.latest_time == 0 and not result.is_working
+  claim result.actions.latest_launch is none
+    and result.actions.latest_time == 0
+    and not result.is_working
 
   Arbiter { desktop: Desktop.new(), actions: Actions.new(), workspace }
 }
@@ -125,7 +127,7 @@ export fn Arbiter.new(workspace: Workspace) -> Arbiter {
 // so is one that's reported with a time before `now`. README.md has the other steps of a recovery.
 export fn Arbiter.new_after(workspace: Workspace, last_launch: Launch?, now: Time) -> Arbiter {
   claim identical(result, Arbiter { ..Arbiter.new(workspace), actions: result.actions })
-  claim result.actions.awaited is none and result.actions.latest_time == now
+  claim result.actions.latest_launch is none and result.actions.latest_time == now
   claim result.actions.launch_count == (last_launch?.number else 0)
 
   Arbiter { desktop: Desktop.new(), actions: Actions.new_after(last_launch, now), workspace }
@@ -149,14 +151,14 @@ export fn Arbiter.is_minimized(self, id: WindowId) -> Bool { @desktop.minimized.
 // key that did it, which has to be reported first.
 export fn Arbiter.launch(edit self, time: Time) -> Launch {
   claim result.number == @actions.launch_count and result.number > old @actions.launch_count
-  claim @actions.awaited
-    == if time >= old @actions.latest_time { some(result) } else { old @actions.awaited }
+  claim @actions.latest_launch
+    == if time >= old @actions.latest_time { some(result) } else { old @actions.latest_launch }
   claim @actions.latest_time == max(old @actions.latest_time, time)
   claim looks_the_same(old self, self)
-  claim @is_working == (old @is_working and @actions.awaited != result)
+  claim @is_working == (old @is_working and @actions.latest_launch != result)
 
   launch = @actions.launch(time)
-  if @actions.is_awaited(launch) { @is_working = false }
+  if @actions.is_latest_launch(launch) { @is_working = false }
   launch
 }
 
@@ -220,7 +222,7 @@ export fn Arbiter.open_window(
   claim if succeeds { @is_working == (old @is_working or @focused == id) }
   claim leaves_others_in_place(old self, self, id)
   claim if succeeds {
-    if launch is not none and launch == @actions.awaited and workspace == @workspace {
+    if @is_latest_launch_spec(launch) and workspace == @workspace {
       @focused == id and result.attention is none
     } else {
       @focused == old @focused and result.attention == id
@@ -251,7 +253,7 @@ export fn Arbiter.open_window(
 
   before = @snapshot()
   @desktop.add_window(id, workspace, in_use: @focused)
-  is_deserved = workspace == @workspace and launch is some(named) and @actions.is_awaited(named)
+  is_deserved = workspace == @workspace and @actions.is_latest_launch(launch)
   attention = @answer_request(id, is_deserved)
   @changes_since(before, attention)
 }
@@ -322,7 +324,7 @@ export fn Arbiter.open_dialog(
 
   claim every other: WindowId {
     if succeeds and @is_working_in(other) {
-      (launch is not none and launch == @awaited() and @are_related_spec(other, id))
+      (@is_latest_launch_spec(launch) and @are_related_spec(other, id))
         or (old self).is_working_in(if other == id { owner } else { other })
     }
   }
@@ -388,7 +390,7 @@ export fn Arbiter.activate(edit self, id: WindowId, launch: Launch?) -> Instruct
   claim every other: WindowId {
     if @is_working_in(other) {
       (old self).is_working_in(other)
-        or (launch is not none and launch == @awaited() and @are_related_spec(other, id))
+        or (@is_latest_launch_spec(launch) and @are_related_spec(other, id))
     }
   }
 

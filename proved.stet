@@ -67,7 +67,7 @@ pub fn Session.take_in(edit self, report: Report) {
     match report {
       :click(_, _) | :switch_workspace(_, _) | :show_desktop(_) => true
       :open_window(_, _, launch) | :open_dialog(_, _, _, launch) | :activate(_, launch)
-        if launch is not none and launch == (old @seat).awaited() => true
+        if (old @seat).is_latest_launch_spec(launch) => true
       :open_dialog(_, owner, _, _) => not (old @seat).is_held_back(owner)
       else => not (old @seat).is_held_back(id)
     }
@@ -83,9 +83,8 @@ pub fn Session.take_in(edit self, report: Report) {
       match report {
         :show_desktop(_) => true
         :click(clicked, _) => (old @seat).are_related_spec(id, clicked)
-        :open_dialog(_, named, _, launch) | :activate(named, launch) => launch is not none
-          and launch == (old @seat).awaited()
-          and (old @seat).are_related_spec(id, named)
+        :open_dialog(_, named, _, launch) | :activate(named, launch) =>
+          (old @seat).is_latest_launch_spec(launch) and (old @seat).are_related_spec(id, named)
         else => false
       }
     }
@@ -111,11 +110,11 @@ spec fn chosen_after(
     :type_key(_) | :switch_workspace(_, _) | :show_desktop(_) => family(after, after.focus())
     :click(id, _) => family(after, id)
     :act_outside(_) => []
-    :launch(_) => if after.awaited() == before.awaited() { chosen } else { [] }
+    :launch(_) => if after.latest_launch() == before.latest_launch() { chosen } else { [] }
     // An application can add to the choice only by the launch that the user is waiting for, or by
     // opening a dialog on a window that's chosen already.
     :open_window(id, _, launch) | :open_dialog(id, _, _, launch) | :activate(id, launch)
-      if launch is not none and launch == before.awaited() => chosen + family(after, id)
+      if before.is_latest_launch_spec(launch) => chosen + family(after, id)
     :open_dialog(id, owner, _, _) => if chosen.has(owner) { chosen + [id] } else { chosen }
     :open_window(_, _, _) | :activate(_, _) | :move_to_workspace(_, _) | :minimize(_) | :lower(_) =>
       chosen
@@ -142,7 +141,7 @@ pub type Compositor {
 }
   claim @seat.launch_count() == (@last_launch?.number else 0)
   claim every launch in @launches { launch.number <= @seat.launch_count() }
-  claim every launch in @old_launches { @launches.has(launch) and @seat.awaited() != launch }
+  claim every launch in @old_launches { @launches.has(launch) and @seat.latest_launch() != launch }
 
 pub fn Compositor.new(workspace: Workspace) -> Compositor {
   Compositor {

@@ -59,7 +59,7 @@ fn Arbiter.deserves_keyboard(self, id: WindowId, launch: Launch?) -> Bool {
   claim result == @deserves_keyboard_spec(id, launch)
 
   if not @is_here(id) { return false }
-  if launch is some(named) { return @actions.is_awaited(named) }
+  if launch is not none { return @actions.is_latest_launch(launch) }
 
   // A dialog that was held back is in the family too, but the user hasn't chosen it.
   focused = @focused else return false

@@ -80,7 +80,7 @@ spec fn restores_family(before: Arbiter, after: Arbiter, id: WindowId) -> Bool {
 
 // Tells whether the user did something at `time`, which ended every launch.
 spec fn has_acted(before: Arbiter, after: Arbiter, time: Time) -> Bool {
-  after.actions.awaited is none
+  after.actions.latest_launch is none
     and after.actions.latest_time == max(before.actions.latest_time, time)
 }
 
@@ -90,7 +90,7 @@ spec fn Arbiter.deserves_keyboard_spec(self, id: WindowId, launch: Launch?) -> B
     and if launch is none {
       @is_working_in(id) and not @is_held_back(id)
     } else {
-      launch == @actions.awaited
+      @is_latest_launch_spec(launch)
     }
 }
 
@@ -172,14 +172,19 @@ spec fn is_sent_to_back(before: Arbiter, after: Arbiter, id: WindowId) -> Bool {
   }
 }
 
-// These six let proved.stet speak of the private state.
+// Those that are `internal` let proved.stet speak of the private state.
 internal spec fn Arbiter.are_related_spec(self, a: WindowId, b: WindowId) -> Bool {
   @desktop.are_related_spec(a, b)
 }
 
 internal spec fn Arbiter.has_had_keyboard(self, id: WindowId) -> Bool { @used.has(id) }
-internal spec fn Arbiter.awaited(self) -> Launch? { @actions.awaited }
+internal spec fn Arbiter.latest_launch(self) -> Launch? { @actions.latest_launch }
 internal spec fn Arbiter.launch_count(self) -> Int { @actions.launch_count }
+
+// Tells whether a request names a launch, and that launch is the user's latest action.
+internal spec fn Arbiter.is_latest_launch_spec(self, launch: Launch?) -> Bool {
+  launch is not none and launch == @actions.latest_launch
+}
 
 // Tells whether a window has never had the keyboard, and none of its dialogs has it, at any depth.
 internal spec fn Arbiter.is_held_back(self, id: WindowId) -> Bool {

@@ -11,13 +11,13 @@ pub type Actions {
   pub readonly latest_time: Time = 0,
   pub readonly launch_count: Int = 0,
   // The launch that the user is waiting for, if they've done nothing since.
-  pub readonly awaited: Launch? = none,
+  pub readonly latest_launch: Launch? = none,
 }
-  claim if @awaited is some(launch) { launch.number <= @launch_count }
+  claim if @latest_launch is some(launch) { launch.number <= @launch_count }
 
 // Tells whether a launch has been made, and is no longer the user's latest action.
 pub spec fn Actions.is_over(self, launch: Launch) -> Bool {
-  launch.number <= @launch_count and @awaited != launch
+  launch.number <= @launch_count and @latest_launch != launch
 }
 
 pub fn Actions.new() -> Actions { Actions {} }
@@ -27,20 +27,23 @@ pub fn Actions.new_after(last_launch: Launch?, time: Time) -> Actions {
   Actions { latest_time: time, launch_count: last_launch?.number else 0 }
 }
 
-// Records an action that isn't a launch. It ends the awaited launch whatever its time says, since
+// Records an action that isn't a launch. It ends the latest launch whatever its time says, since
 // wrongly refusing a window costs a click, and wrongly focusing one can cost a password.
 pub fn Actions.act(edit self, time: Time) {
   @latest_time = max(@latest_time, time)
-  @awaited = none
+  @latest_launch = none
 }
 
-// Records a launch, which may be reported late. If the user has acted since `time`, it's never
-// awaited. An action at exactly that time is taken to be the one that caused it.
+// Records a launch, which may be reported late. If the user has acted since `time`, it's over from
+// the start. An action at exactly that time is taken to be the one that caused it.
 pub fn Actions.launch(edit self, time: Time) -> Launch {
   @launch_count += 1
   launch = Launch { number: @launch_count }
-  if time >= @latest_time { (@latest_time, @awaited) = (time, launch) }
+  if time >= @latest_time { (@latest_time, @latest_launch) = (time, launch) }
   launch
 }
 
-pub fn Actions.is_awaited(self, launch: Launch) -> Bool { @awaited == launch }
+// Tells whether a request names a launch, and that launch is the user's latest action.
+pub fn Actions.is_latest_launch(self, launch: Launch?) -> Bool {
+  launch is some(named) and @latest_launch == named
+}
