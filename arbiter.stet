@@ -470,22 +470,15 @@ export fn Arbiter.close(edit self, id: WindowId) -> Instructions fails Problem {
 
   before = @snapshot()
   was_involved = @is_in_latest_family(id)
-  heir = if @focused == id { @desktop.windows[id].owner } else { none }
+  owner = if @focused == id { @desktop.windows[id].owner } else { none }
   if @focused == id { @focused = none }
   @used.retain(other => other != id)
-  prove @used == without(old @used, id)
+  prove @used == without(old @used, id)  // That's the claims' name for what's left.
   @desktop.remove(id)
-  prove keeps_order(old @desktop.stack, @desktop.stack)
 
-  // If the user was working in the dialog, they go on working in its owner, or in a dialog that
-  // blocks it. But that one may have been held back.
-  if heir is some(owner) and @is_working {
-    target = @desktop.input_target(owner)
-    if target == owner or @used.has(target) { @give_keyboard(owner) }
-  } else if was_involved {
-    @fall_back(heir else @last_used())
-  }
-
+  // If the user was working in the dialog, they go on working in its family.
+  keeps_working = owner is not none and @is_working
+  if was_involved { @fall_back(owner else @last_used(), keeps_working) }
   @changes_since(before)
 }
 

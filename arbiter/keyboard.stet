@@ -119,13 +119,28 @@ fn Arbiter.arrive(edit self) {
 
 // If nobody has the keyboard, gives it back to a window. The user didn't ask for that, so it never
 // goes to one that hasn't had it before, or a late arrival would get the typing after all.
-fn Arbiter.fall_back(edit self, candidate: WindowId?) {
+// With `keeps_working`, the user is still working in the candidate's family, so the candidate
+// needn't have had it. A dialog that blocks the candidate still has to.
+fn Arbiter.fall_back(edit self, candidate: WindowId?, keeps_working: Bool = false) {
   proved require if candidate is some(id) { @is_visible(id) }
   claim keeps_minimized(old self, self)
-  claim @focused == (old @focused else heir_of(old @desktop, old @used, candidate))
-  claim if @focused == old @focused { identical(self, old self) } else { not @is_working }
+  claim @focused
+    == if old @focused is not none {
+      old @focused
+    } else if keeps_working and candidate is some(id) and not (old @desktop).is_blocked(id) {
+      candidate
+    } else {
+      heir_of(old @desktop, old @used, candidate)
+    }
+
+  claim if @focused == old @focused {
+    identical(self, old self)
+  } else {
+    @is_working == keeps_working
+  }
+
   claim if @focused is some(heir) and @focused != old @focused {
-    (old @used).has(heir)
+    ((old @used).has(heir) or (keeps_working and candidate == heir))
       and @desktop.is_in_front(heir)
       and candidate is some(id)
       and @are_related_spec(id, heir)
@@ -134,9 +149,12 @@ fn Arbiter.fall_back(edit self, candidate: WindowId?) {
   claim without(@used, @focused) == without(old @used, @focused)
   claim keeps_bystanders_in_order(old self, self) and keeps_family_in_order(old self, self)
 
-  if @focused is none and candidate is some(id) and @used.has(@desktop.input_target(id)) {
+  if @focused is not none { return }
+  id = candidate else return
+  heir = @desktop.input_target(id)
+  if (keeps_working and heir == id) or @used.has(heir) {
     @give_keyboard(id)
-    @is_working = false
+    @is_working = keeps_working
   }
 }
 

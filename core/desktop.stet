@@ -169,6 +169,7 @@ fn Desktop.highest_to_pass(self, owner: WindowId, in_use: WindowId?) -> WindowId
 pub fn Desktop.remove(edit self, id: WindowId) {
   proved require @windows.has(id)
   claim is_added(@stack, old @stack, id) and not @windows.has(id)
+  claim keeps_order(old @stack, @stack)
   claim every other, window in @windows {
     (old @windows).get(other) is some(earlier)
       and is_handed_down(earlier, window, id, (old @windows)[id])
