@@ -518,18 +518,9 @@ export fn Arbiter.move_to_workspace(edit self, id: WindowId, workspace: Workspac
       }
   }
 
-  claim if old @focused is some(focused) and @is_visible(focused) { @focused == focused }
-  claim if @focused is some(heir) and @focused != old @focused { (old @used).has(heir) }
   claim works_nowhere_new(old self, self)
   claim if @focused is not none {
     @is_working == (old @is_working and @focused == old @focused)
-  }
-
-  // A window that has nothing to do with the keyboard can't send it anywhere, except to its own
-  // family as that comes back into view.
-  claim if @focused != old @focused {
-    (old self).is_in_latest_family_spec(id)
-      or (@focused is some(heir) and @are_related_spec(id, heir))
   }
 
   // A free keyboard is offered only if the visible window that had it last is in the moved family,
@@ -574,7 +565,6 @@ export fn Arbiter.minimize(edit self, id: WindowId) -> Instructions fails Proble
       old @focused
     }
 
-  claim if @focused is some(heir) and @focused != old @focused { (old @used).has(heir) }
   claim works_nowhere_new(old self, self)
   claim if @focused is not none {
     @is_working == (old @is_working and @focused == old @focused)
