@@ -13,7 +13,7 @@ import ./core/actions { Actions }
 import ./core/desktop { Cause, Desktop, Window }
 import ./core/stack { keeps_order }
 
-part arbiter/keyboard, arbiter/instructions, arbiter/spec
+part arbiter/keyboard, arbiter/instructions, arbiter/spec, arbiter/lemmas
 
 pub type WindowId = stack.WindowId
 pub type Workspace = desktop.Workspace
@@ -315,6 +315,13 @@ export fn Arbiter.open_dialog(
           and (old @desktop).owns_spec(owner, focused)
           and (old @desktop).owns_spec(focused, other))
     }
+  } by {
+    // With the keyboard, it's on top. Without, it's still where `add_dialog` put it.
+    if succeeds and @focused == id {
+      desktop.nothing_else_covers(@desktop, id)
+    } else {
+      desktop.only_the_one_in_use_is_spared(old @desktop, owner, in_use: @focused)
+    }
   }
 
   // If it's held back, it goes no higher than that takes.
@@ -336,31 +343,7 @@ export fn Arbiter.open_dialog(
   is_deserved = @deserves_keyboard(owner, launch)
   if is_modal and @focused == owner { @focused = none }
   @desktop.add_dialog(id, owner, is_modal, in_use: @focused)
-  prove keeps_order(old @desktop.stack, @desktop.stack)
-  prove not @desktop.is_blocked(id) and @focused != id
-  prove every _, window in @desktop.windows { window.owner != id }
-  spec added = self
   attention = @answer_request(id, is_deserved)
-  prove @focused == id or identical(self, added)
-  prove if @focused == id { @desktop.stack.is_on_top(id) } by {
-    desktop.nothing_else_covers(@desktop, id)
-  }
-
-  prove every other, _ in old @desktop.windows {
-    if @focused == id { @desktop.stack.is_below(other, id) }
-  }
-
-  prove every other, _ in old @desktop.windows {
-    if (old @desktop).owns_spec(owner, other)
-        and not (old @desktop).is_passed_by_dialog(other, owner, in_use: @focused) {
-      @focused is some(focused) and focused != owner and (old @desktop).owns_spec(owner, focused)
-    }
-  } by {
-    if @focused is some(focused) {
-      desktop.owners_form_a_chain(old @desktop, owner, focused, other)
-    }
-  }
-
   @changes_since(before, attention)
 }
 
@@ -673,41 +656,15 @@ export fn Arbiter.lower(edit self, id: WindowId) -> Instructions fails Problem {
     @desktop.lower(id)
   } else if @desktop.stack.ids.any(other => @is_visible_stranger(id, other)) {
     candidate = @next_in_round(id)
-    @focused = none
-    @desktop.lower(@desktop.windows[id].main)
+    @send_to_back(id)
     spec lowered = self
-    prove is_sent_to_back(old self, self, id)
-    prove every a: WindowId, b: WindowId {
-      if not @are_related_spec(id, a) and not @are_related_spec(id, b) {
-        @desktop.stack.is_below(a, b) == (old @desktop.stack).is_below(a, b)
-      }
-    }
-
     @fall_back(candidate)
-    prove identical(@desktop.windows, old @desktop.windows)
-    prove if @focused is some(heir) {
-      not @are_related_spec(id, heir) and @desktop.is_in_front(heir)
-    }
 
-    prove every a, _ in @desktop.windows {
-      every b, _ in @desktop.windows {
-        if @are_related_spec(id, a) and @focused is some(heir) and @are_related_spec(heir, b) {
-          @desktop.stack.is_below(a, b)
-        }
-      }
-    }
+    // Raising the next family doesn't undo the lowering.
+    proof lowering_lasts(old self, lowered, self, id)
 
-    prove every a, _ in @desktop.windows {
-      if @are_related_spec(id, a) { is_bystander(lowered, self, a) }
-    }
-
-    prove is_sent_to_back(old self, self, id)
-    prove keeps_family_in_order(old self, self)
-    prove old @focused is some(earlier) and @are_related_spec(id, earlier)
-    prove @focused != old @focused
-    prove every a: WindowId {
-      is_bystander(lowered, self, a) == is_bystander(old self, self, a)
-    }
+    // The keyboard has left, since it was in the lowered family.
+    prove @focused != old @focused by { prove (old self).is_in_focused_family(id) }
   }
 
   @changes_since(before)

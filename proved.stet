@@ -90,6 +90,11 @@ pub fn Session.take_in(edit self, report: Report) {
     }
   }
 
+  // This is why a request that names no launch never restores a window.
+  prove every id: WindowId {
+    if @seat.is_minimized(id) { not @seat.is_working_in(id) }
+  }
+
   send(edit @seat, report) catch _ {
     if report is :click(_, _) { @chosen = proof_only([]) }
     return

@@ -170,6 +170,15 @@ fn Arbiter.top_visible(self) -> WindowId? {
   @desktop.stack.ids.last_where(id => @is_visible(id))
 }
 
+// Sends a window's whole family to the bottom of the stack, and leaves nobody with the keyboard.
+fn Arbiter.send_to_back(edit self, id: WindowId) {
+  proved require @is_open(id)
+  claim is_sent_to_back(old self, self, id) and keeps_strangers_in_order(old self, self, id)
+
+  @focused = none
+  @desktop.lower(@desktop.windows[id].main)
+}
+
 // Tells whether `other` is visible, and isn't in the family of `id`.
 fn Arbiter.is_visible_stranger(self, id: WindowId, other: WindowId) -> Bool {
   proved require @is_open(id)

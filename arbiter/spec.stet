@@ -172,6 +172,15 @@ spec fn is_sent_to_back(before: Arbiter, after: Arbiter, id: WindowId) -> Bool {
   }
 }
 
+// Tells whether the windows outside the family of `id` are in the order that they had.
+spec fn keeps_strangers_in_order(before: Arbiter, after: Arbiter, id: WindowId) -> Bool {
+  every a: WindowId, b: WindowId {
+    if not after.are_related_spec(id, a) and not after.are_related_spec(id, b) {
+      after.desktop.stack.is_below(a, b) == before.desktop.stack.is_below(a, b)
+    }
+  }
+}
+
 // Those that are `internal` let proved.stet speak of the private state.
 internal spec fn Arbiter.are_related_spec(self, a: WindowId, b: WindowId) -> Bool {
   @desktop.are_related_spec(a, b)

@@ -73,7 +73,7 @@ pub fn Desktop.owns(self, id: WindowId, other: WindowId) -> Bool {
 pub fn Desktop.add_window(edit self, id: WindowId, workspace: Workspace, in_use: WindowId?) {
   proved require not @windows.has(id), if in_use is some(front) { @windows.has(front) }
   claim is_opened(old self, self, id)
-  claim @windows.get(id) == Window { workspace, main: id }
+  claim @windows.get(id) == Window { workspace, main: id } and not @is_blocked(id)
   claim identical(@minimized, old @minimized)
   claim if in_use is some(front) {
     @stack.is_below(id, front) and @stack.is_just_below(id, @windows[front].main)
@@ -103,6 +103,7 @@ pub fn Desktop.add_dialog(
   proved require not @windows.has(id) and @windows.has(owner)
   claim is_opened(old self, self, id) and keeps_order(old @stack, @stack)
   claim @windows.get(id) == Window { ..(old @windows)[owner], owner, is_modal }
+  claim @has_no_dialogs(id) and not @is_blocked(id)
   claim every other: WindowId {
     @minimized.get(other) == (old @minimized).get(if other == id { owner } else { other })
   }

@@ -65,7 +65,9 @@ pub fn Stack.add_below(edit self, id: WindowId, neighbor: WindowId) {
 
 pub fn Stack.add_above(edit self, id: WindowId, neighbor: WindowId) {
   proved require not @ids.has(id) and @ids.has(neighbor)
-  claim is_added(old self, self, id) and @is_just_below(neighbor, id)
+  claim is_added(old self, self, id)
+    and @is_just_below(neighbor, id)
+    and keeps_order(old self, self)
   claim every other in old @ids {
     @is_below(other, id) == (other == neighbor or (old self).is_below(other, neighbor))
       and @is_below(id, other) == (old self).is_below(neighbor, other)

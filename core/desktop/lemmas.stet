@@ -60,7 +60,7 @@ proof fn only_dialogs_cover(desktop: Desktop, id: WindowId, other: WindowId) {
 // So an uncovered window that has no dialogs is on top.
 pub proof fn nothing_else_covers(desktop: Desktop, id: WindowId) {
   require desktop.windows.has(id), desktop.is_uncovered(id)
-  require every _, window in desktop.windows { window.owner != id }
+  require desktop.has_no_dialogs(id)
   claim desktop.stack.is_on_top(id)
 
   prove every other in desktop.stack.ids { not desktop.stack.is_below(id, other) } by {
@@ -69,7 +69,7 @@ pub proof fn nothing_else_covers(desktop: Desktop, id: WindowId) {
 }
 
 // Of two windows that own the same dialog, one owns the other.
-pub proof fn owners_form_a_chain(desktop: Desktop, a: WindowId, b: WindowId, id: WindowId) {
+proof fn owners_form_a_chain(desktop: Desktop, a: WindowId, b: WindowId, id: WindowId) {
   decreases desktop.stack.ids.find(id) else 0
   claim if desktop.owns_spec(a, id) and desktop.owns_spec(b, id) {
     desktop.owns_spec(a, b) or desktop.owns_spec(b, a)
@@ -77,5 +77,19 @@ pub proof fn owners_form_a_chain(desktop: Desktop, a: WindowId, b: WindowId, id:
 
   if desktop.windows.get(id) is some(window) and window.owner is some(owner) {
     owners_form_a_chain(desktop, a, b, owner)
+  }
+}
+
+// A new dialog passes all its owner's older ones, except one that's in use and that one's own.
+pub proof fn only_the_one_in_use_is_spared(desktop: Desktop, owner: WindowId, in_use: WindowId?) {
+  claim every other, _ in desktop.windows {
+    if desktop.owns_spec(owner, other) and not desktop.is_passed_by_dialog(other, owner, in_use) {
+      in_use is some(front)
+        and front != owner
+        and desktop.owns_spec(owner, front)
+        and desktop.owns_spec(front, other)
+    }
+  } by {
+    if in_use is some(front) { owners_form_a_chain(desktop, owner, front, other) }
   }
 }

@@ -20,6 +20,10 @@ pub spec fn Desktop.is_blocked(self, id: WindowId) -> Bool {
   any _, window in @windows { window.is_modal and window.owner == id }
 }
 
+pub spec fn Desktop.has_no_dialogs(self, id: WindowId) -> Bool {
+  every _, window in @windows { window.owner != id }
+}
+
 // Tells whether two windows are open, and of one family.
 pub spec fn Desktop.are_related_spec(self, a: WindowId, b: WindowId) -> Bool {
   @windows.get(a) is some(first) and @windows.get(b) is some(second) and first.main == second.main
