@@ -1,24 +1,28 @@
 const editor: WindowId = 1
 const browser: WindowId = 2
-const slow_app: WindowId = 3
+const mail: WindowId = 3
+const slow_app: WindowId = 7
 const dialog: WindowId = 10
 const other_dialog: WindowId = 11
 const late_dialog: WindowId = 12
 
 const nothing = Instructions { focus: :keep, restack: false, attention: none }
+const restacked = Instructions { ..nothing, restack: true }
 
-fn raised(id: WindowId) -> Instructions {
-  Instructions { focus: :give(id), restack: true, attention: none }
+fn focused(id: WindowId) -> Instructions { Instructions { ..nothing, focus: :give(id) } }
+fn raised(id: WindowId) -> Instructions { Instructions { ..restacked, focus: :give(id) } }
+fn attention_for(id: WindowId) -> Instructions { Instructions { ..nothing, attention: id } }
+fn held_back(id: WindowId) -> Instructions { Instructions { ..restacked, attention: id } }
+
+// Adds the flag that the set of minimized windows has changed.
+fn flagged(instructions: Instructions) -> Instructions {
+  Instructions { ..instructions, minimized_changed: true }
 }
 
-fn held_back(id: WindowId) -> Instructions {
-  Instructions { focus: :keep, restack: true, attention: id }
-}
-
-// By time 10, the user has launched the editor and then the browser, which has the keyboard.
-fn working() -> Arbiter {
+// By time 10, the user has launched these windows in turn, and is working in the last.
+fn launched(ids: [WindowId]) -> Arbiter {
   var arbiter = Arbiter.new(0)
-  for id in [editor, browser] {
+  for id in ids {
     launch = arbiter.launch(10)
     _ = arbiter.open_window(id, 0, launch)
   }
@@ -26,15 +30,20 @@ fn working() -> Arbiter {
   arbiter
 }
 
+// Returns the minimized windows, from the bottom up.
+fn minimized(arbiter: Arbiter) -> List<WindowId> {
+  arbiter.stack().filter(id => arbiter.is_minimized(id))
+}
+
 test "a window that the user is waiting for takes the keyboard" {
-  var arbiter = working()
+  var arbiter = launched([editor, browser])
   launch = arbiter.launch(20)
   expect arbiter.open_window(slow_app, 0, launch) == raised(slow_app)
   expect arbiter.stack() == [editor, browser, slow_app]
 }
 
 test "a slow window opens behind the one where the user is typing a password" {
-  var arbiter = working()
+  var arbiter = launched([editor, browser])
   launch = arbiter.launch(20)
   arbiter.type_key(21)
   expect arbiter.open_window(slow_app, 0, launch) == held_back(slow_app)
@@ -42,7 +51,7 @@ test "a slow window opens behind the one where the user is typing a password" {
 }
 
 test "any other action holds a slow window back too" {
-  var arbiter = working()
+  var arbiter = launched([editor, browser])
   launch = arbiter.launch(20)
   match each("click", "refused click", "panel", "launch") {
     "click" => _ = arbiter.click(browser, 21)
@@ -61,7 +70,7 @@ test "a window that nobody launched doesn't take even a free keyboard" {
 }
 
 test "one launch can open several windows, until the user types in one" {
-  var arbiter = working()
+  var arbiter = launched([editor, browser])
   launch = arbiter.launch(20)
   expect arbiter.open_window(4, 0, launch) == raised(4)
   expect arbiter.open_window(5, 0, launch) == raised(5)
@@ -70,46 +79,46 @@ test "one launch can open several windows, until the user types in one" {
 }
 
 test "a window that opens on a hidden workspace only asks for attention" {
-  var arbiter = working()
+  var arbiter = launched([editor, browser])
   launch = arbiter.launch(20)
   expect arbiter.open_window(slow_app, 1, launch) == held_back(slow_app)
 }
 
 test "a window and its dialog are on the workspace that it was opened on" (workspace: Workspace) {
-  var arbiter = working()
+  var arbiter = launched([editor, browser])
   _ = arbiter.open_window(slow_app, workspace, none)
   _ = arbiter.open_dialog(dialog, slow_app, false, none)
   expect [editor, slow_app, dialog].map(id => arbiter.workspace_of(id)) == [0, workspace, workspace]
 }
 
 test "a click focuses and raises, and a second one has nothing to do" {
-  var arbiter = working()
+  var arbiter = launched([editor, browser])
   expect arbiter.click(editor, 20) == raised(editor)
   expect arbiter.stack() == [browser, editor]
   expect arbiter.click(editor, 21) == nothing
 }
 
 test "a hidden window can't be clicked" {
-  var arbiter = working()
+  var arbiter = launched([editor, browser])
   _ = arbiter.open_window(slow_app, 1, none)
   expect arbiter.click(slow_app, 20) fails :hidden_window
   expect arbiter.focus() == browser
 }
 
 test "an id can't be opened twice" {
-  var arbiter = working()
+  var arbiter = launched([editor, browser])
   expect arbiter.open_window(editor, 1, none) fails :already_open
   expect arbiter.stack() == [editor, browser]
 }
 
 test "a dialog takes the keyboard from the owner that the user is working in" {
-  var arbiter = working()
+  var arbiter = launched([editor, browser])
   if each(false, true) { arbiter.type_key(20) }
   expect arbiter.open_dialog(dialog, browser, each(false, true), none) == raised(dialog)
 }
 
 test "of two keys or clicks, the one that's reported last is the latest, whatever their times" {
-  var arbiter = working()
+  var arbiter = launched([editor, browser])
   arbiter.act_outside(30)
   arbiter.type_key(20)
   expect arbiter.open_dialog(dialog, browser, false, none) == raised(dialog)
@@ -120,13 +129,13 @@ test "of two keys or clicks, the one that's reported last is the latest, whateve
 }
 
 test "after one time far in the future, a launch only gets attention, but a click works" {
-  var arbiter = working()
+  var arbiter = launched([editor, browser])
   arbiter.type_key(Time.max_value())
   arbiter.act_outside(20)
   launch = arbiter.launch(20)
   expect arbiter.open_window(slow_app, 0, launch) == held_back(slow_app)
   expect arbiter.open_dialog(dialog, browser, false, launch) == held_back(dialog)
-  expect arbiter.activate(editor, launch) == Instructions { ..nothing, attention: editor }
+  expect arbiter.activate(editor, launch) == attention_for(editor)
   expect arbiter.click(slow_app, 21) == raised(slow_app)
 }
 
@@ -148,7 +157,7 @@ test "a launch from before a recovery is over, even if it's only reported afterw
 }
 
 test "a dialog may follow from an action in its sibling" {
-  var arbiter = working()
+  var arbiter = launched([editor, browser])
   _ = arbiter.open_dialog(dialog, browser, false, none)
   arbiter.type_key(20)
   expect arbiter.open_dialog(other_dialog, browser, true, none) == raised(other_dialog)
@@ -156,21 +165,21 @@ test "a dialog may follow from an action in its sibling" {
 }
 
 test "a background window's dialog stays back with its owner" {
-  var arbiter = working()
+  var arbiter = launched([editor, browser])
   arbiter.type_key(20)
   expect arbiter.open_dialog(dialog, editor, each(false, true), none) == held_back(dialog)
   expect arbiter.stack() == [editor, dialog, browser]
 }
 
 test "a dialog that the user launched brings its owner forward" {
-  var arbiter = working()
+  var arbiter = launched([editor, browser])
   launch = arbiter.launch(20)
   expect arbiter.open_dialog(dialog, editor, true, launch) == raised(dialog)
   expect arbiter.stack() == [browser, editor, dialog]
 }
 
 test "a dialog whose launch is over is held back, even in the family that's in use" {
-  var arbiter = working()
+  var arbiter = launched([editor, browser])
   launch = arbiter.launch(20)
   arbiter.type_key(21)
   expect arbiter.open_dialog(dialog, browser, false, launch) == held_back(dialog)
@@ -178,7 +187,7 @@ test "a dialog whose launch is over is held back, even in the family that's in u
 
 // The user is typing a password in one of the browser's dialogs, and another has arrived late.
 fn typing_past_late_dialog(is_modal: Bool) -> Arbiter {
-  var arbiter = working()
+  var arbiter = launched([editor, browser])
   _ = arbiter.open_dialog(dialog, browser, false, none)
   launch = arbiter.launch(20)
   arbiter.type_key(21)
@@ -189,12 +198,12 @@ fn typing_past_late_dialog(is_modal: Bool) -> Arbiter {
 
 test "a late dialog can't take the typing by asking again with no launch" {
   var arbiter = typing_past_late_dialog(is_modal: each(false, true))
-  expect arbiter.activate(late_dialog, none) == Instructions { ..nothing, attention: late_dialog }
+  expect arbiter.activate(late_dialog, none) == attention_for(late_dialog)
 }
 
 test "a late dialog can't take the typing through the owner that it blocks" {
   var arbiter = typing_past_late_dialog(is_modal: true)
-  expect arbiter.activate(browser, none) == Instructions { ..nothing, attention: late_dialog }
+  expect arbiter.activate(browser, none) == attention_for(late_dialog)
 }
 
 test "a late dialog can't take the typing through a dialog of its own" {
@@ -222,7 +231,7 @@ test "a late dialog needs no launch once the user has picked it or launched it a
 }
 
 test "the focused dialog's owners aren't held back, though they've never had the keyboard" {
-  var arbiter = working()
+  var arbiter = launched([editor, browser])
   _ = arbiter.open_window(slow_app, 0, none)
   _ = arbiter.open_dialog(late_dialog, slow_app, false, none)
   _ = arbiter.open_dialog(dialog, late_dialog, false, none)
@@ -237,7 +246,7 @@ test "the focused dialog's owners aren't held back, though they've never had the
 }
 
 test "a late modal dialog leaves nobody with the keyboard, until the user clicks" {
-  var arbiter = working()
+  var arbiter = launched([editor, browser])
   if each(false, true) { arbiter.act_outside(20) } else { _ = arbiter.launch(20) }
   expect arbiter.open_dialog(dialog, browser, true, none)
     == Instructions { focus: :clear, restack: true, attention: dialog }
@@ -246,24 +255,16 @@ test "a late modal dialog leaves nobody with the keyboard, until the user clicks
 }
 
 test "a click on a blocked window goes to its innermost dialog" {
-  var arbiter = working()
+  var arbiter = launched([editor, browser])
   _ = arbiter.open_dialog(dialog, editor, true, none)
   _ = arbiter.open_dialog(other_dialog, dialog, true, none)
   expect arbiter.click(editor, 20) == raised(other_dialog)
   expect arbiter.stack() == [browser, editor, dialog, other_dialog]
 }
 
-// By time 10, the user has launched window 1, which has the keyboard.
-fn working_in_one() -> Arbiter {
-  var arbiter = Arbiter.new(0)
-  launch = arbiter.launch(10)
-  _ = arbiter.open_window(1, 0, launch)
-  arbiter
-}
-
 // Window 1 shows the modal progress dialog 2, and the user has gone to work in 3.
 fn away_from_progress_dialog() -> Arbiter {
-  var arbiter = working_in_one()
+  var arbiter = launched([editor])
   _ = arbiter.open_dialog(2, 1, true, none)
   launch = arbiter.launch(20)
   _ = arbiter.open_window(3, 0, launch)
@@ -308,13 +309,13 @@ test "minimizing, moving or lowering goes back to that dialog too" {
 
 test "a request for attention doesn't pass to the owner when its dialog closes" {
   var arbiter = away_from_progress_dialog()
-  expect arbiter.activate(1, none) == Instructions { ..nothing, attention: 2 }
+  expect arbiter.activate(1, none) == attention_for(2)
   expect arbiter.close(2) == restacked and arbiter.stack() == [1, 3]
 }
 
 // Window 2 has arrived behind 1, and has opened the modal dialogs 3 and 4.
 fn two_late_dialogs() -> Arbiter {
-  var arbiter = working_in_one()
+  var arbiter = launched([editor])
   _ = arbiter.open_window(2, 0, none)
   _ = arbiter.open_dialog(3, 2, true, none)
   _ = arbiter.open_dialog(4, 2, true, none)
@@ -324,7 +325,7 @@ fn two_late_dialogs() -> Arbiter {
 test "of two late modal dialogs, the newer answers first, and the older stays held back" {
   var arbiter = two_late_dialogs()
   expect arbiter.stack() == [2, 3, 4, 1]
-  expect arbiter.activate(2, none) == Instructions { ..nothing, attention: 4 }
+  expect arbiter.activate(2, none) == attention_for(4)
   expect arbiter.click(2, 20) == raised(4)
   expect arbiter.stack() == [1, 2, 3, 4]
   expect arbiter.close(4).focus == :clear
@@ -337,7 +338,7 @@ test "an older dialog that the user picked answers for its owner" {
 }
 
 test "a hidden dialog passes its owner's dialogs at any depth, and no others" {
-  var arbiter = working_in_one()
+  var arbiter = launched([editor])
   _ = arbiter.open_window(2, 5, none)
   _ = arbiter.open_dialog(3, 2, true, none)
   _ = arbiter.open_dialog(4, 3, true, none)
@@ -348,7 +349,7 @@ test "a hidden dialog passes its owner's dialogs at any depth, and no others" {
 }
 
 test "a late dialog stays below the sibling that has the keyboard, and that one's dialogs" {
-  var arbiter = working_in_one()
+  var arbiter = launched([editor])
   _ = arbiter.open_dialog(2, 1, false, none)
   _ = arbiter.open_dialog(3, 1, true, none)
   launch = arbiter.launch(20)
@@ -360,7 +361,7 @@ test "a late dialog stays below the sibling that has the keyboard, and that one'
 }
 
 test "the focused window's own late dialogs stack in the order that they open" {
-  var arbiter = working_in_one()
+  var arbiter = launched([editor])
   launch = Launch { number: 1 }
   arbiter.type_key(20)
   for id in [u64(2), 3] { _ = arbiter.open_dialog(id, 1, false, launch) }
@@ -368,11 +369,11 @@ test "the focused window's own late dialogs stack in the order that they open" {
 
   for id in [u64(4), 5] { _ = arbiter.open_dialog(id, 1, true, launch) }
   expect arbiter.focus() is none and arbiter.stack() == [1, 2, 3, 4, 5]
-  expect arbiter.click(1, 21) == Instructions { ..nothing, focus: :give(5) }
+  expect arbiter.click(1, 21) == focused(5)
 }
 
 test "so do the late dialogs of the focused window's dialog" {
-  var arbiter = working_in_one()
+  var arbiter = launched([editor])
   arbiter.act_outside(20)
   _ = arbiter.open_dialog(2, 1, false, none)
   for id in [u64(3), 4] { _ = arbiter.open_dialog(id, 2, true, none) }
@@ -380,36 +381,36 @@ test "so do the late dialogs of the focused window's dialog" {
 }
 
 test "an owner can have the keyboard below a dialog that isn't modal" {
-  var arbiter = working()
+  var arbiter = launched([editor, browser])
   _ = arbiter.open_dialog(dialog, browser, false, none)
-  expect arbiter.click(browser, 20) == Instructions { ..nothing, focus: :give(browser) }
+  expect arbiter.click(browser, 20) == focused(browser)
   expect arbiter.stack() == [editor, browser, dialog]
 }
 
 test "a dialog needs a new id and an open owner, so it can't own itself" {
-  var arbiter = working()
+  var arbiter = launched([editor, browser])
   expect arbiter.open_dialog(editor, browser, true, none) fails :already_open
   expect arbiter.open_dialog(dialog, dialog, true, none) fails :unknown_owner
   expect arbiter.focus() == browser and arbiter.stack() == [editor, browser]
 }
 
 test "an open window comes forward for the link that the user just clicked" {
-  var arbiter = working()
+  var arbiter = launched([editor, browser])
   _ = arbiter.click(editor, 20)
   launch = arbiter.launch(20)
   expect arbiter.activate(browser, launch) == raised(browser)
 }
 
 test "an activation that's late or uncalled for only asks for attention" {
-  var arbiter = working()
+  var arbiter = launched([editor, browser])
   launch = arbiter.launch(20)
   arbiter.type_key(21)
-  expect arbiter.activate(editor, launch) == Instructions { ..nothing, attention: editor }
-  expect arbiter.activate(editor, none) == Instructions { ..nothing, attention: editor }
+  expect arbiter.activate(editor, launch) == attention_for(editor)
+  expect arbiter.activate(editor, none) == attention_for(editor)
 }
 
 test "a blocked window's request is made for its dialog" {
-  var arbiter = working()
+  var arbiter = launched([editor, browser])
   _ = arbiter.open_dialog(dialog, editor, true, none)
   expect arbiter.activate(editor, none).attention == dialog
 
@@ -418,28 +419,28 @@ test "a blocked window's request is made for its dialog" {
 }
 
 test "the family that's in use may move the keyboard among its own windows" {
-  var arbiter = working()
+  var arbiter = launched([editor, browser])
   _ = arbiter.open_dialog(dialog, browser, false, none)
   expect arbiter.activate(browser, none).focus == :give(browser)
 }
 
 test "the window that has the keyboard never asks for attention" {
-  var arbiter = working()
+  var arbiter = launched([editor, browser])
   arbiter.act_outside(20)
   expect arbiter.activate(browser, none) == nothing
 }
 
 test "an unknown window can't be activated" {
-  var arbiter = working()
+  var arbiter = launched([editor, browser])
   expect arbiter.activate(99, none) fails :unknown_window
 }
 
 test "the keyboard goes back to the window that had it last, past a late arrival" {
-  var arbiter = working()
+  var arbiter = launched([editor, browser])
   _ = arbiter.open_window(slow_app, 0, none)
   expect arbiter.close(browser) == raised(editor)
   expect arbiter.stack() == [slow_app, editor]
-  expect arbiter.close(editor) == Instructions { focus: :clear, restack: true, attention: none }
+  expect arbiter.close(editor) == Instructions { ..restacked, focus: :clear }
 }
 
 test "the keyboard goes back through every window that has had it" {
@@ -455,13 +456,13 @@ test "the keyboard goes back through every window that has had it" {
 }
 
 test "closing a background window leaves the keyboard alone" {
-  var arbiter = working()
-  expect arbiter.close(editor) == Instructions { ..nothing, restack: true }
+  var arbiter = launched([editor, browser])
+  expect arbiter.close(editor) == restacked
   expect arbiter.close(editor) fails :unknown_window
 }
 
 test "a dialog hands the keyboard to its owner, and not to the window before it" {
-  var arbiter = working()
+  var arbiter = launched([editor, browser])
   launch = arbiter.launch(20)
   _ = arbiter.open_dialog(dialog, editor, true, launch)
   if each(false, true) { arbiter.act_outside(21) }
@@ -469,14 +470,14 @@ test "a dialog hands the keyboard to its owner, and not to the window before it"
 }
 
 test "a dialog that follows another gets the keyboard, if it opens just after that one closes" {
-  var arbiter = working()
+  var arbiter = launched([editor, browser])
   _ = arbiter.open_dialog(dialog, browser, true, none)
   _ = arbiter.close(dialog)
   expect arbiter.open_dialog(other_dialog, browser, true, none) == raised(other_dialog)
 }
 
 test "a dialog hands the keyboard to a waiting sibling only if that has had it" {
-  var arbiter = working()
+  var arbiter = launched([editor, browser])
   _ = arbiter.open_dialog(dialog, browser, true, none)
   arbiter.act_outside(20)
   _ = arbiter.open_dialog(other_dialog, browser, true, none)
@@ -495,20 +496,20 @@ test "a dialog hands the keyboard to a waiting sibling only if that has had it" 
 }
 
 test "a late dialog doesn't get the keyboard when the window in front of it closes" {
-  var arbiter = working()
+  var arbiter = launched([editor, browser])
   _ = arbiter.open_dialog(dialog, editor, true, none)
   expect arbiter.close(browser).focus == :clear
 }
 
 test "a window that only inherited the keyboard can't pass it to a new dialog" {
-  var arbiter = working()
+  var arbiter = launched([editor, browser])
   arbiter.type_key(20)
   _ = arbiter.close(browser)
   expect arbiter.open_dialog(dialog, editor, false, none) == held_back(dialog)
 }
 
 test "a family that loses the keyboard and gets it back can't pass it to a new dialog" {
-  var arbiter = working()
+  var arbiter = launched([editor, browser])
   launch = arbiter.launch(20)
   _ = arbiter.close(editor)
   arbiter.type_key(21)
@@ -525,14 +526,14 @@ test "a family that loses the keyboard and gets it back can't pass it to a new d
 }
 
 test "an owner gets the keyboard back when the late dialog that blocked it closes" {
-  var arbiter = working()
+  var arbiter = launched([editor, browser])
   arbiter.act_outside(20)
   _ = arbiter.open_dialog(dialog, browser, true, none)
   expect arbiter.close(dialog) == raised(browser)
 }
 
 test "an unrelated window doesn't hand out a free keyboard by closing or moving" {
-  var arbiter = working()
+  var arbiter = launched([editor, browser])
   _ = arbiter.open_window(slow_app, 1, none)
 
   // The user left the browser for the editor, which is now blocked by a late dialog.
@@ -543,14 +544,14 @@ test "an unrelated window doesn't hand out a free keyboard by closing or moving"
   expect arbiter.close(dialog).focus == :clear
 
   if each(false, true) {
-    expect arbiter.close(slow_app) == Instructions { ..nothing, restack: true }
+    expect arbiter.close(slow_app) == restacked
   } else {
     expect arbiter.move_to_workspace(slow_app, each(0, 1, 2)) == nothing
   }
 }
 
 test "a splash screen that closes doesn't use up its launch" {
-  var arbiter = working()
+  var arbiter = launched([editor, browser])
   launch = arbiter.launch(20)
   _ = arbiter.open_window(4, 0, launch)
   _ = arbiter.close(4)
@@ -558,22 +559,22 @@ test "a splash screen that closes doesn't use up its launch" {
 }
 
 test "a window with a reused id doesn't inherit the old one's turn" {
-  var arbiter = working()
+  var arbiter = launched([editor, browser])
   _ = arbiter.close(editor)
   _ = arbiter.open_window(editor, 0, none)
   expect arbiter.close(browser).focus == :clear
 }
 
 test "a workspace remembers which window had the keyboard" {
-  var arbiter = working()
+  var arbiter = launched([editor, browser])
   _ = arbiter.click(editor, 20)
   expect arbiter.switch_workspace(1, 21) == Instructions { ..nothing, focus: :clear }
-  expect arbiter.switch_workspace(0, 22) == Instructions { ..nothing, focus: :give(editor) }
+  expect arbiter.switch_workspace(0, 22) == focused(editor)
   expect arbiter.switch_workspace(0, 23) == nothing
 }
 
 test "switching workspaces ends a launch, even if the user comes back" {
-  var arbiter = working()
+  var arbiter = launched([editor, browser])
   launch = arbiter.launch(20)
   _ = arbiter.switch_workspace(1, 21)
   _ = arbiter.switch_workspace(0, 22)
@@ -581,7 +582,7 @@ test "switching workspaces ends a launch, even if the user comes back" {
 }
 
 test "going to a workspace whose windows are all new focuses the top one, or its dialog" {
-  var arbiter = working()
+  var arbiter = launched([editor, browser])
   _ = arbiter.open_window(4, 1, none)
   _ = arbiter.open_window(5, 1, none)
   _ = arbiter.open_dialog(dialog, 5, true, none)
@@ -589,76 +590,69 @@ test "going to a workspace whose windows are all new focuses the top one, or its
 }
 
 test "going back to a workspace focuses a late dialog that blocks the window last used there" {
-  var arbiter = working()
+  var arbiter = launched([editor, browser])
   _ = arbiter.switch_workspace(1, 20)
   expect arbiter.open_dialog(late_dialog, browser, true, none) == held_back(late_dialog)
   expect arbiter.switch_workspace(0, 21).focus == :give(late_dialog)
 }
 
 test "moving a dialog moves its family, and the keyboard stays behind" {
-  var arbiter = working()
+  var arbiter = launched([editor, browser])
   _ = arbiter.open_dialog(dialog, browser, true, none)
   expect arbiter.move_to_workspace(each(dialog, browser), 1) == raised(editor)
   expect [editor, browser, dialog, 99].map(id => arbiter.workspace_of(id)) == [0, 1, 1, none]
 }
 
 test "a window that's moved into view stays behind the one in use" {
-  var arbiter = working()
+  var arbiter = launched([editor, browser])
   _ = arbiter.open_window(slow_app, 1, none)
   expect arbiter.move_to_workspace(slow_app, 0) == nothing
   expect arbiter.stack() == [editor, slow_app, browser]
 }
 
 test "moving a window to where it already is changes nothing" {
-  var arbiter = working()
+  var arbiter = launched([editor, browser])
   expect arbiter.move_to_workspace(browser, 0) == nothing
   expect arbiter.move_to_workspace(99, 0) fails :unknown_window
 }
 
 test "an activation never changes the workspace" {
-  var arbiter = working()
+  var arbiter = launched([editor, browser])
   _ = arbiter.move_to_workspace(editor, 1)
   launch = arbiter.launch(20)
-  expect arbiter.activate(editor, launch) == Instructions { ..nothing, attention: editor }
-}
-
-fn Arbiter.minimized(self) -> List<WindowId> { @stack().filter(id => @is_minimized(id)) }
-
-// Adds the flag that the set of minimized windows has changed.
-fn flagged(instructions: Instructions) -> Instructions {
-  Instructions { ..instructions, minimized_changed: true }
+  expect arbiter.activate(editor, launch) == attention_for(editor)
 }
 
 test "a family is minimized by any member, and a click on any member restores it" {
-  var arbiter = working()
+  var arbiter = launched([editor, browser])
   _ = arbiter.open_dialog(dialog, browser, true, none)
   expect arbiter.minimize(each(dialog, browser)) == flagged(raised(editor))
-  expect arbiter.stack() == [browser, dialog, editor] and arbiter.minimized() == [browser, dialog]
+  expect arbiter.stack() == [browser, dialog, editor] and minimized(arbiter) == [browser, dialog]
   expect arbiter.minimize(browser) == nothing
 
   expect arbiter.click(each(dialog, browser), 20) == flagged(raised(dialog))
-  expect arbiter.stack() == [editor, browser, dialog] and arbiter.minimized() == []
+  expect arbiter.stack() == [editor, browser, dialog] and minimized(arbiter) == []
 }
 
 test "only the latest launch restores a family, and its other dialogs open minimized" {
-  var arbiter = working()
+  var arbiter = launched([editor, browser])
   _ = arbiter.minimize(browser)
   late = arbiter.launch(20)
   arbiter.type_key(21)
   expect arbiter.focus() == editor
-  expect arbiter.activate(browser, late) == Instructions { ..nothing, attention: browser }
-  expect arbiter.activate(browser, none) == Instructions { ..nothing, attention: browser }
+  expect arbiter.activate(browser, late) == attention_for(browser)
+  expect arbiter.activate(browser, none) == attention_for(browser)
   expect arbiter.open_dialog(dialog, browser, true, each(none, some(late)))
     == flagged(held_back(dialog))
-  expect arbiter.stack() == [browser, dialog, editor] and arbiter.minimized() == [browser, dialog]
+  expect arbiter.stack() == [browser, dialog, editor] and minimized(arbiter) == [browser, dialog]
 
   launch = arbiter.launch(22)
   expect arbiter.activate(browser, launch) == flagged(raised(dialog))
-  expect arbiter.stack() == [editor, browser, dialog] and arbiter.minimized() == []
+  expect arbiter.stack() == [editor, browser, dialog] and minimized(arbiter) == []
 }
 
 test "inheriting and switching pass over a minimized window" {
-  var arbiter = working_in_one()
+  var arbiter = launched([editor])
   _ = arbiter.open_window(2, 0, none)
   expect arbiter.minimize(1) == flagged(Instructions { ..nothing, focus: :clear })
   expect arbiter.stack() == [2, 1]
@@ -666,17 +660,17 @@ test "inheriting and switching pass over a minimized window" {
   _ = arbiter.switch_workspace(1, 20)
   expect arbiter.click(1, 21) fails :hidden_window
   expect arbiter.switch_workspace(0, 22) == raised(2)
-  expect arbiter.close(2) == Instructions { focus: :clear, restack: true, attention: none }
-  expect arbiter.minimized() == [1]
+  expect arbiter.close(2) == Instructions { ..restacked, focus: :clear }
+  expect minimized(arbiter) == [1]
   expect arbiter.minimize(9) fails :unknown_window
 }
 
 test "a minimized main window's dialogs stay minimized when it closes, and come back one by one" {
-  var arbiter = working_in_one()
+  var arbiter = launched([editor])
   for id in [u64(2), 3] { _ = arbiter.open_dialog(id, 1, false, none) }
   _ = arbiter.minimize(1)
-  expect arbiter.close(1) == flagged(Instructions { ..nothing, restack: true })
-  expect arbiter.minimized() == [2, 3] and not arbiter.is_minimized(1)
+  expect arbiter.close(1) == flagged(restacked)
+  expect minimized(arbiter) == [2, 3] and not arbiter.is_minimized(1)
 
   expect arbiter.move_to_workspace(2, 1) == nothing
   expect arbiter.switch_workspace(1, 20) == nothing
@@ -684,82 +678,78 @@ test "a minimized main window's dialogs stay minimized when it closes, and come 
 
   launch = arbiter.launch(22)
   expect arbiter.open_dialog(4, 3, false, launch) == flagged(raised(4))
-  expect arbiter.stack() == [2, 3, 4] and arbiter.minimized() == [2]
+  expect arbiter.stack() == [2, 3, 4] and minimized(arbiter) == [2]
 }
 
 test "even the latest launch doesn't restore a family on another workspace" {
-  var arbiter = working()
+  var arbiter = launched([editor, browser])
   _ = arbiter.move_to_workspace(editor, 1)
   expect arbiter.minimize(editor) == flagged(nothing)
   launch = arbiter.launch(20)
-  expect arbiter.activate(editor, launch) == Instructions { ..nothing, attention: editor }
+  expect arbiter.activate(editor, launch) == attention_for(editor)
   expect arbiter.open_dialog(dialog, editor, false, launch) == flagged(held_back(dialog))
-  expect arbiter.minimized() == [editor, dialog] and arbiter.workspace_of(editor) == 1
+  expect minimized(arbiter) == [editor, dialog] and arbiter.workspace_of(editor) == 1
 }
 
 test "a window that inherits from a minimized one can't pass the keyboard to a new dialog" {
-  var arbiter = working()
+  var arbiter = launched([editor, browser])
   arbiter.type_key(20)
   _ = arbiter.minimize(browser)
   expect arbiter.open_dialog(dialog, editor, false, none) == held_back(dialog)
 }
 
 test "minimizing hands out a free keyboard only if that family had it last" {
-  var arbiter = working()
+  var arbiter = launched([editor, browser])
   arbiter.type_key(20)
   expect arbiter.open_dialog(3, 2, true, Launch { number: 2 }).focus == :clear
   if each(false, true) {
     expect arbiter.minimize(3) == flagged(raised(1))
-    expect arbiter.stack() == [2, 3, 1] and arbiter.minimized() == [2, 3]
+    expect arbiter.stack() == [2, 3, 1] and minimized(arbiter) == [2, 3]
   } else {
     expect arbiter.minimize(1) == flagged(nothing)
-    expect arbiter.minimized() == [1]
+    expect minimized(arbiter) == [1]
   }
 }
 
 test "Show Desktop hides and restores this workspace, but not a window that was minimized itself" {
-  var arbiter = working()
-  launch = arbiter.launch(20)
-  _ = arbiter.open_window(3, 0, launch)
+  var arbiter = launched([editor, browser, mail])
   _ = arbiter.open_window(4, 1, none)
   expect arbiter.minimize(1) == flagged(nothing)
   expect arbiter.stack() == [1, 2, 4, 3]
 
   expect arbiter.show_desktop(21) == flagged(Instructions { ..nothing, focus: :clear })
-  expect arbiter.minimized() == [1, 2, 3]
-  expect arbiter.show_desktop(22) == flagged(Instructions { ..nothing, focus: :give(3) })
-  expect arbiter.minimized() == [1]
+  expect minimized(arbiter) == [1, 2, 3]
+  expect arbiter.show_desktop(22) == flagged(focused(3))
+  expect minimized(arbiter) == [1]
 }
 
 test "Show Desktop ends a launch, and restores what it hid however many presses ago" {
-  var arbiter = working_in_one()
+  var arbiter = launched([editor])
   launch = arbiter.launch(20)
   _ = arbiter.show_desktop(21)
   expect arbiter.open_window(2, 0, launch) == held_back(2)
-  expect arbiter.minimized() == [1]
+  expect minimized(arbiter) == [1]
 
   expect arbiter.show_desktop(22) == flagged(nothing)
-  expect arbiter.minimized() == [1, 2]
+  expect minimized(arbiter) == [1, 2]
   expect arbiter.show_desktop(23) == flagged(raised(1))
-  expect arbiter.stack() == [2, 1] and arbiter.minimized() == []
+  expect arbiter.stack() == [2, 1] and minimized(arbiter) == []
 }
 
 test "Show Desktop restores a family where it now is, unless it has been minimized itself since" {
-  var arbiter = working()
-  launch = arbiter.launch(20)
-  _ = arbiter.open_window(3, 0, launch)
+  var arbiter = launched([editor, browser, mail])
   _ = arbiter.show_desktop(21)
   expect arbiter.minimize(3) == nothing
   expect arbiter.move_to_workspace(1, 1) == nothing
   expect arbiter.open_dialog(4, 2, false, none) == flagged(held_back(4))
-  expect arbiter.minimized() == [1, 2, 4, 3]
+  expect minimized(arbiter) == [1, 2, 4, 3]
 
   expect arbiter.show_desktop(22) == flagged(raised(2))
-  expect arbiter.stack() == [1, 3, 2, 4] and arbiter.minimized() == [1, 3]
+  expect arbiter.stack() == [1, 3, 2, 4] and minimized(arbiter) == [1, 3]
 
   _ = arbiter.switch_workspace(1, 23)
   expect arbiter.show_desktop(24) == flagged(raised(1))
-  expect arbiter.stack() == [3, 2, 4, 1] and arbiter.minimized() == [3]
+  expect arbiter.stack() == [3, 2, 4, 1] and minimized(arbiter) == [3]
 }
 
 test "Show Desktop ends a launch even with nothing to do, and minimizing doesn't" {
@@ -770,70 +760,60 @@ test "Show Desktop ends a launch even with nothing to do, and minimizing doesn't
 
   launch = arbiter.launch(12)
   _ = arbiter.minimize(1)
-  expect arbiter.activate(1, launch) == flagged(Instructions { ..nothing, focus: :give(1) })
+  expect arbiter.activate(1, launch) == flagged(focused(1))
 }
 
 test "restoring a family forgets how it was minimized" {
-  var arbiter = working()
+  var arbiter = launched([editor, browser])
   _ = arbiter.minimize(editor)
   _ = arbiter.click(editor, 20)
   for time in [u64(21), 22] { _ = arbiter.show_desktop(time) }
-  expect arbiter.minimized() == [] and arbiter.focus() == editor
+  expect minimized(arbiter) == [] and arbiter.focus() == editor
 }
 
 test "a dialog that outlives its main window comes back whenever that would have" {
-  var arbiter = working()
+  var arbiter = launched([editor, browser])
   _ = arbiter.open_dialog(dialog, browser, true, none)
   _ = arbiter.open_dialog(other_dialog, editor, true, none)
   _ = arbiter.minimize(editor)
   _ = arbiter.show_desktop(20)
   for id in [editor, browser] { _ = arbiter.close(id) }
   expect arbiter.show_desktop(21).focus == :give(dialog)
-  expect arbiter.minimized() == [other_dialog]
+  expect minimized(arbiter) == [other_dialog]
 }
 
 test "the family that Show Desktop gives the keyboard to needs no launch, as after a switch" {
-  var arbiter = working()
+  var arbiter = launched([editor, browser])
   for time in [u64(20), 21] { _ = arbiter.show_desktop(time) }
   expect arbiter.open_dialog(dialog, browser, false, none) == raised(dialog)
 }
 
 test "Show Desktop twice gives the keyboard to a late dialog, as a switch does" {
-  var arbiter = working_in_one()
+  var arbiter = launched([editor])
   arbiter.type_key(20)
   expect arbiter.open_dialog(2, 1, true, Launch { number: 1 }).focus == :clear
   expect arbiter.show_desktop(21) == flagged(nothing)
-  expect arbiter.minimized() == [1, 2]
-  expect arbiter.show_desktop(22) == flagged(Instructions { ..nothing, focus: :give(2) })
-  expect arbiter.minimized() == []
-}
-
-const restacked = Instructions { ..nothing, restack: true }
-
-// The user has launched the windows 1 to 3 in turn, and 3 has the keyboard.
-fn working_in_three() -> Arbiter {
-  var arbiter = working()
-  launch = arbiter.launch(10)
-  _ = arbiter.open_window(3, 0, launch)
-  arbiter
+  expect minimized(arbiter) == [1, 2]
+  expect arbiter.show_desktop(22) == flagged(focused(2))
+  expect minimized(arbiter) == []
 }
 
 test "lowering the focused window again and again goes round all the applications" {
-  var arbiter = working_in_three()
+  var arbiter = launched([editor, browser, mail])
   expect arbiter.lower(3) == raised(2) and arbiter.stack() == [3, 1, 2]
   expect arbiter.lower(2) == raised(1) and arbiter.stack() == [2, 3, 1]
   expect arbiter.lower(1) == raised(3) and arbiter.stack() == [1, 2, 3]
 }
 
 test "lowering a background window leaves the keyboard alone" {
-  var arbiter = working_in_three()
+  var arbiter = launched([editor, browser, mail])
   expect arbiter.lower(2) == restacked and arbiter.stack() == [2, 1, 3]
   expect arbiter.lower(2) == nothing
   expect arbiter.lower(9) fails :unknown_window
 }
 
 test "after lowering, the next family's last used window only inherits the keyboard" {
-  var arbiter = working_in_one()
+  var arbiter = launched([editor])
   _ = arbiter.open_dialog(2, 1, false, none)
   _ = arbiter.click(1, 20)
   launch = arbiter.launch(21)
@@ -844,14 +824,14 @@ test "after lowering, the next family's last used window only inherits the keybo
 }
 
 test "lowering passes over a held-back window, and the lowered one keeps its turn" {
-  var arbiter = working()
+  var arbiter = launched([editor, browser])
   _ = arbiter.open_window(3, 0, none)
   expect arbiter.lower(2) == raised(1) and arbiter.stack() == [2, 3, 1]
   expect arbiter.close(1) == raised(2) and arbiter.stack() == [3, 2]
 }
 
 test "the round passes over a window if only its closed dialog has had the keyboard" {
-  var arbiter = working()
+  var arbiter = launched([editor, browser])
   _ = arbiter.open_window(3, 0, none)
   _ = arbiter.open_dialog(4, 3, true, none)
   _ = arbiter.click(3, 20)
@@ -864,7 +844,7 @@ test "the round passes over a window if only its closed dialog has had the keybo
 }
 
 test "lowering leaves nobody with the keyboard if the other windows are all held back" {
-  var arbiter = working_in_one()
+  var arbiter = launched([editor])
   _ = arbiter.open_window(2, 0, none)
   expect arbiter.lower(1) == Instructions { ..restacked, focus: :clear }
   expect arbiter.stack() == [1, 2]
@@ -872,34 +852,34 @@ test "lowering leaves nobody with the keyboard if the other windows are all held
 }
 
 test "lowering leaves nobody with the keyboard if the next window waits for a late dialog" {
-  var arbiter = working()
+  var arbiter = launched([editor, browser])
   _ = arbiter.open_dialog(3, 1, true, none)
   expect arbiter.lower(2) == Instructions { ..restacked, focus: :clear }
   expect arbiter.stack() == [2, 1, 3]
 }
 
 test "the only visible window isn't lowered, but a hidden or minimized one is" {
-  var arbiter = working()
+  var arbiter = launched([editor, browser])
   _ = arbiter.open_window(3, 1, none)
   _ = arbiter.minimize(1)
   expect arbiter.lower(2) == nothing
   expect arbiter.lower(3) == restacked and arbiter.stack() == [3, 1, 2]
   expect arbiter.lower(1) == restacked and arbiter.stack() == [1, 3, 2]
-  expect arbiter.minimized() == [1] and arbiter.workspace_of(3) == 1
+  expect minimized(arbiter) == [1] and arbiter.workspace_of(3) == 1
 
   // The user is still working in it.
   expect arbiter.open_dialog(dialog, 2, false, none) == raised(dialog)
 }
 
 test "lowering doesn't end a launch" {
-  var arbiter = working()
+  var arbiter = launched([editor, browser])
   launch = arbiter.launch(20)
   _ = arbiter.lower(2)
   expect arbiter.open_window(3, 0, launch) == raised(3) and arbiter.stack() == [2, 1, 3]
 }
 
 test "a lowered dialog stays above its owner, and the keyboard stays in their family" {
-  var arbiter = working()
+  var arbiter = launched([editor, browser])
   for id in [dialog, other_dialog] { _ = arbiter.open_dialog(id, browser, false, none) }
   _ = arbiter.click(browser, 20)
   expect arbiter.lower(other_dialog) == restacked
@@ -908,7 +888,7 @@ test "a lowered dialog stays above its owner, and the keyboard stays in their fa
 }
 
 test "a dialog that takes the keyboard along is lowered with its family, so the round goes on" {
-  var arbiter = working_in_three()
+  var arbiter = launched([editor, browser, mail])
   _ = arbiter.open_dialog(dialog, 3, each(false, true), none)
   _ = arbiter.open_dialog(other_dialog, dialog, each(false, true), none)
   expect arbiter.lower(each(dialog, other_dialog)) == raised(2)
