@@ -1,10 +1,21 @@
+// Main windows.
 const editor: WindowId = 1
 const browser: WindowId = 2
 const mail: WindowId = 3
-const slow_app: WindowId = 7
+const viewer: WindowId = 4
+const splash: WindowId = 5
+const slow_app: WindowId = 6
+
+// Dialogs. The inner ones belong to another dialog.
 const dialog: WindowId = 10
 const other_dialog: WindowId = 11
 const late_dialog: WindowId = 12
+const later_dialog: WindowId = 13
+const inner_dialog: WindowId = 14
+const other_inner_dialog: WindowId = 15
+
+// No test opens this one.
+const unknown: WindowId = 99
 
 const nothing = Instructions { focus: :keep, restack: false, attention: none }
 const restacked = Instructions { ..nothing, restack: true }
@@ -55,7 +66,7 @@ test "any other action holds a slow window back too" {
   launch = arbiter.launch(20)
   match each("click", "refused click", "panel", "launch") {
     "click" => _ = arbiter.click(browser, 21)
-    "refused click" => expect arbiter.click(99, 21) fails :unknown_window
+    "refused click" => expect arbiter.click(unknown, 21) fails :unknown_window
     "panel" => arbiter.act_outside(21)
     else => _ = arbiter.launch(21)
   }
@@ -72,10 +83,10 @@ test "a window that nobody launched doesn't take even a free keyboard" {
 test "one launch can open several windows, until the user types in one" {
   var arbiter = launched([editor, browser])
   launch = arbiter.launch(20)
-  expect arbiter.open_window(4, 0, launch) == raised(4)
-  expect arbiter.open_window(5, 0, launch) == raised(5)
+  expect arbiter.open_window(splash, 0, launch) == raised(splash)
+  expect arbiter.open_window(slow_app, 0, launch) == raised(slow_app)
   arbiter.type_key(21)
-  expect arbiter.open_window(6, 0, launch) == held_back(6)
+  expect arbiter.open_window(viewer, 0, launch) == held_back(viewer)
 }
 
 test "a window that opens on a hidden workspace only asks for attention" {
@@ -265,119 +276,125 @@ test "a click on a blocked window goes to its innermost dialog" {
 // Window 1 shows the modal progress dialog 2, and the user has gone to work in 3.
 fn away_from_progress_dialog() -> Arbiter {
   var arbiter = launched([editor])
-  _ = arbiter.open_dialog(2, 1, true, none)
+  _ = arbiter.open_dialog(dialog, editor, true, none)
   launch = arbiter.launch(20)
-  _ = arbiter.open_window(3, 0, launch)
+  _ = arbiter.open_window(browser, 0, launch)
   arbiter
 }
 
 test "a late question goes in front of the progress dialog, and answers for their owner" {
   var arbiter = away_from_progress_dialog()
-  expect arbiter.open_dialog(4, 1, true, none) == held_back(4)
-  expect arbiter.focus() == 3 and arbiter.stack() == [1, 2, 4, 3]
+  expect arbiter.open_dialog(late_dialog, editor, true, none) == held_back(late_dialog)
+  expect arbiter.focus() == browser and arbiter.stack() == [editor, dialog, late_dialog, browser]
 
-  expect arbiter.click(1, 21) == raised(4)
-  expect arbiter.stack() == [3, 1, 2, 4]
-  expect arbiter.close(4) == raised(2)
+  expect arbiter.click(editor, 21) == raised(late_dialog)
+  expect arbiter.stack() == [browser, editor, dialog, late_dialog]
+  expect arbiter.close(late_dialog) == raised(dialog)
 }
 
 test "a close or a switch goes back to the dialog that had the keyboard, past a late question" {
   var arbiter = away_from_progress_dialog()
-  _ = arbiter.open_dialog(4, 1, true, none)
+  _ = arbiter.open_dialog(late_dialog, editor, true, none)
   if each(false, true) {
-    expect arbiter.close(3) == raised(2)
-    expect arbiter.stack() == [1, 4, 2]
+    expect arbiter.close(browser) == raised(dialog)
+    expect arbiter.stack() == [editor, late_dialog, dialog]
   } else {
-    _ = arbiter.move_to_workspace(1, 5)
-    expect arbiter.switch_workspace(5, 21) == raised(2)
-    expect arbiter.stack() == [3, 1, 4, 2]
+    _ = arbiter.move_to_workspace(editor, 5)
+    expect arbiter.switch_workspace(5, 21) == raised(dialog)
+    expect arbiter.stack() == [browser, editor, late_dialog, dialog]
   }
 }
 
 test "minimizing, moving or lowering goes back to that dialog too" {
   var arbiter = away_from_progress_dialog()
-  _ = arbiter.open_dialog(4, 1, true, none)
-  expect arbiter.stack() == [1, 2, 4, 3]
+  _ = arbiter.open_dialog(late_dialog, editor, true, none)
+  expect arbiter.stack() == [editor, dialog, late_dialog, browser]
   match each("minimize", "move", "lower") {
-    "minimize" => expect arbiter.minimize(3) == flagged(raised(2))
-    "move" => expect arbiter.move_to_workspace(3, 1) == raised(2)
-    else => expect arbiter.lower(3) == raised(2)
+    "minimize" => expect arbiter.minimize(browser) == flagged(raised(dialog))
+    "move" => expect arbiter.move_to_workspace(browser, 1) == raised(dialog)
+    else => expect arbiter.lower(browser) == raised(dialog)
   }
 
-  expect arbiter.stack() == [3, 1, 4, 2]
+  expect arbiter.stack() == [browser, editor, late_dialog, dialog]
 }
 
 test "a request for attention doesn't pass to the owner when its dialog closes" {
   var arbiter = away_from_progress_dialog()
-  expect arbiter.activate(1, none) == attention_for(2)
-  expect arbiter.close(2) == restacked and arbiter.stack() == [1, 3]
+  expect arbiter.activate(editor, none) == attention_for(dialog)
+  expect arbiter.close(dialog) == restacked and arbiter.stack() == [editor, browser]
 }
 
 // Window 2 has arrived behind 1, and has opened the modal dialogs 3 and 4.
 fn two_late_dialogs() -> Arbiter {
   var arbiter = launched([editor])
-  _ = arbiter.open_window(2, 0, none)
-  _ = arbiter.open_dialog(3, 2, true, none)
-  _ = arbiter.open_dialog(4, 2, true, none)
+  _ = arbiter.open_window(slow_app, 0, none)
+  _ = arbiter.open_dialog(dialog, slow_app, true, none)
+  _ = arbiter.open_dialog(other_dialog, slow_app, true, none)
   arbiter
 }
 
 test "of two late modal dialogs, the newer answers first, and the older stays held back" {
   var arbiter = two_late_dialogs()
-  expect arbiter.stack() == [2, 3, 4, 1]
-  expect arbiter.activate(2, none) == attention_for(4)
-  expect arbiter.click(2, 20) == raised(4)
-  expect arbiter.stack() == [1, 2, 3, 4]
-  expect arbiter.close(4).focus == :clear
+  expect arbiter.stack() == [slow_app, dialog, other_dialog, editor]
+  expect arbiter.activate(slow_app, none) == attention_for(other_dialog)
+  expect arbiter.click(slow_app, 20) == raised(other_dialog)
+  expect arbiter.stack() == [editor, slow_app, dialog, other_dialog]
+  expect arbiter.close(other_dialog).focus == :clear
 }
 
 test "an older dialog that the user picked answers for its owner" {
   var arbiter = two_late_dialogs()
-  for id in [u64(3), 1, 2] { _ = arbiter.click(id, 20) }
-  expect arbiter.focus() == 3 and arbiter.stack() == [1, 2, 4, 3]
+  for id in [dialog, editor, slow_app] { _ = arbiter.click(id, 20) }
+  expect arbiter.focus() == dialog and arbiter.stack() == [editor, slow_app, other_dialog, dialog]
 }
 
 test "a hidden dialog passes its owner's dialogs at any depth, and no others" {
   var arbiter = launched([editor])
-  _ = arbiter.open_window(2, 5, none)
-  _ = arbiter.open_dialog(3, 2, true, none)
-  _ = arbiter.open_dialog(4, 3, true, none)
-  expect arbiter.open_dialog(5, 2, false, none) == held_back(5)
-  expect arbiter.focus() == 1 and arbiter.stack() == [2, 3, 4, 5, 1]
-  expect arbiter.open_dialog(6, 3, false, none) == held_back(6)
-  expect arbiter.stack() == [2, 3, 4, 6, 5, 1]
+  _ = arbiter.open_window(slow_app, 5, none)
+  _ = arbiter.open_dialog(dialog, slow_app, true, none)
+  _ = arbiter.open_dialog(inner_dialog, dialog, true, none)
+  expect arbiter.open_dialog(other_dialog, slow_app, false, none) == held_back(other_dialog)
+  expect arbiter.focus() == editor
+    and arbiter.stack() == [slow_app, dialog, inner_dialog, other_dialog, editor]
+  expect arbiter.open_dialog(other_inner_dialog, dialog, false, none)
+    == held_back(other_inner_dialog)
+  expect arbiter.stack()
+    == [slow_app, dialog, inner_dialog, other_inner_dialog, other_dialog, editor]
 }
 
 test "a late dialog stays below the sibling that has the keyboard, and that one's dialogs" {
   var arbiter = launched([editor])
-  _ = arbiter.open_dialog(2, 1, false, none)
-  _ = arbiter.open_dialog(3, 1, true, none)
+  _ = arbiter.open_dialog(dialog, editor, false, none)
+  _ = arbiter.open_dialog(other_dialog, editor, true, none)
   launch = arbiter.launch(20)
   arbiter.type_key(21)
-  _ = arbiter.open_dialog(4, 3, false, launch)
-  _ = arbiter.open_dialog(5, 1, true, launch)
-  _ = arbiter.open_dialog(6, 1, true, launch)
-  expect arbiter.focus() == 3 and arbiter.stack() == [1, 2, 5, 6, 3, 4]
+  _ = arbiter.open_dialog(inner_dialog, other_dialog, false, launch)
+  _ = arbiter.open_dialog(late_dialog, editor, true, launch)
+  _ = arbiter.open_dialog(later_dialog, editor, true, launch)
+  expect arbiter.focus() == other_dialog
+    and arbiter.stack() == [editor, dialog, late_dialog, later_dialog, other_dialog, inner_dialog]
 }
 
 test "the focused window's own late dialogs stack in the order that they open" {
   var arbiter = launched([editor])
   launch = Launch { number: 1 }
   arbiter.type_key(20)
-  for id in [u64(2), 3] { _ = arbiter.open_dialog(id, 1, false, launch) }
-  expect arbiter.focus() == 1 and arbiter.stack() == [1, 2, 3]
+  for id in [dialog, other_dialog] { _ = arbiter.open_dialog(id, editor, false, launch) }
+  expect arbiter.focus() == editor and arbiter.stack() == [editor, dialog, other_dialog]
 
-  for id in [u64(4), 5] { _ = arbiter.open_dialog(id, 1, true, launch) }
-  expect arbiter.focus() is none and arbiter.stack() == [1, 2, 3, 4, 5]
-  expect arbiter.click(1, 21) == focused(5)
+  for id in [late_dialog, later_dialog] { _ = arbiter.open_dialog(id, editor, true, launch) }
+  expect arbiter.focus() is none
+    and arbiter.stack() == [editor, dialog, other_dialog, late_dialog, later_dialog]
+  expect arbiter.click(editor, 21) == focused(later_dialog)
 }
 
 test "so do the late dialogs of the focused window's dialog" {
   var arbiter = launched([editor])
   arbiter.act_outside(20)
-  _ = arbiter.open_dialog(2, 1, false, none)
-  for id in [u64(3), 4] { _ = arbiter.open_dialog(id, 2, true, none) }
-  expect arbiter.focus() == 1 and arbiter.stack() == [1, 2, 3, 4]
+  _ = arbiter.open_dialog(dialog, editor, false, none)
+  for id in [inner_dialog, other_inner_dialog] { _ = arbiter.open_dialog(id, dialog, true, none) }
+  expect arbiter.focus() == editor
+    and arbiter.stack() == [editor, dialog, inner_dialog, other_inner_dialog]
 }
 
 test "an owner can have the keyboard below a dialog that isn't modal" {
@@ -432,7 +449,7 @@ test "the window that has the keyboard never asks for attention" {
 
 test "an unknown window can't be activated" {
   var arbiter = launched([editor, browser])
-  expect arbiter.activate(99, none) fails :unknown_window
+  expect arbiter.activate(unknown, none) fails :unknown_window
 }
 
 test "the keyboard goes back to the window that had it last, past a late arrival" {
@@ -553,8 +570,8 @@ test "an unrelated window doesn't hand out a free keyboard by closing or moving"
 test "a splash screen that closes doesn't use up its launch" {
   var arbiter = launched([editor, browser])
   launch = arbiter.launch(20)
-  _ = arbiter.open_window(4, 0, launch)
-  _ = arbiter.close(4)
+  _ = arbiter.open_window(splash, 0, launch)
+  _ = arbiter.close(splash)
   expect arbiter.open_window(slow_app, 0, launch) == raised(slow_app)
 }
 
@@ -583,9 +600,9 @@ test "switching workspaces ends a launch, even if the user comes back" {
 
 test "going to a workspace whose windows are all new focuses the top one, or its dialog" {
   var arbiter = launched([editor, browser])
-  _ = arbiter.open_window(4, 1, none)
-  _ = arbiter.open_window(5, 1, none)
-  _ = arbiter.open_dialog(dialog, 5, true, none)
+  _ = arbiter.open_window(mail, 1, none)
+  _ = arbiter.open_window(viewer, 1, none)
+  _ = arbiter.open_dialog(dialog, viewer, true, none)
   expect arbiter.switch_workspace(1, 20) == raised(dialog)
 }
 
@@ -600,7 +617,7 @@ test "moving a dialog moves its family, and the keyboard stays behind" {
   var arbiter = launched([editor, browser])
   _ = arbiter.open_dialog(dialog, browser, true, none)
   expect arbiter.move_to_workspace(each(dialog, browser), 1) == raised(editor)
-  expect [editor, browser, dialog, 99].map(id => arbiter.workspace_of(id)) == [0, 1, 1, none]
+  expect [editor, browser, dialog, unknown].map(id => arbiter.workspace_of(id)) == [0, 1, 1, none]
 }
 
 test "a window that's moved into view stays behind the one in use" {
@@ -613,7 +630,7 @@ test "a window that's moved into view stays behind the one in use" {
 test "moving a window to where it already is changes nothing" {
   var arbiter = launched([editor, browser])
   expect arbiter.move_to_workspace(browser, 0) == nothing
-  expect arbiter.move_to_workspace(99, 0) fails :unknown_window
+  expect arbiter.move_to_workspace(unknown, 0) fails :unknown_window
 }
 
 test "an activation never changes the workspace" {
@@ -653,32 +670,33 @@ test "only the latest launch restores a family, and its other dialogs open minim
 
 test "inheriting and switching pass over a minimized window" {
   var arbiter = launched([editor])
-  _ = arbiter.open_window(2, 0, none)
-  expect arbiter.minimize(1) == flagged(Instructions { ..nothing, focus: :clear })
-  expect arbiter.stack() == [2, 1]
+  _ = arbiter.open_window(slow_app, 0, none)
+  expect arbiter.minimize(editor) == flagged(Instructions { ..nothing, focus: :clear })
+  expect arbiter.stack() == [slow_app, editor]
 
   _ = arbiter.switch_workspace(1, 20)
-  expect arbiter.click(1, 21) fails :hidden_window
-  expect arbiter.switch_workspace(0, 22) == raised(2)
-  expect arbiter.close(2) == Instructions { ..restacked, focus: :clear }
-  expect minimized(arbiter) == [1]
-  expect arbiter.minimize(9) fails :unknown_window
+  expect arbiter.click(editor, 21) fails :hidden_window
+  expect arbiter.switch_workspace(0, 22) == raised(slow_app)
+  expect arbiter.close(slow_app) == Instructions { ..restacked, focus: :clear }
+  expect minimized(arbiter) == [editor]
+  expect arbiter.minimize(unknown) fails :unknown_window
 }
 
 test "a minimized main window's dialogs stay minimized when it closes, and come back one by one" {
   var arbiter = launched([editor])
-  for id in [u64(2), 3] { _ = arbiter.open_dialog(id, 1, false, none) }
-  _ = arbiter.minimize(1)
-  expect arbiter.close(1) == flagged(restacked)
-  expect minimized(arbiter) == [2, 3] and not arbiter.is_minimized(1)
+  for id in [dialog, other_dialog] { _ = arbiter.open_dialog(id, editor, false, none) }
+  _ = arbiter.minimize(editor)
+  expect arbiter.close(editor) == flagged(restacked)
+  expect minimized(arbiter) == [dialog, other_dialog] and not arbiter.is_minimized(editor)
 
-  expect arbiter.move_to_workspace(2, 1) == nothing
+  expect arbiter.move_to_workspace(dialog, 1) == nothing
   expect arbiter.switch_workspace(1, 20) == nothing
   expect arbiter.switch_workspace(0, 21) == nothing
 
   launch = arbiter.launch(22)
-  expect arbiter.open_dialog(4, 3, false, launch) == flagged(raised(4))
-  expect arbiter.stack() == [2, 3, 4] and minimized(arbiter) == [2]
+  expect arbiter.open_dialog(inner_dialog, other_dialog, false, launch)
+    == flagged(raised(inner_dialog))
+  expect arbiter.stack() == [dialog, other_dialog, inner_dialog] and minimized(arbiter) == [dialog]
 }
 
 test "even the latest launch doesn't restore a family on another workspace" {
@@ -701,66 +719,67 @@ test "a window that inherits from a minimized one can't pass the keyboard to a n
 test "minimizing hands out a free keyboard only if that family had it last" {
   var arbiter = launched([editor, browser])
   arbiter.type_key(20)
-  expect arbiter.open_dialog(3, 2, true, Launch { number: 2 }).focus == :clear
+  expect arbiter.open_dialog(late_dialog, browser, true, Launch { number: 2 }).focus == :clear
   if each(false, true) {
-    expect arbiter.minimize(3) == flagged(raised(1))
-    expect arbiter.stack() == [2, 3, 1] and minimized(arbiter) == [2, 3]
+    expect arbiter.minimize(late_dialog) == flagged(raised(editor))
+    expect arbiter.stack() == [browser, late_dialog, editor]
+      and minimized(arbiter) == [browser, late_dialog]
   } else {
-    expect arbiter.minimize(1) == flagged(nothing)
-    expect minimized(arbiter) == [1]
+    expect arbiter.minimize(editor) == flagged(nothing)
+    expect minimized(arbiter) == [editor]
   }
 }
 
 test "Show Desktop hides and restores this workspace, but not a window that was minimized itself" {
   var arbiter = launched([editor, browser, mail])
-  _ = arbiter.open_window(4, 1, none)
-  expect arbiter.minimize(1) == flagged(nothing)
-  expect arbiter.stack() == [1, 2, 4, 3]
+  _ = arbiter.open_window(slow_app, 1, none)
+  expect arbiter.minimize(editor) == flagged(nothing)
+  expect arbiter.stack() == [editor, browser, slow_app, mail]
 
   expect arbiter.show_desktop(21) == flagged(Instructions { ..nothing, focus: :clear })
-  expect minimized(arbiter) == [1, 2, 3]
-  expect arbiter.show_desktop(22) == flagged(focused(3))
-  expect minimized(arbiter) == [1]
+  expect minimized(arbiter) == [editor, browser, mail]
+  expect arbiter.show_desktop(22) == flagged(focused(mail))
+  expect minimized(arbiter) == [editor]
 }
 
 test "Show Desktop ends a launch, and restores what it hid however many presses ago" {
   var arbiter = launched([editor])
   launch = arbiter.launch(20)
   _ = arbiter.show_desktop(21)
-  expect arbiter.open_window(2, 0, launch) == held_back(2)
-  expect minimized(arbiter) == [1]
+  expect arbiter.open_window(slow_app, 0, launch) == held_back(slow_app)
+  expect minimized(arbiter) == [editor]
 
   expect arbiter.show_desktop(22) == flagged(nothing)
-  expect minimized(arbiter) == [1, 2]
-  expect arbiter.show_desktop(23) == flagged(raised(1))
-  expect arbiter.stack() == [2, 1] and minimized(arbiter) == []
+  expect minimized(arbiter) == [editor, slow_app]
+  expect arbiter.show_desktop(23) == flagged(raised(editor))
+  expect arbiter.stack() == [slow_app, editor] and minimized(arbiter) == []
 }
 
 test "Show Desktop restores a family where it now is, unless it has been minimized itself since" {
   var arbiter = launched([editor, browser, mail])
   _ = arbiter.show_desktop(21)
-  expect arbiter.minimize(3) == nothing
-  expect arbiter.move_to_workspace(1, 1) == nothing
-  expect arbiter.open_dialog(4, 2, false, none) == flagged(held_back(4))
-  expect minimized(arbiter) == [1, 2, 4, 3]
+  expect arbiter.minimize(mail) == nothing
+  expect arbiter.move_to_workspace(editor, 1) == nothing
+  expect arbiter.open_dialog(dialog, browser, false, none) == flagged(held_back(dialog))
+  expect minimized(arbiter) == [editor, browser, dialog, mail]
 
-  expect arbiter.show_desktop(22) == flagged(raised(2))
-  expect arbiter.stack() == [1, 3, 2, 4] and minimized(arbiter) == [1, 3]
+  expect arbiter.show_desktop(22) == flagged(raised(browser))
+  expect arbiter.stack() == [editor, mail, browser, dialog] and minimized(arbiter) == [editor, mail]
 
   _ = arbiter.switch_workspace(1, 23)
-  expect arbiter.show_desktop(24) == flagged(raised(1))
-  expect arbiter.stack() == [3, 2, 4, 1] and minimized(arbiter) == [3]
+  expect arbiter.show_desktop(24) == flagged(raised(editor))
+  expect arbiter.stack() == [mail, browser, dialog, editor] and minimized(arbiter) == [mail]
 }
 
 test "Show Desktop ends a launch even with nothing to do, and minimizing doesn't" {
   var arbiter = Arbiter.new(0)
   late = arbiter.launch(10)
   expect arbiter.show_desktop(11) == nothing
-  expect arbiter.open_window(1, 0, late) == held_back(1)
+  expect arbiter.open_window(slow_app, 0, late) == held_back(slow_app)
 
   launch = arbiter.launch(12)
-  _ = arbiter.minimize(1)
-  expect arbiter.activate(1, launch) == flagged(focused(1))
+  _ = arbiter.minimize(slow_app)
+  expect arbiter.activate(slow_app, launch) == flagged(focused(slow_app))
 }
 
 test "restoring a family forgets how it was minimized" {
@@ -791,91 +810,93 @@ test "the family that Show Desktop gives the keyboard to needs no launch, as aft
 test "Show Desktop twice gives the keyboard to a late dialog, as a switch does" {
   var arbiter = launched([editor])
   arbiter.type_key(20)
-  expect arbiter.open_dialog(2, 1, true, Launch { number: 1 }).focus == :clear
+  expect arbiter.open_dialog(late_dialog, editor, true, Launch { number: 1 }).focus == :clear
   expect arbiter.show_desktop(21) == flagged(nothing)
-  expect minimized(arbiter) == [1, 2]
-  expect arbiter.show_desktop(22) == flagged(focused(2))
+  expect minimized(arbiter) == [editor, late_dialog]
+  expect arbiter.show_desktop(22) == flagged(focused(late_dialog))
   expect minimized(arbiter) == []
 }
 
 test "lowering the focused window again and again goes round all the applications" {
   var arbiter = launched([editor, browser, mail])
-  expect arbiter.lower(3) == raised(2) and arbiter.stack() == [3, 1, 2]
-  expect arbiter.lower(2) == raised(1) and arbiter.stack() == [2, 3, 1]
-  expect arbiter.lower(1) == raised(3) and arbiter.stack() == [1, 2, 3]
+  expect arbiter.lower(mail) == raised(browser) and arbiter.stack() == [mail, editor, browser]
+  expect arbiter.lower(browser) == raised(editor) and arbiter.stack() == [browser, mail, editor]
+  expect arbiter.lower(editor) == raised(mail) and arbiter.stack() == [editor, browser, mail]
 }
 
 test "lowering a background window leaves the keyboard alone" {
   var arbiter = launched([editor, browser, mail])
-  expect arbiter.lower(2) == restacked and arbiter.stack() == [2, 1, 3]
-  expect arbiter.lower(2) == nothing
-  expect arbiter.lower(9) fails :unknown_window
+  expect arbiter.lower(browser) == restacked and arbiter.stack() == [browser, editor, mail]
+  expect arbiter.lower(browser) == nothing
+  expect arbiter.lower(unknown) fails :unknown_window
 }
 
 test "after lowering, the next family's last used window only inherits the keyboard" {
   var arbiter = launched([editor])
-  _ = arbiter.open_dialog(2, 1, false, none)
-  _ = arbiter.click(1, 20)
+  _ = arbiter.open_dialog(dialog, editor, false, none)
+  _ = arbiter.click(editor, 20)
   launch = arbiter.launch(21)
-  _ = arbiter.open_window(3, 0, launch)
-  _ = arbiter.open_dialog(4, 3, true, none)
-  expect arbiter.lower(3) == raised(1) and arbiter.stack() == [3, 4, 1, 2]
-  expect arbiter.open_dialog(5, 1, false, none) == held_back(5)
+  _ = arbiter.open_window(browser, 0, launch)
+  _ = arbiter.open_dialog(other_dialog, browser, true, none)
+  expect arbiter.lower(browser) == raised(editor)
+    and arbiter.stack() == [browser, other_dialog, editor, dialog]
+  expect arbiter.open_dialog(late_dialog, editor, false, none) == held_back(late_dialog)
 }
 
 test "lowering passes over a held-back window, and the lowered one keeps its turn" {
   var arbiter = launched([editor, browser])
-  _ = arbiter.open_window(3, 0, none)
-  expect arbiter.lower(2) == raised(1) and arbiter.stack() == [2, 3, 1]
-  expect arbiter.close(1) == raised(2) and arbiter.stack() == [3, 2]
+  _ = arbiter.open_window(slow_app, 0, none)
+  expect arbiter.lower(browser) == raised(editor) and arbiter.stack() == [browser, slow_app, editor]
+  expect arbiter.close(editor) == raised(browser) and arbiter.stack() == [slow_app, browser]
 }
 
 test "the round passes over a window if only its closed dialog has had the keyboard" {
   var arbiter = launched([editor, browser])
-  _ = arbiter.open_window(3, 0, none)
-  _ = arbiter.open_dialog(4, 3, true, none)
-  _ = arbiter.click(3, 20)
+  _ = arbiter.open_window(slow_app, 0, none)
+  _ = arbiter.open_dialog(dialog, slow_app, true, none)
+  _ = arbiter.click(slow_app, 20)
   arbiter.type_key(21)
-  _ = arbiter.click(1, 22)
-  _ = arbiter.close(4)
-  expect arbiter.stack() == [2, 3, 1]
-  expect arbiter.lower(1) == raised(2) and arbiter.stack() == [1, 3, 2]
-  expect arbiter.lower(2) == raised(1) and arbiter.stack() == [2, 3, 1]
+  _ = arbiter.click(editor, 22)
+  _ = arbiter.close(dialog)
+  expect arbiter.stack() == [browser, slow_app, editor]
+  expect arbiter.lower(editor) == raised(browser) and arbiter.stack() == [editor, slow_app, browser]
+  expect arbiter.lower(browser) == raised(editor) and arbiter.stack() == [browser, slow_app, editor]
 }
 
 test "lowering leaves nobody with the keyboard if the other windows are all held back" {
   var arbiter = launched([editor])
-  _ = arbiter.open_window(2, 0, none)
-  expect arbiter.lower(1) == Instructions { ..restacked, focus: :clear }
-  expect arbiter.stack() == [1, 2]
-  expect arbiter.lower(2) == restacked and arbiter.stack() == [2, 1]
+  _ = arbiter.open_window(slow_app, 0, none)
+  expect arbiter.lower(editor) == Instructions { ..restacked, focus: :clear }
+  expect arbiter.stack() == [editor, slow_app]
+  expect arbiter.lower(slow_app) == restacked and arbiter.stack() == [slow_app, editor]
 }
 
 test "lowering leaves nobody with the keyboard if the next window waits for a late dialog" {
   var arbiter = launched([editor, browser])
-  _ = arbiter.open_dialog(3, 1, true, none)
-  expect arbiter.lower(2) == Instructions { ..restacked, focus: :clear }
-  expect arbiter.stack() == [2, 1, 3]
+  _ = arbiter.open_dialog(late_dialog, editor, true, none)
+  expect arbiter.lower(browser) == Instructions { ..restacked, focus: :clear }
+  expect arbiter.stack() == [browser, editor, late_dialog]
 }
 
 test "the only visible window isn't lowered, but a hidden or minimized one is" {
   var arbiter = launched([editor, browser])
-  _ = arbiter.open_window(3, 1, none)
-  _ = arbiter.minimize(1)
-  expect arbiter.lower(2) == nothing
-  expect arbiter.lower(3) == restacked and arbiter.stack() == [3, 1, 2]
-  expect arbiter.lower(1) == restacked and arbiter.stack() == [1, 3, 2]
-  expect minimized(arbiter) == [1] and arbiter.workspace_of(3) == 1
+  _ = arbiter.open_window(slow_app, 1, none)
+  _ = arbiter.minimize(editor)
+  expect arbiter.lower(browser) == nothing
+  expect arbiter.lower(slow_app) == restacked and arbiter.stack() == [slow_app, editor, browser]
+  expect arbiter.lower(editor) == restacked and arbiter.stack() == [editor, slow_app, browser]
+  expect minimized(arbiter) == [editor] and arbiter.workspace_of(slow_app) == 1
 
   // The user is still working in it.
-  expect arbiter.open_dialog(dialog, 2, false, none) == raised(dialog)
+  expect arbiter.open_dialog(dialog, browser, false, none) == raised(dialog)
 }
 
 test "lowering doesn't end a launch" {
   var arbiter = launched([editor, browser])
   launch = arbiter.launch(20)
-  _ = arbiter.lower(2)
-  expect arbiter.open_window(3, 0, launch) == raised(3) and arbiter.stack() == [2, 1, 3]
+  _ = arbiter.lower(browser)
+  expect arbiter.open_window(mail, 0, launch) == raised(mail)
+    and arbiter.stack() == [browser, editor, mail]
 }
 
 test "a lowered dialog stays above its owner, and the keyboard stays in their family" {
@@ -889,10 +910,10 @@ test "a lowered dialog stays above its owner, and the keyboard stays in their fa
 
 test "a dialog that takes the keyboard along is lowered with its family, so the round goes on" {
   var arbiter = launched([editor, browser, mail])
-  _ = arbiter.open_dialog(dialog, 3, each(false, true), none)
+  _ = arbiter.open_dialog(dialog, mail, each(false, true), none)
   _ = arbiter.open_dialog(other_dialog, dialog, each(false, true), none)
-  expect arbiter.lower(each(dialog, other_dialog)) == raised(2)
-  expect arbiter.stack() == [3, dialog, other_dialog, 1, 2]
-  expect arbiter.lower(2) == raised(1)
-  expect arbiter.lower(1) == raised(other_dialog)
+  expect arbiter.lower(each(dialog, other_dialog)) == raised(browser)
+  expect arbiter.stack() == [mail, dialog, other_dialog, editor, browser]
+  expect arbiter.lower(browser) == raised(editor)
+  expect arbiter.lower(editor) == raised(other_dialog)
 }
