@@ -6,7 +6,7 @@ import ./helpers {
   later_dialog, launched, other_dialog, other_inner_dialog, raised, restacked, slow_app,
 }
 
-// Window 1 shows the modal progress dialog 2, and the user has gone to work in 3.
+// The editor shows a modal progress dialog, and the user has gone to work in the browser.
 fn away_from_progress_dialog() -> Arbiter {
   var arbiter = launched([editor])
   _ = arbiter.open_dialog(dialog, editor, true, none)
@@ -15,7 +15,7 @@ fn away_from_progress_dialog() -> Arbiter {
   arbiter
 }
 
-// Window 2 has arrived behind 1, and has opened the modal dialogs 3 and 4.
+// The slow application has arrived behind the editor, and has opened two modal dialogs.
 fn two_late_dialogs() -> Arbiter {
   var arbiter = launched([editor])
   _ = arbiter.open_window(slow_app, 0, none)

@@ -23,6 +23,7 @@ pub const unknown: WindowId = 99
 
 pub const nothing = Instructions { focus: :keep, restack: false, attention: none }
 pub const restacked = Instructions { ..nothing, restack: true }
+pub const cleared = Instructions { ..nothing, focus: :clear }
 
 pub fn focused(id: WindowId) -> Instructions { Instructions { ..nothing, focus: :give(id) } }
 pub fn raised(id: WindowId) -> Instructions { Instructions { ..restacked, focus: :give(id) } }

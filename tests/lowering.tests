@@ -2,8 +2,8 @@
 
 import arbiter { Instructions }
 import ./helpers {
-  browser, dialog, editor, held_back, late_dialog, launched, mail, minimized, nothing, other_dialog,
-  raised, restacked, slow_app, unknown,
+  browser, dialog, editor, flagged, focused, held_back, late_dialog, launched, mail, minimized,
+  nothing, other_dialog, raised, restacked, slow_app, unknown,
 }
 
 test "lowering the focused window again and again goes round all the applications" {
@@ -23,7 +23,7 @@ test "lowering a background window leaves the keyboard alone" {
 test "after lowering, the next family's last used window only inherits the keyboard" {
   var arbiter = launched([editor])
   _ = arbiter.open_dialog(dialog, editor, false, none)
-  _ = arbiter.click(editor, 20)
+  expect arbiter.click(editor, 20) == focused(editor)
   launch = arbiter.launch(21)
   _ = arbiter.open_window(browser, 0, launch)
   _ = arbiter.open_dialog(other_dialog, browser, true, none)
@@ -70,7 +70,7 @@ test "lowering leaves nobody with the keyboard if the next window waits for a la
 test "the only visible window isn't lowered, but a hidden or minimized one is" {
   var arbiter = launched([editor, browser])
   _ = arbiter.open_window(slow_app, 1, none)
-  _ = arbiter.minimize(editor)
+  expect arbiter.minimize(editor) == flagged(nothing)
   expect arbiter.lower(browser) == nothing
   expect arbiter.lower(slow_app) == restacked and arbiter.stack() == [slow_app, editor, browser]
   expect arbiter.lower(editor) == restacked and arbiter.stack() == [editor, slow_app, browser]
@@ -83,7 +83,7 @@ test "the only visible window isn't lowered, but a hidden or minimized one is" {
 test "lowering doesn't end a launch" {
   var arbiter = launched([editor, browser])
   launch = arbiter.launch(20)
-  _ = arbiter.lower(browser)
+  expect arbiter.lower(browser) == raised(editor)
   expect arbiter.open_window(mail, 0, launch) == raised(mail)
     and arbiter.stack() == [browser, editor, mail]
 }

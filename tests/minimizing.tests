@@ -2,8 +2,8 @@
 
 import arbiter { Instructions, Launch }
 import ./helpers {
-  attention_for, browser, dialog, editor, flagged, held_back, inner_dialog, late_dialog, launched,
-  minimized, nothing, other_dialog, raised, restacked, slow_app, unknown,
+  attention_for, browser, cleared, dialog, editor, flagged, held_back, inner_dialog, late_dialog,
+  launched, minimized, nothing, other_dialog, raised, restacked, slow_app, unknown,
 }
 
 test "a family is minimized by any member, and a click on any member restores it" {
@@ -19,7 +19,7 @@ test "a family is minimized by any member, and a click on any member restores it
 
 test "only the latest launch restores a family, and its other dialogs open minimized" {
   var arbiter = launched([editor, browser])
-  _ = arbiter.minimize(browser)
+  expect arbiter.minimize(browser) == flagged(raised(editor))
   late = arbiter.launch(20)
   arbiter.type_key(21)
   expect arbiter.focus() == editor
@@ -37,10 +37,10 @@ test "only the latest launch restores a family, and its other dialogs open minim
 test "inheriting and switching pass over a minimized window" {
   var arbiter = launched([editor])
   _ = arbiter.open_window(slow_app, 0, none)
-  expect arbiter.minimize(editor) == flagged(Instructions { ..nothing, focus: :clear })
+  expect arbiter.minimize(editor) == flagged(cleared)
   expect arbiter.stack() == [slow_app, editor]
 
-  _ = arbiter.switch_workspace(1, 20)
+  expect arbiter.switch_workspace(1, 20) == nothing
   expect arbiter.click(editor, 21) fails :hidden_window
   expect arbiter.switch_workspace(0, 22) == raised(slow_app)
   expect arbiter.close(slow_app) == Instructions { ..restacked, focus: :clear }
@@ -51,7 +51,8 @@ test "inheriting and switching pass over a minimized window" {
 test "a minimized main window's dialogs stay minimized when it closes, and come back one by one" {
   var arbiter = launched([editor])
   for id in [dialog, other_dialog] { _ = arbiter.open_dialog(id, editor, false, none) }
-  _ = arbiter.minimize(editor)
+  expect arbiter.minimize(editor) == flagged(cleared)
+  expect minimized(arbiter) == [editor, dialog, other_dialog]
   expect arbiter.close(editor) == flagged(restacked)
   expect minimized(arbiter) == [dialog, other_dialog] and not arbiter.is_minimized(editor)
 

@@ -1,9 +1,9 @@
 // What Show Desktop hides, and what it brings back.
 
-import arbiter { Arbiter, Instructions, Launch }
+import arbiter { Arbiter, Launch }
 import ./helpers {
-  browser, dialog, editor, flagged, focused, held_back, late_dialog, launched, mail, minimized,
-  nothing, other_dialog, raised, slow_app,
+  browser, cleared, dialog, editor, flagged, focused, held_back, late_dialog, launched, mail,
+  minimized, nothing, other_dialog, raised, slow_app,
 }
 
 test "Show Desktop hides and restores this workspace, but not a window that was minimized itself" {
@@ -12,7 +12,7 @@ test "Show Desktop hides and restores this workspace, but not a window that was 
   expect arbiter.minimize(editor) == flagged(nothing)
   expect arbiter.stack() == [editor, browser, slow_app, mail]
 
-  expect arbiter.show_desktop(21) == flagged(Instructions { ..nothing, focus: :clear })
+  expect arbiter.show_desktop(21) == flagged(cleared)
   expect minimized(arbiter) == [editor, browser, mail]
   expect arbiter.show_desktop(22) == flagged(focused(mail))
   expect minimized(arbiter) == [editor]
@@ -21,7 +21,7 @@ test "Show Desktop hides and restores this workspace, but not a window that was 
 test "Show Desktop ends a launch, and restores what it hid however many presses ago" {
   var arbiter = launched([editor])
   launch = arbiter.launch(20)
-  _ = arbiter.show_desktop(21)
+  expect arbiter.show_desktop(21) == flagged(cleared)
   expect arbiter.open_window(slow_app, 0, launch) == held_back(slow_app)
   expect minimized(arbiter) == [editor]
 
@@ -33,7 +33,7 @@ test "Show Desktop ends a launch, and restores what it hid however many presses 
 
 test "Show Desktop restores a family where it now is, unless it has been minimized itself since" {
   var arbiter = launched([editor, browser, mail])
-  _ = arbiter.show_desktop(21)
+  expect arbiter.show_desktop(21) == flagged(cleared)
   expect arbiter.minimize(mail) == nothing
   expect arbiter.move_to_workspace(editor, 1) == nothing
   expect arbiter.open_dialog(dialog, browser, false, none) == flagged(held_back(dialog))
@@ -42,7 +42,7 @@ test "Show Desktop restores a family where it now is, unless it has been minimiz
   expect arbiter.show_desktop(22) == flagged(raised(browser))
   expect arbiter.stack() == [editor, mail, browser, dialog] and minimized(arbiter) == [editor, mail]
 
-  _ = arbiter.switch_workspace(1, 23)
+  expect arbiter.switch_workspace(1, 23) == cleared
   expect arbiter.show_desktop(24) == flagged(raised(editor))
   expect arbiter.stack() == [mail, browser, dialog, editor] and minimized(arbiter) == [mail]
 }

@@ -1,9 +1,9 @@
 // Opening windows on other workspaces, switching between those, and moving windows to them.
 
-import arbiter { Instructions, Workspace }
+import arbiter { Instructions, Launch, Workspace }
 import ./helpers {
-  attention_for, browser, dialog, editor, focused, held_back, late_dialog, launched, mail, nothing,
-  raised, slow_app, unknown, viewer,
+  attention_for, browser, cleared, dialog, editor, flagged, focused, held_back, late_dialog,
+  launched, mail, minimized, nothing, raised, slow_app, unknown, viewer,
 }
 
 test "a window that opens on a hidden workspace only asks for attention" {
@@ -22,7 +22,7 @@ test "a window and its dialog are on the workspace that it was opened on" (works
 test "a workspace remembers which window had the keyboard" {
   var arbiter = launched([editor, browser])
   _ = arbiter.click(editor, 20)
-  expect arbiter.switch_workspace(1, 21) == Instructions { ..nothing, focus: :clear }
+  expect arbiter.switch_workspace(1, 21) == cleared
   expect arbiter.switch_workspace(0, 22) == focused(editor)
   expect arbiter.switch_workspace(0, 23) == nothing
 }
@@ -75,4 +75,22 @@ test "moving a window to where it already is changes nothing" {
   var arbiter = launched([editor, browser])
   expect arbiter.move_to_workspace(browser, 0) == nothing
   expect arbiter.move_to_workspace(unknown, 0) fails :unknown_window
+}
+
+test "a window that has had the keyboard takes it as it moves onto an empty screen" {
+  var arbiter = launched([editor])
+  expect arbiter.switch_workspace(1, 20) == cleared
+  launch = arbiter.launch(21)
+  expect arbiter.open_window(browser, 1, launch) == raised(browser)
+  expect arbiter.show_desktop(22) == flagged(cleared) and minimized(arbiter) == [browser]
+  expect arbiter.move_to_workspace(editor, 1) == raised(editor)
+  expect arbiter.stack() == [browser, editor]
+}
+
+test "a moved window isn't offered a free keyboard if another visible one had it last" {
+  var arbiter = launched([editor, browser])
+  arbiter.type_key(20)
+  expect arbiter.open_dialog(late_dialog, browser, true, Launch { number: 2 })
+    == Instructions { ..held_back(late_dialog), focus: :clear }
+  expect arbiter.move_to_workspace(editor, 0) == nothing
 }
