@@ -199,7 +199,7 @@ The proofs stop at the library's calls. They don't show that the compositor repo
 ## What's only tested
 The C interface, its callers and the code above, which test/hosts.sh builds and runs.
 
-That a recovery keeps the windows as they were, and leaves the compositor in step with the arbiter. hosts/c/recovery.c runs this page's `recover` in random sessions, where the clock goes wrong and memory runs out, even during a recovery.
+That a recovery keeps the windows as they were, and leaves the compositor in step with the arbiter. test/c/recovery.c runs this page's `recover` in random sessions, where the clock goes wrong and memory runs out, even during a recovery.
 
 Examples and random sessions against a plain model (tests/model.tests) check the proved rules too. The sessions have up to 24 windows, with any ids and workspace numbers. Minimizing and moving away are proved to follow the same rule of inheriting, but only the model compares the two directly. Each step of Alt-Escape is proved, but that repeating it goes round all the applications in use is only tested. The round stops, and nobody has the keyboard, at an application that's waiting for a held-back dialog.
 

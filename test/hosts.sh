@@ -136,8 +136,8 @@ compile "$out/example.c" -o "$out/example"
 "$out/example"
 
 code_under 'Recover' > "$out/readme_recovery.h"
-compile hosts/c/recovery.c "$out/arbiter_try.c" -o "$out/recovery"
+compile test/c/recovery.c "$out/arbiter_try.c" -o "$out/recovery"
 "$out/recovery"
 
-compile hosts/c/stress.c "$out/arbiter_try.c" -o "$out/stress"
+compile test/c/stress.c "$out/arbiter_try.c" -o "$out/stress"
 "$out/stress"

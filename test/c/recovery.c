@@ -4,17 +4,10 @@
 #include <stdlib.h>
 #include <string.h>
 
+#include "check.h"
 #include "readme_recovery.h"
 
 enum { MAX_WINDOWS = 40, MAX_LAUNCHES = 1000, SESSIONS = 1000, STEPS = 400 };
-
-#define CHECK(condition)                                                     \
-  do {                                                                       \
-    if (!(condition)) {                                                      \
-      fprintf(stderr, "line %d, at %s: %s\n", __LINE__, place, #condition);  \
-      exit(1);                                                               \
-    }                                                                        \
-  } while (0)
 
 // The toy compositor's events. Those from OPEN on are answered with instructions.
 typedef enum {
@@ -43,7 +36,6 @@ static arbiter_LaunchOrNone launches[1 + MAX_LAUNCHES];  // By token.
 static unsigned tokens, old_tokens;  // The old ones are from before the latest recovery.
 static uint64_t now;
 static int failed_reports[KINDS], failed_recoveries;
-static char place[100];  // For a failure's message.
 
 static Window *find(uint64_t id) {
   size_t at = 0;
@@ -140,11 +132,14 @@ static arbiter_TryStatus report(Event event, uint64_t time, arbiter_Instructions
 }
 
 // Tells whether `window` is `id`, or one of its dialogs at any depth.
-static bool is_under(const Window *window, uint64_t id, bool only_modal) {
-  while (window->id != id && window->owner.is_some && (window->is_modal || !only_modal)) {
-    window = find(window->owner.value);
-  }
-  return window->id == id;
+static bool owns(uint64_t id, const Window *window) {
+  return window->id == id || (window->owner.is_some && owns(id, find(window->owner.value)));
+}
+
+// Tells whether `id` owns `window`, and each dialog on the way is modal.
+static bool waits_for(uint64_t id, const Window *window) {
+  return window->id == id ||
+         (window->is_modal && window->owner.is_some && waits_for(id, find(window->owner.value)));
 }
 
 static void check_agreement(void) {
@@ -167,7 +162,7 @@ static void check_typing_is_seen(void) {
   const Window *focused = find(seat.keyboard.value);
   CHECK(focused->workspace == seat.workspace && !focused->is_minimized);
   for (const Window *above = focused + 1; above < windows + seat.count; above++) {
-    CHECK(is_under(above, focused->id, false) && !is_under(above, focused->id, true));
+    CHECK(owns(focused->id, above) && !waits_for(focused->id, above));
   }
 }
 
@@ -222,7 +217,7 @@ static void start(arbiter_Heap heap) {
 
 // Handles events in the toy compositor's words, with commas between, and returns the last answer.
 static arbiter_Instructions run(const char *events) {
-  snprintf(place, sizeof place, "\"%s\"", events);
+  SET_PLACE("\"%s\"", events);
 
   char word[10];
   Event event = {0};
@@ -361,7 +356,7 @@ static Event random_event(size_t ids) {
 // A click shows whether the arbiter still knows which dialogs a window is waiting for.
 static void check_click(uint64_t id) {
   for (size_t i = seat.count; i-- > 0;) {
-    if (windows[i].workspace != seat.workspace || !is_under(&windows[i], id, true)) continue;
+    if (windows[i].workspace != seat.workspace || !waits_for(id, &windows[i])) continue;
     CHECK(is(seat.keyboard, windows[i].id));
     return;
   }
@@ -386,7 +381,7 @@ static void run_random_session(unsigned seed) {
 
   size_t ids = 1 + below(MAX_WINDOWS);
   for (int step = 0; step < STEPS; step++) {
-    snprintf(place, sizeof place, "step %d of session %u", step, seed);
+    SET_PLACE("step %d of session %u", step, seed);
     if (below(50) == 0) {
       report((Event){.kind = TYPE}, UINT64_MAX, NULL);
       recover_and_check();

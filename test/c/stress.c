@@ -1,21 +1,13 @@
 // Runs the built library with far more windows than a desktop has, and with dialogs nested far
 // deeper. It checks the answers, and prints how long the events took.
 #include <stdio.h>
-#include <stdlib.h>
 #include <time.h>
 
 #include "arbiter.h"
+#include "check.h"
 #include "readme_recovery.h"  // test/hosts.sh cuts this out of README.md.
 
 enum { WINDOWS = 5000, KEYS = 1000000 };
-
-#define CHECK(condition)                                         \
-  do {                                                           \
-    if (!(condition)) {                                          \
-      fprintf(stderr, "line %d: %s\n", __LINE__, #condition);    \
-      exit(1);                                                   \
-    }                                                            \
-  } while (0)
 
 static arbiter_Arbiter arbiter;
 static uint64_t now;
@@ -38,7 +30,7 @@ static arbiter_LaunchOrNone launch(void) {
   return (arbiter_LaunchOrNone){.is_some = true, .value = arbiter_Arbiter_launch(&arbiter, ++now)};
 }
 
-static void report(const char *what, int count) {
+static void print_timing(const char *what, int count) {
   printf("%-24s %9.3f us each\n", what, 1e6 * (double)(clock() - began) / CLOCKS_PER_SEC / count);
   began = clock();
 }
@@ -59,28 +51,28 @@ static void minimize_many_windows(void) {
     arbiter_Instructions back = arbiter_Arbiter_show_desktop(&arbiter, ++now);
     CHECK(back.minimized_changed && !back.restack && has_keyboard(0));
   }
-  report("show the desktop", 200);
+  print_timing("show the desktop", 200);
   CHECK(count_minimized() == 0);
 
   for (int i = 0; i < WINDOWS - 1; i++) CHECK(gives(arbiter_Arbiter_minimize(&arbiter, id(i)), i + 1));
-  report("minimize a window", WINDOWS - 1);
+  print_timing("minimize a window", WINDOWS - 1);
   CHECK(count_minimized() == WINDOWS - 1);
 
   for (int i = WINDOWS - 2; i >= 0; i--) CHECK(gives(arbiter_Arbiter_click(&arbiter, id(i), ++now), i));
-  report("restore a window", WINDOWS - 1);
+  print_timing("restore a window", WINDOWS - 1);
   CHECK(count_minimized() == 0);
 }
 
 // The windows are stacked with 0 on top, and are left that way.
 static void lower_many_windows(void) {
   for (int i = 0; i < WINDOWS; i++) CHECK(gives(arbiter_Arbiter_lower(&arbiter, id(i)), (i + 1) % WINDOWS));
-  report("lower a window", WINDOWS);
+  print_timing("lower a window", WINDOWS);
 
   // As many again are held back, just below the top one. Each lowering has to look past them all.
   for (int i = WINDOWS; i < 2 * WINDOWS; i++) arbiter_Arbiter_open_window(&arbiter, id(i), 0, (arbiter_LaunchOrNone){0});
   began = clock();
   for (int i = 0; i < 100; i++) CHECK(gives(arbiter_Arbiter_lower(&arbiter, id(i)), i + 1));
-  report("lower past as many late", 100);
+  print_timing("lower past as many late", 100);
 
   for (int i = WINDOWS; i < 2 * WINDOWS; i++) arbiter_Arbiter_close(&arbiter, id(i));
 
@@ -93,13 +85,13 @@ static void many_windows(void) {
   for (int i = 0; i < WINDOWS; i++) {
     CHECK(gives(arbiter_Arbiter_open_window(&arbiter, id(i), 0, launch()), i));
   }
-  report("open a window", WINDOWS);
+  print_timing("open a window", WINDOWS);
 
   for (int i = 0; i < KEYS; i++) arbiter_Arbiter_type_key(&arbiter, ++now);
-  report("type a key", KEYS);
+  print_timing("type a key", KEYS);
 
   for (int i = WINDOWS - 2; i >= 0; i--) CHECK(gives(arbiter_Arbiter_click(&arbiter, id(i), ++now), i));
-  report("click a window", WINDOWS - 1);
+  print_timing("click a window", WINDOWS - 1);
 
   arbiter_U64Slice stack = arbiter_Arbiter_stack(&arbiter);
   CHECK(stack.size == WINDOWS);
@@ -110,13 +102,13 @@ static void many_windows(void) {
     arbiter_FocusChange back = arbiter_Arbiter_switch_workspace(&arbiter, 0, ++now).focus;
     CHECK(back.kind == arbiter_FocusChange_give && back.give == id(0));
   }
-  report("switch workspaces", 200);
+  print_timing("switch workspaces", 200);
 
   minimize_many_windows();
   lower_many_windows();
 
   for (int i = 0; i < WINDOWS - 1; i++) CHECK(gives(arbiter_Arbiter_close(&arbiter, id(i)), i + 1));
-  report("close a window", WINDOWS - 1);
+  print_timing("close a window", WINDOWS - 1);
 }
 
 // Each dialog blocks the one before, beginning with the window that's left.
@@ -125,21 +117,21 @@ static void deep_dialogs(void) {
   for (int i = main_window + 1; i <= innermost; i++) {
     CHECK(gives(arbiter_Arbiter_open_dialog(&arbiter, id(i), id(i - 1), true, launch()), i));
   }
-  report("open a nested dialog", WINDOWS);
+  print_timing("open a nested dialog", WINDOWS);
 
   for (int i = 0; i < 100; i++) {
     arbiter_InstructionsOrProblem away = arbiter_Arbiter_move_to_workspace(&arbiter, id(main_window), 1);
     CHECK(away.kind == arbiter_InstructionsOrProblem_ok && away.ok.focus.kind == arbiter_FocusChange_clear);
     CHECK(gives(arbiter_Arbiter_move_to_workspace(&arbiter, id(innermost), 0), innermost));
   }
-  report("move the whole family", 200);
+  print_timing("move the whole family", 200);
 
   for (int i = 0; i < 100; i++) {
     arbiter_Arbiter_minimize(&arbiter, id(innermost));
     CHECK(arbiter_Arbiter_is_minimized(&arbiter, id(main_window)));
     CHECK(gives(arbiter_Arbiter_click(&arbiter, id(main_window), ++now), innermost));
   }
-  report("minimize or restore it", 200);
+  print_timing("minimize or restore it", 200);
   CHECK(count_minimized() == 0);
 
   CHECK(gives(arbiter_Arbiter_open_window(&arbiter, id(0), 0, launch()), 0));
@@ -148,11 +140,11 @@ static void deep_dialogs(void) {
     CHECK(gives(arbiter_Arbiter_lower(&arbiter, id(i % 2 ? innermost : main_window)), 0));
     CHECK(arbiter_Arbiter_stack(&arbiter).data[0] == id(main_window));
   }
-  report("lower it or its neighbor", 200);
+  print_timing("lower it or its neighbor", 200);
   CHECK(gives(arbiter_Arbiter_close(&arbiter, id(0)), innermost));
 
   for (int i = innermost; i > main_window; i--) CHECK(gives(arbiter_Arbiter_close(&arbiter, id(i)), i - 1));
-  report("close a nested dialog", WINDOWS);
+  print_timing("close a nested dialog", WINDOWS);
 }
 
 // The user is in one dialog of the window that's left, and its late ones line up below that.
@@ -165,7 +157,7 @@ static void late_dialogs(void) {
     arbiter_Arbiter_open_dialog(&arbiter, id(i), id(main_window), true, named);
     CHECK(has_keyboard(in_use));
   }
-  report("open a late dialog", WINDOWS);
+  print_timing("open a late dialog", WINDOWS);
 
   arbiter_U64Slice stack = arbiter_Arbiter_stack(&arbiter);
   CHECK(stack.size == WINDOWS + 2);
@@ -211,7 +203,7 @@ static void recover_many_windows(void) {
   Seat seat = {.windows = windows, .count = WINDOWS};
   began = clock();
   CHECK(recover(&seat, ++now));
-  report("recover a window", WINDOWS);
+  print_timing("recover a window", WINDOWS);
 
   for (int i = 0; i < WINDOWS; i++) CHECK(arbiter_Arbiter_is_minimized(&seat.arbiter, id(i)) == (i < main_window));
   arbiter_InstructionsOrProblem answer;
