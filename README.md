@@ -197,7 +197,7 @@ The generated header lists the `every pub method` claims as not proved. `stet pr
 The proofs stop at the library's calls. They don't show that the compositor reports every action, gives a launch only to the application that it started, or follows the instructions.
 
 ## What's only tested
-The C interface, its callers and the code above, which test/hosts.sh builds and runs.
+The C interface, its callers and the code above, which the scripts in test/ build and run.
 
 That a recovery keeps the windows as they were, and leaves the compositor in step with the arbiter. test/c/recovery.c runs this page's `recover` in random sessions, where the clock goes wrong and memory runs out, even during a recovery.
 

@@ -1,5 +1,5 @@
 // Tests README.md's recovery, in a compositor that keeps its own records and changes them only by
-// its reports and the instructions. test/hosts.sh cuts readme_recovery.h out of README.md.
+// its reports and the instructions. test/recovery.sh cuts readme_recovery.h out of README.md.
 #include <stdio.h>
 #include <stdlib.h>
 #include <string.h>

@@ -5,7 +5,7 @@
 
 #include "arbiter.h"
 #include "check.h"
-#include "readme_recovery.h"  // test/hosts.sh cuts this out of README.md.
+#include "readme_recovery.h"  // test/stress.sh cuts this out of README.md.
 
 enum { WINDOWS = 5000, KEYS = 1000000 };
 
