@@ -77,9 +77,9 @@ fn Model.place_for_dialog(self, owner: WindowId) -> Int {
   @at(older[older.size - 1].id) + 1
 }
 
-// A launch is current if nothing before it has a later time, and all that came after it is
+// A launch is the latest if nothing before it has a later time, and all that came after it is
 // launches with earlier times.
-fn Model.is_current(self, launch: Launch) -> Bool {
+fn Model.is_latest_launch(self, launch: Launch) -> Bool {
   at = @history.find_where(action => action.launch == launch) else return false
   time = @history[at].time
   @history[..at].all(action => action.time <= time)
@@ -91,8 +91,12 @@ fn Model.is_held_back(self, id: WindowId) -> Bool {
   @pane(id).turn == 0 and not (@focus is some(focus) and @lineage(focus).has(id))
 }
 
-fn Model.is_earned(self, id: WindowId, launch: Launch?) -> Bool {
-  if launch is some(named) { @is_current(named) } else { @chosen.has(id) and not @is_held_back(id) }
+fn Model.deserves_keyboard(self, id: WindowId, launch: Launch?) -> Bool {
+  if launch is some(named) {
+    @is_latest_launch(named)
+  } else {
+    @chosen.has(id) and not @is_held_back(id)
+  }
 }
 
 fn Model.act(edit self, time: Time) {
@@ -107,7 +111,7 @@ fn Model.type_key(edit self, time: Time) {
 
 fn Model.launch(edit self, time: Time, launch: Launch) {
   @history.push(Action { time, launch })
-  if @is_current(launch) { @chosen = [] }
+  if @is_latest_launch(launch) { @chosen = [] }
 }
 
 fn Model.give(edit self, id: WindowId) {
@@ -131,9 +135,19 @@ fn Model.set_minimized(edit self, id: WindowId, is_minimized: Bool) {
   })
 }
 
-fn Model.request(edit self, id: WindowId, launch: Launch?, is_earned: Bool) -> WindowId? {
-  if launch is some(named) and @is_current(named) and @is_here(id) { @set_minimized(id, false) }
-  if is_earned and @is_visible(id) { @choose(id) }
+fn Model.set_workspace(edit self, id: WindowId, workspace: Workspace) {
+  @panes = @panes.map(pane => {
+    if @main(pane.id) == @main(id) { Pane { ..pane, workspace } } else { pane }
+  })
+}
+
+// Returns the window that asks for attention.
+fn Model.request(edit self, id: WindowId, launch: Launch?, is_deserved: Bool) -> WindowId? {
+  if launch is some(named) and @is_latest_launch(named) and @is_here(id) {
+    @set_minimized(id, false)
+  }
+
+  if is_deserved and @is_visible(id) { @choose(id) }
   if @focus == @target(id) { none } else { @target(id) }
 }
 
@@ -141,7 +155,7 @@ fn Model.last_used(self) -> WindowId? {
   @panes.filter(pane => pane.turn > 0 and @is_visible(pane.id)).max_by(pane => pane.turn)?.id
 }
 
-fn Model.had_last_turn(self, id: WindowId) -> Bool {
+fn Model.is_in_latest_family(self, id: WindowId) -> Bool {
   @last_used() is some(latest) and @main(latest) == @main(id)
 }
 
@@ -151,9 +165,46 @@ fn Model.inherit(edit self, candidate: WindowId?) {
   @give(id)
 }
 
+// Gives the keyboard out as the user brings windows into view.
+fn Model.arrive(edit self) {
+  @focus = none
+  top = @panes.last_where(pane => @is_visible(pane.id))?.id
+  if (@last_used() else top) is some(found) { @choose(found) }
+}
+
+fn Model.open_window(edit self, id: WindowId, workspace: Workspace, launch: Launch?) -> WindowId? {
+  at = if @focus is some(focus) { @at(@main(focus)) } else { @panes.size }
+  @panes.insert(at, Pane { id, workspace })
+  @request(id, launch, @deserves_keyboard(id, launch))
+}
+
+fn Model.open_dialog(
+  edit self,
+  id: WindowId,
+  owner: WindowId,
+  is_modal: Bool,
+  launch: Launch?,
+) -> WindowId? {
+  at = @place_for_dialog(owner)
+  @panes.insert(at, Pane { ..@pane(owner), id, owner, is_modal, turn: 0 })
+  if @chosen.has(owner) { @chosen.push(id) }
+  is_deserved = @deserves_keyboard(owner, launch)
+  if is_modal and @focus == owner { @focus = none }
+  @request(id, launch, is_deserved)
+}
+
+fn Model.activate(edit self, id: WindowId, launch: Launch?) -> WindowId? {
+  @request(id, launch, @deserves_keyboard(@target(id), launch))
+}
+
+fn Model.click(edit self, id: WindowId) {
+  @set_minimized(id, false)
+  @choose(id)
+}
+
 fn Model.close(edit self, id: WindowId) {
   closed = @pane(id)
-  had_last_turn = @had_last_turn(id)
+  was_involved = @is_in_latest_family(id)
   @panes.retain(pane => pane.id != id)
   for edit pane in @panes {
     if pane.owner == id {
@@ -171,7 +222,43 @@ fn Model.close(edit self, id: WindowId) {
     @chosen = []  // The family that the user was working in is no more.
   }
 
-  if had_last_turn { @inherit(@last_used()) }
+  if was_involved { @inherit(@last_used()) }
+}
+
+fn Model.switch(edit self, workspace: Workspace) {
+  @workspace = workspace
+  @arrive()
+}
+
+fn Model.move(edit self, id: WindowId, workspace: Workspace) {
+  was_involved = @is_in_latest_family(id)
+  @set_workspace(id, workspace)
+  if @focus is some(focus) and not @is_visible(focus) { @focus = none }
+  if was_involved or @is_in_latest_family(id) { @inherit(@last_used()) }
+}
+
+// The keyboard has to go just where a move would send it. So the family is moved away, and put back
+// once it's minimized.
+fn Model.minimize(edit self, id: WindowId) {
+  home = @pane(id).workspace
+  @move(id, @workspace +% 1)
+  @set_minimized(id, true)
+  @set_workspace(id, home)
+}
+
+fn Model.show_desktop(edit self) {
+  if @panes.any(pane => @is_visible(pane.id)) {
+    @focus = none
+    @panes = @panes.map(pane => {
+      if @is_visible(pane.id) { Pane { ..pane, is_minimized: true, is_swept: true } } else { pane }
+    })
+  } else {
+    for pane in @panes.filter(pane => pane.is_swept and @is_here(pane.id)) {
+      @set_minimized(pane.id, false)
+    }
+
+    @arrive()
+  }
 }
 
 fn Model.lower(edit self, named: WindowId) {
@@ -205,80 +292,44 @@ type Event =
   | show_desktop
   | lower
 
+// Returns why an event has to be refused, if it does.
+fn Model.refusal(self, event: Event, id: WindowId) -> Problem? {
+  match event {
+    :open_window(_) | :open_dialog(_, _) if @has(id) => :already_open
+    :open_dialog(owner, _) if not @has(owner) => :unknown_owner
+    :activate | :click | :close | :move(_) | :minimize | :lower if not @has(id) => :unknown_window
+    :click if not @is_here(id) => :hidden_window
+    else => none
+  }
+}
+
+// A window stays chosen only for as long as its family has the keyboard.
+fn Model.trim_chosen(edit self) {
+  family = @focused_family()
+  @chosen.retain(id => family.has(id))
+}
+
 // Returns the window that asks for attention.
 fn Model.take_in(edit self, event: Event, id: WindowId, launch: Launch?, time: Time) -> WindowId? {
   if event is :click | :switch(_) | :show_desktop { @act(time) }
-  if event is :open_window(_) | :open_dialog(_, _) {
-    if @has(id) { fail Problem.already_open }
-  } else if event is not :switch(_) | :show_desktop and not @has(id) {
-    fail Problem.unknown_window
-  }
+  if @refusal(event, id) is some(problem) { fail problem }
 
+  var attention: WindowId? = none
   match event {
-    :open_window(workspace) => {
-      at = if @focus is some(focus) { @at(@main(focus)) } else { @panes.size }
-      @panes.insert(at, Pane { id, workspace })
-      return @request(id, launch, @is_earned(id, launch))
-    }
-    :open_dialog(owner, is_modal) => {
-      if not @has(owner) { fail Problem.unknown_owner }
-      at = @place_for_dialog(owner)
-      @panes.insert(at, Pane { ..@pane(owner), id, owner, is_modal, turn: 0 })
-      if @chosen.has(owner) { @chosen.push(id) }
-      is_earned = @is_earned(owner, launch)
-      if is_modal and @focus == owner { @focus = none }
-      return @request(id, launch, is_earned)
-    }
-    :activate => return @request(id, launch, @is_earned(@target(id), launch))
-    :click => {
-      if not @is_here(id) { fail Problem.hidden_window }
-      @set_minimized(id, false)
-      @choose(id)
-    }
+    :open_window(workspace) => attention = @open_window(id, workspace, launch)
+    :open_dialog(owner, is_modal) => attention = @open_dialog(id, owner, is_modal, launch)
+    :activate => attention = @activate(id, launch)
+    :click => @click(id)
     :close => @close(id)
-    :switch(workspace) => {
-      (@workspace, @focus) = (workspace, none)
-      top = @panes.last_where(pane => @is_visible(pane.id))?.id
-      if (@last_used() else top) is some(found) { @choose(found) }
-    }
-    :move(workspace) => {
-      had_last_turn = @had_last_turn(id)
-      @panes = @panes.map(pane => {
-        if @main(pane.id) == @main(id) { Pane { ..pane, workspace } } else { pane }
-      })
-
-      if @focus is some(focus) and not @is_visible(focus) { @focus = none }
-      if had_last_turn or @had_last_turn(id) { @inherit(@last_used()) }
-    }
-    // The family is moved away, and put back once it's minimized.
-    :minimize => {
-      home = @pane(id).workspace
-      _ = @take_in(:move(@workspace +% 1), id, none, time)
-      @set_minimized(id, true)
-      @panes = @panes.map(pane => {
-        if @main(pane.id) == @main(id) { Pane { ..pane, workspace: home } } else { pane }
-      })
-    }
-    :show_desktop => if @panes.any(pane => @is_visible(pane.id)) {
-      @focus = none
-      @panes = @panes.map(pane => {
-        if @is_visible(pane.id) {
-          Pane { ..pane, is_minimized: true, is_swept: true }
-        } else {
-          pane
-        }
-      })
-    } else {
-      for pane in @panes.filter(pane => pane.is_swept and @is_here(pane.id)) {
-        @set_minimized(pane.id, false)
-      }
-
-      _ = @take_in(:switch(@workspace), id, none, time)
-    }
+    :switch(workspace) => @switch(workspace)
+    :move(workspace) => @move(id, workspace)
+    :minimize => @minimize(id)
+    :show_desktop => @show_desktop()
     :lower => @lower(id)
   }
 
-  none
+  @trim_chosen()
+  attention
 }
 
 fn report(
@@ -348,10 +399,6 @@ fn compare(
 
     panic("the arbiter accepted an event that the model refused")
   }
-
-  // A window stays chosen only for as long as its family has the keyboard.
-  family = model.focused_family()
-  model.chosen.retain(other => family.has(other))
 
   instructions = report(edit real, event, id, launch, time)
   expect instructions.attention == attention
