@@ -54,4 +54,5 @@ None.
 - A lowered window keeps its turn, so it comes back to the front if it inherits the keyboard, as when the next window closes.
 - A window has had the keyboard only if it had it itself. One whose dialog had it and has closed may still be held back, so Alt-Escape passes over it, and it keeps its attention mark.
 - The instructions' flag is set exactly when the set of minimized windows has changed, including by one opening or closing. The toy compositor then lists those of all workspaces from the bottom up, after any restack line and before any focus line.
+- In the toy compositor, a line ends at a line feed or the end of the input, and one carriage return just before that is ignored. With any other carriage return, or any zero byte, it isn't an event, even as a comment.
 - In the toy compositor, a closed pipe is a failed write. Lost output gives 1 even if a line wasn't an event, and a line that a failed read cuts short isn't carried out.

@@ -1,15 +1,88 @@
 # Window Focus Arbiter
-A library for C compositors that decides which window gets the keyboard and how windows stack. It keeps dialogs with their owners, and stops a slow application from stealing what you're typing. The compositor keeps the display, the input and the clock. It reports events, and gets back instructions about focus, stacking, minimizing and attention.
+This is a library for C compositors that decides which window gets the keyboard and how windows stack. It keeps dialogs with their owners, and stops a slow application from stealing what you're typing. The compositor keeps the display, the input and the clock. It reports events, and gets back instructions about focus, stacking, minimizing and attention.
 
 ## Try it
-    stet release arbiter.stet --lib c -o out
-    cc -O2 -iquote out hosts/c/compositor.c out/libarbiter.a -pthread -o out/compositor
-    grep -v '^ ' hosts/c/session.txt | out/compositor
+These commands build the library and a toy compositor, and give that a short session.
+```sh
+stet build arbiter.stet --lib c -o out
+cc -O2 -iquote out hosts/c/compositor.c out/libarbiter.a -pthread -o out/compositor
+out/compositor <<'END'
+# The user launches a browser, which opens as window 1.
+launch
+open 1 0 1
+# They launch a slow application, and start typing a password before it opens.
+launch
+type
+open 2 0 2
+type
+END
+```
 
-That's a toy compositor, which reads one event from each line. Run it with no pipe to type your own. It exits with 0 at the end of its input, and with 2 at a line that isn't an event. A line ends at a line feed or the end of the input, and one carriage return just before that is ignored. With any other carriage return, or any zero byte, it isn't an event, even as a comment, and none of it is carried out. If a read or a write fails, it says so in one line on standard error, and exits with 1.
+The toy compositor repeats each line, and indents what a real one would then do. Stacks are listed from the bottom up. So the slow window 2 opens behind the browser and asks for attention, and the typing stays where it was.
+```text
+# The user launches a browser, which opens as window 1.
+launch
+  launch: 1
+open 1 0 1
+  restack: 1
+  focus: 1
+# They launch a slow application, and start typing a password before it opens.
+launch
+  launch: 2
+type
+  the key goes to 1
+open 2 0 2
+  restack: 2 1
+  attention: 2
+type
+  the key goes to 1
+```
+
+Run `out/compositor` by itself to type your own events, one on each line. It starts on workspace 0, and hosts/c/session.txt has a longer session.
+
+| Event | What happened |
+|-|-|
+| `launch` | The user asked for an application. The answer is a number to use as LAUNCH. |
+| `type` | The user pressed a key. |
+| `outside` | The user clicked or typed outside every window, as on a panel. |
+| `click ID` | The user clicked a window. |
+| `open ID WORKSPACE [LAUNCH]` | A main window appeared. |
+| `dialog ID OWNER [LAUNCH]` | A dialog appeared. |
+| `modal ID OWNER [LAUNCH]` | A dialog appeared that blocks its owner. |
+| `activate ID [LAUNCH]` | An open window asked for the keyboard. |
+| `close ID` | A window closed. |
+| `switch WORKSPACE` | The user went to a workspace. |
+| `move ID WORKSPACE` | A window moved to a workspace. |
+| `minimize ID` | A window was minimized. |
+| `desktop` | The user pressed Show Desktop. |
+| `lower ID` | A window was sent to the back. |
+
+It exits with 0 at the end of its input, with 2 at a line that isn't an event, and with 1 if a read or a write fails. It explains either failure in one line on standard error.
+
+For a library to ship, use `stet release` in place of `stet build`. That also proves the claims and runs the tests, which takes a few minutes.
+
+## What's proved
+These promises are proved for every sequence of reports. A *family* is a main window with its dialogs, at any depth.
+
+1. **A new window takes the keyboard only if the user hasn't acted elsewhere since launching it.** A dialog that names no launch can take it only in the family where the user is working.
+2. **At most one window has the keyboard.** That window is visible, and is never blocked by its own dialog.
+3. **A dialog is always above its owner,** and on the same workspace.
+4. **Unrelated windows keep their order.** Only the family that ends up with the keyboard, or the windows that are lowered, can pass the others.
+
+It's also proved that the instructions report every change to the keyboard, the stack and what's minimized. [The rules in detail](#the-rules-in-detail) has the rest.
+
+The proofs stop at the library's calls. They don't show that the compositor reports every action, gives a launch only to the application that it started, or follows the instructions.
+
+## What's only tested
+- The C interface, the toy compositor and this page's examples are only tested. The scripts in test/ build and run them.
+- It's only tested that a [recovery](#recover) keeps the windows as they were, and leaves the compositor in step with the arbiter. test/c/recovery.c runs this page's `recover` in random sessions, where the clock goes wrong and memory runs out, even during a recovery.
+- Each step of Alt-Escape is proved, but it's only tested that repeating it goes round all the applications in use. The round stops, and nobody has the keyboard, at an application that's waiting for a held-back dialog.
+- Minimizing and moving away are proved to follow the same rule of inheriting, but only a test compares the two directly.
+
+Examples and random sessions against a plain model (tests/model.tests) check the proved rules too. The sessions have up to 24 windows, with any ids and workspace numbers.
 
 ## Call it
-Save this as out/example.c, and compile it in the same way.
+Here is the slow application's story in C. Save it as out/example.c, and compile it in place of hosts/c/compositor.c.
 ```c
 #include <assert.h>
 #include "arbiter.h"
@@ -37,7 +110,7 @@ int main(void) {
 }
 ```
 
-A *family* is a main window with its dialogs, at any depth. You choose the window ids (64 bits) and workspace numbers (32 bits). Each name below begins with `arbiter_Arbiter_`, and out/arbiter.h documents it.
+You choose the window ids (64 bits) and workspace numbers (32 bits). Each name below begins with `arbiter_Arbiter_`, and out/arbiter.h documents it.
 
 | Call | When |
 |-|-|
@@ -154,8 +227,10 @@ Windows keep their owners and workspaces, and stay minimized if they were. These
 - **What Show Desktop hid.** Those windows stay minimized, and it won't restore them.
 - **Some of the stack's order.** Main windows keep their order, and so do each owner's dialogs. But each window's dialogs are gathered just above it, so they can change places with a window that stood among them.
 
-## What's proved
-These hold for every sequence of reports to one arbiter. A window that's refused the keyboard as it opens is *held back* until it first gets it. The user is *working in* a family if their latest action was in it or brought the keyboard there, and the keyboard hasn't left it since. Windows' *turns* are the order in which they last had the keyboard.
+## The rules in detail
+These are all proved too, for every sequence of reports to one arbiter.
+
+An *action* is a key, a click, a launch, a workspace switch or Show Desktop, and the *latest launch* is one that's still the user's latest action. A window that's refused the keyboard as it opens is *held back* until it first gets it. The user is *working in* a family if their latest action was in it or brought the keyboard there, and the keyboard hasn't left it since. Windows' *turns* are the order in which they last had the keyboard.
 
 Who may take the keyboard:
 - **Focus.** At most one window has the keyboard. It's open, on the visible workspace, not minimized, and has no modal dialog.
@@ -192,15 +267,17 @@ What the compositor is told:
 - **Instructions.** `focus`, `restack` and `minimized_changed` report every change to the keyboard, the stack and the set of minimized windows, and nothing else. A refused report gets the right reason and changes nothing, except that a refused click still counts as an action.
 - **No panics,** except at three checks that are made at run time: two that an open window is in the stack, and one that there have been fewer than 2^63 launches. Running out of memory isn't covered.
 
-The generated header lists the `every pub method` claims as not proved. `stet prove --list-claims -v` shows that they are, for each method.
+NOTES.md has a few smaller rules.
 
-The proofs stop at the library's calls. They don't show that the compositor reports every action, gives a launch only to the application that it started, or follows the instructions.
+## Where things are
+| Place | What's there |
+|-|-|
+| arbiter.stet | The state and the calls, with their claims. `stet doc arbiter.stet --code` prints the calls without those. |
+| arbiter/ | The steps that the calls share, the terms that the claims use, and a lemma. |
+| core/ | The windows, their stack, and the user's latest action. |
+| proved.stet | Claims about several calls in a row. |
+| hosts/c/ | The toy compositor, which is the example of a caller. |
+| tests/ | The scenarios for each rule, by subject, and the model. |
+| test/ | The scripts that test the C side, with their sessions and their programs in C. |
 
-## What's only tested
-The C interface, its callers and the code above, which the scripts in test/ build and run.
-
-That a recovery keeps the windows as they were, and leaves the compositor in step with the arbiter. test/c/recovery.c runs this page's `recover` in random sessions, where the clock goes wrong and memory runs out, even during a recovery.
-
-Examples and random sessions against a plain model (tests/model.tests) check the proved rules too. The sessions have up to 24 windows, with any ids and workspace numbers. Minimizing and moving away are proved to follow the same rule of inheriting, but only the model compares the two directly. Each step of Alt-Escape is proved, but that repeating it goes round all the applications in use is only tested. The round stops, and nobody has the keyboard, at an application that's waiting for a held-back dialog.
-
-NOTES.md has the rules that must always hold, and the smaller ones.
+To check a change, run `stet prove --thorough` and then `stet test --thorough --scripts`. The generated header lists some claims as not proved, and after a plain build it lists them all so. `stet prove --list-claims -v` gives the real verdicts.
