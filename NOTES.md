@@ -4,7 +4,7 @@
 None.
 
 ## Rules that must always hold
-1. A new window or dialog takes my keyboard only if I haven't acted elsewhere since launching it, and never by a launch from before a recovery.
+1. A new window takes my keyboard only if I haven't acted elsewhere since launching it. A late dialog never takes it, and nor does a launch from before a recovery.
 2. At most one window has my keyboard. I can see it, so it isn't minimized or on another workspace. Nothing covers it but its own dialogs, and none of those blocks it.
 3. A dialog is always above its owner and on the same workspace, and they're minimized and restored together.
 4. Raising or lowering a window never reshuffles the unrelated ones, except to bring forward the family that gets the keyboard.

@@ -82,7 +82,7 @@ The proofs stop at the library's calls. They don't show that the compositor repo
 Examples and random sessions against a plain model (tests/model.tests) check the proved rules too. The sessions have up to 24 windows, with any ids and workspace numbers.
 
 ## Call it
-Here is the slow application's story in C. Save it as out/example.c, and compile it in place of hosts/c/compositor.c.
+Here is the slow application's story in C. Save it as out/example.c, and compile it with `cc -iquote out out/example.c out/libarbiter.a -pthread -o out/example`. It prints nothing if its asserts hold.
 ```c
 #include <assert.h>
 #include "arbiter.h"
